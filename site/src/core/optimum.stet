@@ -1,0 +1,90 @@
+// The exact optimum, by dynamic programming over the hours of the day. It uses no greedy rule, so
+// it can judge them all.
+import ./interval { Interval, day_end, in_time_order, is_in_order, is_schedule, score }
+
+pub fn best_schedule(intervals: [Interval]) -> List<Interval> {
+  claim is_schedule(result, intervals) and is_in_order(result)
+
+  best_by_hour(intervals)[day_end]
+}
+
+pub fn best_score(intervals: [Interval]) -> Int { score(best_schedule(intervals)) }
+
+// For each hour, a best schedule of those that are over by then.
+pub fn best_by_hour(intervals: [Interval]) -> List<List<Interval>> {
+  claim result.size == day_end + 1 and is_legal(result, intervals) and is_settled(result, intervals)
+
+  var best: List<List<Interval>> = [[]]
+  for hour in 1..=day_end {
+    invariant best.size == hour and is_legal(best, intervals) and is_settled(best, intervals)
+
+    best.push(best_for_next_hour(best, intervals))
+  }
+
+  best
+}
+
+// Either nothing ends at the next hour, or some interval does, after the best that fits before it.
+fn best_for_next_hour(best: [List<Interval>], intervals: [Interval]) -> List<Interval> {
+  proved require best.size > 0 and is_legal(best, intervals)
+  claim fits_by(best.size, result, intervals)
+  claim score(result) >= score(best[best.size - 1])
+  claim every last in intervals {
+    if last.end == best.size { score(result) >= score(best[last.start]) + last.weight }
+  }
+
+  var winner = best[best.size - 1]
+  for last in intervals {
+    if last.end == best.size and score(best[last.start]) + last.weight > score(winner) {
+      winner = best[last.start] + [last]
+    }
+  }
+
+  winner
+}
+
+spec fn fits_by(hour: Int, picks: [Interval], intervals: [Interval]) -> Bool {
+  is_in_order(picks) and every pick in picks { intervals.has(pick) and pick.end <= hour }
+}
+
+spec fn is_legal(best: [List<Interval>], intervals: [Interval]) -> Bool {
+  every hour in 0..best.size { fits_by(hour, best[hour], intervals) }
+}
+
+// Neither waiting nor adding an interval improves on any entry.
+spec fn is_settled(best: [List<Interval>], intervals: [Interval]) -> Bool {
+  (every later in 0..best.size {
+    every earlier in 0..later { score(best[earlier]) <= score(best[later]) }
+  })
+    and every last in intervals {
+      if last.end < best.size {
+        score(best[last.start]) + last.weight <= score(best[last.end])
+      }
+    }
+}
+
+// The optimum is exact: no schedule at all scores more.
+pub proof fn nothing_beats_the_best(picks: [Interval], intervals: [Interval]) {
+  require is_schedule(picks, intervals)
+  claim score(picks) <= best_score(intervals)
+
+  sorted = in_time_order(picks)
+  permutation_sum(sorted, picks, pick => pick.weight)
+  prove is_schedule(sorted, intervals)
+  prove is_in_order(sorted)
+  bounded_by_table(sorted, intervals, best_by_hour(intervals), day_end)
+}
+
+proof fn bounded_by_table(
+  picks: [Interval],
+  intervals: [Interval],
+  best: [List<Interval>],
+  hour: Int,
+) {
+  require 0 <= hour < best.size and is_settled(best, intervals) and fits_by(hour, picks, intervals)
+  claim score(picks) <= score(best[hour])
+
+  if picks.last() is some(last) {
+    bounded_by_table(picks[..picks.size - 1], intervals, best, last.start)
+  }
+}
