@@ -1,0 +1,24 @@
+import ./greedy { Rule }
+import ./interval { Interval, is_schedule, score }
+import ./optimum { best_schedule, best_score }
+
+// Intervals on which a rule scores strictly below the exact optimum. Only `accept` can make one.
+pub type Counterexample { pub readonly rule: Rule, pub readonly intervals: List<Interval> }
+  claim @rule.score(@intervals) < best_score(@intervals)
+
+pub fn accept(rule: Rule, intervals: [Interval]) -> Counterexample? {
+  claim (result is not none) == (rule.score(intervals) < best_score(intervals))
+  claim if result is some(found) { found.rule == rule and found.intervals == intervals }
+
+  if rule.score(intervals) < best_score(intervals) {
+    Counterexample { rule, intervals }
+  } else {
+    none
+  }
+}
+
+// No rule is ever blamed falsely: there's a legal schedule to show that does better.
+pub proof fn has_a_better_schedule(found: Counterexample) {
+  claim is_schedule(best_schedule(found.intervals), found.intervals)
+    and score(best_schedule(found.intervals)) > score(found.rule.picks(found.intervals))
+}
