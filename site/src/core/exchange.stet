@@ -1,0 +1,85 @@
+// The exchange argument, which turns a best answer into that of earliest finish first.
+import ./answer { Answer }
+import ./greedy { Rule, always_finishes_first, is_free }
+import ./interval { Interval, in_time_order, is_in_order, is_schedule }
+
+pub type Exchange {
+  pub readonly intervals: List<Interval>,
+  pub readonly yours: List<Interval>,
+  pub readonly greedy: List<Interval>,
+}
+  claim is_schedule(@yours, @intervals) and is_in_order(@yours)
+  claim is_schedule(@greedy, @intervals) and is_in_order(@greedy)
+  claim @yours.size == @greedy.size and stays_ahead(@greedy, @yours)
+
+// Returns none if the answer has fewer intervals than the greedy one.
+pub fn begin(answer: Answer) -> Exchange? {
+  spec picks = Rule.earliest_finish.picks(answer.intervals)
+  claim (result is none) == (answer.picks.size < picks.size)
+  claim if result is some(exchange) {
+    exchange.intervals == answer.intervals
+      and exchange.greedy == picks
+      and is_permutation(exchange.yours, answer.picks)
+  }
+
+  greedy = Rule.earliest_finish.picks(answer.intervals)
+  yours = in_time_order(answer.picks)
+  if yours.size < greedy.size { return none }
+  prove is_schedule(yours, answer.intervals)
+  proof greedy_is_in_order(greedy, answer.intervals)
+  proof greedy_stays_ahead(greedy, yours, answer.intervals)
+  Exchange { intervals: answer.intervals, yours, greedy }
+}
+
+// The reader's answer once its first `count` pieces have been swapped for the greedy ones.
+pub fn Exchange.after(self, count: Int) -> List<Interval> {
+  require 0 <= count <= @greedy.size
+
+  // Every swap keeps the same number of intervals and creates no overlap.
+  claim result.size == @yours.size
+  claim is_schedule(result, @intervals) and is_in_order(result)
+  claim every at in 0..result.size {
+    result[at] == if at < count { @greedy[at] } else { @yours[at] }
+  }
+
+  @greedy[..count] + @yours[count..]
+}
+
+// Piece for piece, the greedy schedule is over no later than the other.
+pub spec fn stays_ahead(greedy: [Interval], other: [Interval]) -> Bool {
+  other.size <= greedy.size and every at in 0..other.size { greedy[at].end <= other[at].end }
+}
+
+// The theorem that the page argues for: no schedule has more intervals than the greedy one.
+pub proof fn earliest_finish_takes_the_most(picks: [Interval], intervals: [Interval]) {
+  require is_schedule(picks, intervals)
+  claim picks.size <= Rule.earliest_finish.picks(intervals).size
+
+  sorted = in_time_order(picks)
+  prove is_schedule(sorted, intervals)
+  greedy_stays_ahead(Rule.earliest_finish.picks(intervals), sorted, intervals)
+}
+
+proof fn greedy_is_in_order(greedy: [Interval], intervals: [Interval]) {
+  require is_schedule(greedy, intervals) and always_finishes_first(greedy, intervals)
+  claim is_in_order(greedy)
+
+  prove every later in 0..greedy.size {
+    every earlier in 0..later { is_free(greedy[later], greedy[..earlier]) }
+  }
+}
+
+proof fn greedy_stays_ahead(greedy: [Interval], other: [Interval], intervals: [Interval]) {
+  require always_finishes_first(greedy, intervals)
+  require every interval in intervals { not is_free(interval, greedy) }
+  require is_schedule(other, intervals) and is_in_order(other)
+  claim stays_ahead(greedy, other)
+
+  if other.last() is some(last) {
+    turn = other.size - 1
+    greedy_stays_ahead(greedy, other[..turn], intervals)
+
+    // The rule could have taken this piece at its turn, so what it did take ends no later.
+    prove is_free(last, greedy[..turn])
+  }
+}
