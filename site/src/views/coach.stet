@@ -1,0 +1,13 @@
+// What the coach has to say about each rule.
+import ../core/puzzle { Puzzle }
+
+// Why the rule is tempting.
+pub table pitch(puzzle: Puzzle) -> Str {
+  :earliest_start  => "Take whatever starts first. Why let the hall stand empty?"
+  :shortest        => "Take the shortest interval. It leaves the most time for the rest."
+  :fewest_overlaps => "Take the one that overlaps the fewest of those still left. It does the least harm."
+  :earliest_finish => "Take whatever finishes first. It hands the hall back soonest."
+  :weighted_finish => "Take whatever finishes first. We proved it, didn't we?"
+  :heaviest        => "Take the heaviest interval. Weight is what we're counting."
+  :best_rate       => "Take the most weight per hour. Every hour should earn its keep."
+}

@@ -1,0 +1,53 @@
+.timeline { --row: 1.95rem }
+
+.axis {
+  color: var(--pencil);
+  font-size: 0.7rem;
+  height: 1.2rem;
+  margin-right: var(--gutter, 2.5rem);
+  position: relative;
+}
+
+.axis span { left: calc(100% * var(--start) / var(--hours)); position: absolute; translate: -50% }
+
+.track {
+  background: linear-gradient(90deg, var(--squares) 1px, transparent 0) 0 0 / calc(100% / var(--hours));
+  box-shadow: 1px 0 var(--squares), 0 1px var(--squares), inset 0 1px var(--squares);
+  height: var(--row);
+  position: relative;
+  width: calc(100% - var(--gutter, 2.5rem));
+}
+
+.bar {
+  align-items: center;
+  border-radius: 0.35rem;
+  display: flex;
+  font-size: 0.8rem;
+  gap: 0.3rem;
+  justify-content: center;
+  overflow: hidden;
+  user-select: none;
+}
+
+.weight { background: #8884; border-radius: 1rem; line-height: 1.35; padding: 0 0.35rem }
+
+.tone-idle { background: var(--idle); box-shadow: inset 0 0 0 1px #8a806a88; color: var(--ink) }
+.tone-rule { background: var(--rule); box-shadow: inset 0 0 0 1px #a5660688; color: #2e1d00 }
+.tone-best { background: var(--best); color: var(--sheet) }
+.tone-yours { background: var(--yours); color: var(--sheet) }
+
+.lane { margin-bottom: 0.4rem; position: relative }
+.lane-label { color: var(--pencil); font-size: 0.78rem; font-weight: 600 }
+
+.score {
+  bottom: 0;
+  font: 700 1.6rem/var(--row) var(--font-heading);
+  font-variant-numeric: lining-nums;
+  position: absolute;
+  right: 0;
+  text-align: center;
+  width: var(--gutter, 2.5rem);
+}
+
+.lane-best .score { color: var(--best) }
+.lane-yours .score { color: var(--yours) }

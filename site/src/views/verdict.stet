@@ -1,0 +1,39 @@
+import ../core/counterexample { accept }
+import ../core/interval { Interval }
+import ../core/optimum { best_score }
+import ../core/puzzle { Puzzle }
+import ./words
+
+pub view Verdict(puzzle: Puzzle, intervals: [Interval]) {
+  live is_broken = accept(puzzle.rule, intervals) is not none
+  live scored = puzzle.rule.score(intervals)
+
+  <div class="verdict" class.broken={@is_broken}>
+    <div role="status">
+      if @is_broken {
+        <strong class="stamp">"Counterexample!"</strong>
+        <p>"The rule scores {@scored}, but {best_score(intervals)} is possible."</p>
+      } else if intervals.is_empty() {
+        <strong>"An empty hall"</strong>
+        <p>"Drag along a row to draw an interval."</p>
+      } else {
+        <strong>"The rule holds here"</strong>
+        <p>"It scores {@scored}, and nothing scores more. Make it fall short."</p>
+      }
+    </div>
+  </div>
+}
+
+pub view Turns(puzzle: Puzzle, intervals: [Interval]) {
+  <details class="turns" open>
+    <summary>"How the rule plays"</summary>
+    <ol>
+      for at, turn in puzzle.rule.turns(intervals) key at { <li>{words.tell_turn(turn)}</li> }
+    </ol>
+    <p class="note">
+      "Intervals may touch. Ties go to the earlier finish, "
+      if puzzle.has_weights { "then the greater weight, " }
+      "then the earlier letter."
+    </p>
+  </details>
+}
