@@ -4,8 +4,12 @@ import ../core/interval { Interval }
 import ../core/optimum { best_schedule }
 import ../core/counterexample { accept }
 import ../core/puzzle { Puzzle }
+import ../core/gesture { Drag }
+import ../work
 import ./coach
-import ./timeline { Axis, Bar, Lane, Timeline, Track }
+import ./editor { Editor }
+import ./timeline { Axis, Lane, Timeline }
+import ./toolbar { Toolbar }
 import ./verdict { Turns, Verdict }
 
 pub view Workbench(id: HtmlName, label: Str, puzzles: [Puzzle], edit open: Puzzle) {
@@ -24,19 +28,36 @@ pub view Workbench(id: HtmlName, label: Str, puzzles: [Puzzle], edit open: Puzzl
 }
 
 view Bench(puzzle: Puzzle) {
-  live board = puzzle.starter()
-  live picks = puzzle.rule.picks(@board.intervals)
+  var drag: Drag? = none
+  live board = match @drag {
+    some(moving) if moving.has_moved() => work.board(puzzle).placing(moving.outcome())
+    else => work.board(puzzle)
+  }
 
-  <div class="leaf spread">
-    <Timeline>
-      <Scores puzzle={puzzle} intervals={@board.intervals}/>
-      <Axis/>
-      for interval in @board.intervals {
-        <Track>
-          <Bar interval={interval} tone={if @picks.has(interval) { :rule } else { :idle }}/>
-        </Track>
-      }
-    </Timeline>
+  fn press(event: KeyEvent) {
+    if event.key == "Escape" { @drag = none }
+    if (event.ctrl or event.meta) and event.key.lower_ascii() == "z" and @drag is none {
+      event.prevent_default()
+      if event.shift { work.redo_change(puzzle) } else { work.undo_change(puzzle) }
+    }
+  }
+
+  <div class="leaf spread" on.keydown={press(event)}>
+    <div>
+      <Timeline>
+        <Scores puzzle={puzzle} intervals={@board.intervals}/>
+        <Axis/>
+        // A key or a second finger mustn't save a drag that's only half done.
+        <Editor
+          board={@board}
+          picks={puzzle.rule.picks(@board.intervals)}
+          has_weights={puzzle.has_weights}
+          drag={edit @drag}
+          on.change={if @drag is none { work.set_board(puzzle, value) }}
+        />
+      </Timeline>
+      <Toolbar puzzle={puzzle}/>
+    </div>
     <div class="commentary">
       <p class="pitch">"“{coach.pitch(puzzle)}”"</p>
       <Verdict puzzle={puzzle} intervals={@board.intervals}/>

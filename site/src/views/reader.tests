@@ -1,0 +1,38 @@
+// The things that a reader does and sees, for the page tests.
+import test_tabs { BrowserTab, css }
+
+pub fn open_rule(tab: BrowserTab, title: Str) { tab.click(css("[role=tab]", showing: title)) }
+
+pub fn track(name: Str, bench: Str = "shortcuts") -> Text {
+  css("#{bench} [data-row={name}] .track")
+}
+
+pub fn piece(name: Str, bench: Str = "shortcuts") -> Text {
+  css("#{bench} [data-row={name}] .piece")
+}
+
+pub fn button(section: Str, text: Str) -> Text { css("#{section} button", text: text) }
+pub fn labeled(section: Str, label: Str) -> Text { css("#{section} [aria-label='{label}']") }
+
+pub fn hours(tab: BrowserTab, name: Str, bench: Str = "shortcuts") -> Text {
+  tab.attribute(piece(name, bench), "aria-valuetext") else ""
+}
+
+pub fn x_of(tab: BrowserTab, hour: F64) -> F64 { tab.bounding_box(track("A")).width * hour / 24.0 }
+
+// Starts a drag along a row, and doesn't let go.
+pub fn pull(tab: BrowserTab, name: Str, from: F64, to: F64) {
+  tab.point_at(track(name), x_of(tab, from), 15.0)
+  tab.pointer_down()
+  tab.point_at(track(name), x_of(tab, to), 15.0)
+}
+
+pub fn drag(tab: BrowserTab, name: Str, from: F64, to: F64) {
+  pull(tab, name, from, to)
+  tab.pointer_up()
+}
+
+// B then starts before A, and covers both A and C.
+pub fn break_earliest_start(tab: BrowserTab) {
+  for _ in 0..3 { tab.press_in(piece("B"), "left") }
+}
