@@ -23,6 +23,7 @@ body { background: var(--paper); color: var(--ink) }
 main { max-width: 74rem; margin: 0 auto; padding: 0 clamp(0.75rem, 3vw, 2rem) 4rem }
 h1, h2, h3, p, figure { margin: 0 }
 h1, h2, h3 { font-family: var(--font-heading); letter-spacing: -0.01em }
+s { text-decoration: line-through 2px var(--red-pen) }
 
 .prose { font: 1.2rem/1.5 var(--font-heading); max-width: 44rem }
 .prose + .prose { margin-top: 0.8rem }

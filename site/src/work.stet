@@ -1,12 +1,19 @@
 // The reader's work, and every change that the page can make to it.
+import storage
 import extra/undo { History }
 import ./core/board { Board }
+import ./core/counterexample { Counterexample }
+import ./core/notebook { Notebook }
 import ./core/puzzle { Puzzle }
 
-var boards = Map<Puzzle, Board>()
 var histories = Puzzle.all.map(_ => History<Board>.new())
 
-pub fn board(puzzle: Puzzle) -> Board { @boards.get(puzzle) else puzzle.starter() }
+// When another tab saves, the histories are dropped, so that Undo can't erase its work.
+live notebook = storage.slot("greedy-notebook", Notebook(), on.outside_change: forget_histories())
+
+pub fn board(puzzle: Puzzle) -> Board { @notebook.value.board(puzzle) }
+
+pub fn counterexample(puzzle: Puzzle) -> Counterexample? { @notebook.value.counterexample(puzzle) }
 
 pub fn set_board(puzzle: Puzzle, next: Board) {
   if next == board(puzzle) { return }
@@ -27,4 +34,8 @@ pub fn redo_change(puzzle: Puzzle) {
   if @histories[Int(puzzle)].redo(edit restored) { save_board(puzzle, restored) }
 }
 
-fn save_board(puzzle: Puzzle, next: Board) { @boards[puzzle] = next }
+fn save_board(puzzle: Puzzle, next: Board) { @notebook.change(it => it.write(puzzle, next)) }
+
+fn forget_histories() {
+  for edit history in @histories { history.clear() }
+}

@@ -1,4 +1,5 @@
 // Intervals, and what makes some of them a schedule.
+import json { Json }
 
 pub const day_end = 24
 pub const max_weight = 9
@@ -10,6 +11,7 @@ pub type Id = Int where 0 <= it < max_intervals
 
 // Until weights come into the story, each weight is 1, so that a score is a count.
 pub data Interval { key id: Id, start: Hour, end: Hour, weight: Weight = 1 } where start < end
+pub Interval is Json
 
 pub fn Interval.name(self) -> Text { "{Char(u8('A' + @id))}" }
 

@@ -32,5 +32,8 @@
 
 .workbench :global([role="tabpanel"]) { margin-top: 0.6rem; padding: 0 }
 
+small { color: var(--pencil); font: 0.75rem var(--font-sans) }
+.fallen { color: var(--red-pen); font-weight: 700 }
+
 .commentary { align-content: start; display: grid; gap: 0.9rem }
 .pitch { font: italic 1.2rem/1.35 var(--font-heading) }

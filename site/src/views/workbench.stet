@@ -21,10 +21,20 @@ pub view Workbench(id: HtmlName, label: Str, puzzles: [Puzzle], edit open: Puzzl
       selected={@open}
       on.select={@open = value}
     >
-      view label(puzzle) { {puzzle.title} }
+      view label(puzzle) { <Standing puzzle={puzzle}/> }
     </tabs.Tabs>
     <tabs.Panel id="{id}-tabs"><Bench key={@open} puzzle={@open}/></tabs.Panel>
   </section>
+}
+
+view Standing(puzzle: Puzzle) {
+  if work.counterexample(puzzle) is none {
+    <span>{puzzle.title}</span>
+    <small>"Still standing"</small>
+  } else {
+    <s>{puzzle.title}</s>
+    <small class="fallen">"Broken"</small>
+  }
 }
 
 view Bench(puzzle: Puzzle) {

@@ -1,0 +1,39 @@
+// All that's kept of the reader's work between visits.
+import json { Json }
+import ./board { Board }
+import ./counterexample { Counterexample, accept }
+import ./interval { Interval }
+import ./puzzle { Puzzle }
+
+// Saved text can be edited by hand, so only plain intervals are kept, and they're judged again
+// whenever they're read.
+pub type Notebook {
+  boards: Map<Puzzle, List<Interval>> = Map(),
+  finds: Map<Puzzle, List<Interval>> = Map(),
+}
+
+pub Notebook is Json
+
+pub fn Notebook.new() -> Notebook { Notebook {} }
+
+pub fn Notebook.board(self, puzzle: Puzzle) -> Board {
+  saved_board(@boards, puzzle) else puzzle.starter()
+}
+
+// The latest board that defeated the puzzle's rule.
+pub fn Notebook.counterexample(self, puzzle: Puzzle) -> Counterexample? {
+  claim if result is some(found) { found.rule == puzzle.rule }
+
+  accept(puzzle.rule, (try saved_board(@finds, puzzle)).intervals)
+}
+
+pub fn Notebook.write(edit self, puzzle: Puzzle, board: Board) {
+  @boards[puzzle] = board.intervals
+  if accept(puzzle.rule, board.intervals) is some(found) { @finds[puzzle] = found.intervals }
+}
+
+fn saved_board(saved: Map<Puzzle, List<Interval>>, puzzle: Puzzle) -> Board? {
+  intervals = try saved.get(puzzle)
+  if not puzzle.has_weights and intervals.any(interval => interval.weight != 1) { return none }
+  Board(intervals)
+}

@@ -1,0 +1,47 @@
+import test_tabs { css, open_blank_tab, open_tab }
+import ./views/reader { break_earliest_start, button, hours, piece, pull }
+
+with test_tabs
+
+const standing = "#shortcuts [aria-selected=true] small"
+
+test "a board and its counterexample outlast a reload" {
+  tab = open_tab("/")
+  expect tab.texts(css(standing)) == ["Still standing"]
+  break_earliest_start(tab)
+  tab.reload()
+  expect hours(tab, "B") == "B, 0 to 9"
+  tab.click(button("shortcuts", "Reset"))
+  expect tab.texts(css(standing)) == ["Broken"]
+}
+
+test "a counterexample that a drag only passes through isn't kept" {
+  tab = open_tab("/")
+  pull(tab, "B", 8.0, 5.0)
+  tab.press("escape")
+  tab.pointer_up()
+  expect tab.texts(css(standing)) == ["Still standing"]
+}
+
+test "Undo can't erase what another tab has done" {
+  (one, other) = (open_tab("/"), open_tab("/"))
+  one.press_in(piece("A"), "left")
+  other.press_in(piece("B"), "right")
+  expect hours(one, "B") == "B, 4 to 13" and hours(other, "A") == "A, 0 to 3"
+  expect one.is_disabled(button("shortcuts", "Undo"))
+}
+
+test "saved text that makes no sense gives the starting board" {
+  tab = open_blank_tab()
+  backward = `{"boards":[["earliest_start",[{"id":1,"start":9,"end":2}]]]}`
+  tab.store(:local, "greedy-notebook", each("nonsense", backward))
+  tab.visit("/")
+  expect hours(tab, "B") == "B, 3 to 12"
+}
+
+test "the page still works when nothing can be saved" {
+  tab = open_tab("/")
+  tab.set_storage_full(true)
+  break_earliest_start(tab)
+  expect hours(tab, "B") == "B, 0 to 9" and tab.texts(css(standing)) == ["Broken"]
+}
