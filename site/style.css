@@ -19,7 +19,7 @@
   --idle: light-dark(#e9e4d8, #3a3833);
 }
 
-body { background: var(--paper); color: var(--ink) }
+html, body { background: var(--paper); color: var(--ink) }
 main { max-width: 74rem; margin: 0 auto; padding: 0 clamp(0.75rem, 3vw, 2rem) 4rem }
 h1, h2, h3, p, figure { margin: 0 }
 h1, h2, h3 { font-family: var(--font-heading); letter-spacing: -0.01em }

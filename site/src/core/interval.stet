@@ -42,6 +42,10 @@ pub spec fn is_in_order(picks: [Interval]) -> Bool {
 
 pub fn in_time_order(picks: [Interval]) -> List<Interval> { picks.sorted_by(pick => pick.start) }
 
+pub fn last_end(intervals: [Interval]) -> Hour {
+  intervals.map(interval => interval.end).max() else 0
+}
+
 // Letters these (start, end) pairs from A.
 pub fn lettered(spans: [(Hour, Hour)]) -> List<Interval> {
   List.filled_by(spans.size, id => Interval { id, start: spans[id].0, end: spans[id].1 })

@@ -1,7 +1,7 @@
 // Trims a counterexample to its essentials. Each cut is only a proposal, which is kept if what it
 // leaves is accepted as a counterexample too.
 import ./counterexample { Counterexample, accept }
-import ./interval { Hour, Interval, day_end }
+import ./interval { Hour, Interval, last_end, day_end }
 import ./optimum { best_score }
 
 pub type Cut = remove | squeeze | lighten
@@ -87,7 +87,7 @@ fn remove_several(case: Counterexample) -> Counterexample? {
 }
 
 fn squeeze_an_hour(case: Counterexample) -> Counterexample? {
-  for hour in 0..(case.intervals.map(interval => interval.end).max() else 0) {
+  for hour in 0..last_end(case.intervals) {
     if case.intervals.any(interval => interval.start == hour and interval.length() == 1) {
       continue
     }

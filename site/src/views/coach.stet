@@ -11,3 +11,13 @@ pub table pitch(puzzle: Puzzle) -> Str {
   :heaviest        => "Take the heaviest interval. Weight is what we're counting."
   :best_rate       => "Take the most weight per hour. Every hour should earn its keep."
 }
+
+// What a counterexample teaches.
+pub table moral(puzzle: Puzzle) -> Str {
+  :earliest_start                      => "Starting early says nothing about when the hall is free again."
+  :shortest                            => "A short interval can still lie across two others."
+  :fewest_overlaps                     => "A pile of rivals looks costly, but you could only ever have had one of them."
+  :earliest_finish or :weighted_finish => "Finishing first saves time, but time isn't what scores."
+  :heaviest                            => "A heavy interval can block others that add up to more."
+  :best_rate                           => "A fine rate for a few hours can block a greater total."
+}

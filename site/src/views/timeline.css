@@ -1,4 +1,7 @@
-.timeline { --row: 1.95rem }
+.timeline {
+  --row: 1.95rem;
+  --ruling: linear-gradient(90deg, var(--squares) 1px, transparent 0) 0 0 / calc(100% / var(--hours));
+}
 
 .axis {
   color: var(--pencil);
@@ -11,7 +14,7 @@
 .axis span { left: calc(100% * var(--start) / var(--hours)); position: absolute; translate: -50% }
 
 .track {
-  background: linear-gradient(90deg, var(--squares) 1px, transparent 0) 0 0 / calc(100% / var(--hours));
+  background: var(--ruling);
   box-shadow: 1px 0 var(--squares), 0 1px var(--squares), inset 0 1px var(--squares);
   height: var(--row);
   position: relative;
@@ -37,6 +40,7 @@
 .tone-yours { background: var(--yours); color: var(--sheet) }
 
 .lane { margin-bottom: 0.4rem; position: relative }
+.lane .track { background: var(--paper); border-radius: 0.4rem; box-shadow: none }
 .lane-label { color: var(--pencil); font-size: 0.78rem; font-weight: 600 }
 
 .score {

@@ -1,12 +1,22 @@
+import icons { Icon }
 import ../core/counterexample { accept }
 import ../core/interval { Interval }
 import ../core/optimum { best_score }
 import ../core/puzzle { Puzzle }
+import ../core/trim { Trimming, trim }
+import ./trimmer { Trimmer }
 import ./words
 
-pub view Verdict(puzzle: Puzzle, intervals: [Interval]) {
-  live is_broken = accept(puzzle.rule, intervals) is not none
+pub view Verdict(puzzle: Puzzle, intervals: [Interval], on.next) {
+  var trimming: Trimming? = none
+  live found = accept(puzzle.rule, intervals)
+  live is_broken = @found is not none
   live scored = puzzle.rule.score(intervals)
+
+  fn carry_on() {
+    @trimming = none
+    on.next()
+  }
 
   <div class="verdict" class.broken={@is_broken}>
     <div role="status">
@@ -21,7 +31,15 @@ pub view Verdict(puzzle: Puzzle, intervals: [Interval]) {
         <p>"It scores {@scored}, and nothing scores more. Make it fall short."</p>
       }
     </div>
+    if @found is some(found) {
+      <button class="primary" on.click={@trimming = trim(found)}>
+        <Icon name={icons.scissors}/>"Trim it to its essentials"
+      </button>
+    }
   </div>
+  if @trimming is some(trimming) {
+    <Trimmer puzzle={puzzle} trimming={trimming} on.close={@trimming = none} on.next={carry_on()}/>
+  }
 }
 
 pub view Turns(puzzle: Puzzle, intervals: [Interval]) {

@@ -1,6 +1,8 @@
 // The sentences that the page works out from its data.
 import ../core/greedy { Turn }
 import ../core/interval { Interval }
+import ../core/optimum { best_score }
+import ../core/trim { Trimming }
 
 pub fn describe(interval: Interval, has_weights: Bool) -> Text {
   hours = "{interval.name()}, {interval.start} to {interval.end}"
@@ -18,4 +20,22 @@ pub fn tell_turn(turn: Turn) -> Text {
   tie = if turn.ties.is_empty() { "" } else { " (tied with {listed(turn.ties)})" }
   cost = if turn.discarded.is_empty() { "" } else { ", which rules out {listed(turn.discarded)}" }
   "Takes {turn.pick.name()}{tie}{cost}."
+}
+
+// Says what the latest of this many cuts did.
+pub fn tell_cut(trimming: Trimming, cuts: Int) -> Text {
+  left = trimming.after(cuts).intervals
+  margin = "{trimming.found.rule.score(left)} to {best_score(left)}"
+  if cuts == 0 {
+    return "Here are your {left.size} intervals. The rule loses, {margin}."
+  }
+
+  removed = trimming.after(cuts - 1).intervals.filter(interval => not left.has(interval))
+  cut = match trimming.steps[cuts - 1].cut {
+    :remove => "Take away {listed(removed)}"
+    :squeeze => "Squeeze out the spare hours"
+    :lighten => "Lower the weights"
+  }
+
+  "{cut}, and the rule still loses, {margin}."
 }

@@ -1,4 +1,4 @@
-.workbench { scroll-margin-top: 1rem }
+.workbench { outline: none; scroll-margin-top: 1rem }
 
 .workbench :global([role="tablist"]) {
   border: 0;

@@ -1,19 +1,26 @@
 // A row of rules, and a board on which to break the one that's open.
 import widgets/tabs
-import ../core/interval { Interval }
 import ../core/optimum { best_schedule }
 import ../core/counterexample { accept }
 import ../core/puzzle { Puzzle }
 import ../core/gesture { Drag }
 import ../work
+import ./case_figure { Scores }
 import ./coach
 import ./editor { Editor }
-import ./timeline { Axis, Lane, Timeline }
+import ./timeline { Axis, Timeline }
 import ./toolbar { Toolbar }
 import ./verdict { Turns, Verdict }
 
-pub view Workbench(id: HtmlName, label: Str, puzzles: [Puzzle], edit open: Puzzle) {
-  <section id={id} class="workbench" aria-label={label}>
+// on.finish hears that the reader wants to carry on from the last rule.
+pub view Workbench(id: HtmlName, label: Str, puzzles: [Puzzle], edit open: Puzzle, on.finish) {
+  fn open_next() {
+    next = puzzles.first_where(puzzle => Int(puzzle) > Int(@open)) else return on.finish()
+    @open = next
+    Window.scroll_to(id)
+  }
+
+  <section id={id} class="workbench" tabindex="-1" aria-label={label}>
     <tabs.Tabs
       id="{id}-tabs"
       aria-label={label}
@@ -23,7 +30,9 @@ pub view Workbench(id: HtmlName, label: Str, puzzles: [Puzzle], edit open: Puzzl
     >
       view label(puzzle) { <Standing puzzle={puzzle}/> }
     </tabs.Tabs>
-    <tabs.Panel id="{id}-tabs"><Bench key={@open} puzzle={@open}/></tabs.Panel>
+    <tabs.Panel id="{id}-tabs">
+      <Bench key={@open} puzzle={@open} on.next={open_next()}/>
+    </tabs.Panel>
   </section>
 }
 
@@ -37,7 +46,7 @@ view Standing(puzzle: Puzzle) {
   }
 }
 
-view Bench(puzzle: Puzzle) {
+view Bench(puzzle: Puzzle, on.next) {
   var drag: Drag? = none
   live board = match @drag {
     some(moving) if moving.has_moved() => work.board(puzzle).placing(moving.outcome())
@@ -70,18 +79,8 @@ view Bench(puzzle: Puzzle) {
     </div>
     <div class="commentary">
       <p class="pitch">"“{coach.pitch(puzzle)}”"</p>
-      <Verdict puzzle={puzzle} intervals={@board.intervals}/>
+      <Verdict puzzle={puzzle} intervals={@board.intervals} on.next={on.next()}/>
       <Turns puzzle={puzzle} intervals={@board.intervals}/>
     </div>
   </div>
-}
-
-view Scores(puzzle: Puzzle, intervals: [Interval]) {
-  live picks = puzzle.rule.picks(intervals)
-
-  // While the rule holds, its own picks are a best schedule, so the lanes only differ if it fails.
-  live best = if accept(puzzle.rule, intervals) is none { @picks } else { best_schedule(intervals) }
-
-  <Lane label="The rule takes" picks={@picks} tone={:rule} has_weights={puzzle.has_weights}/>
-  <Lane label="The best possible" picks={@best} tone={:best} has_weights={puzzle.has_weights}/>
 }

@@ -1,0 +1,75 @@
+// Plays the trimming of a counterexample, one cut at a time.
+import icons { Icon }
+import widgets/dialog
+import ../core/board { Board }
+import ../core/interval { day_end, last_end }
+import ../core/puzzle { Puzzle }
+import ../core/trim { Trimming }
+import ../work
+import ./case_figure { CaseFigure }
+import ./coach
+import ./words
+
+const pause = 1300ms
+
+pub view Trimmer(puzzle: Puzzle, trimming: Trimming, on.close, on.next) {
+  var cuts = 0
+  var is_playing = true
+  live case = trimming.after(@cuts)
+  live is_done = @cuts == trimming.steps.size
+
+  // The figure zooms in once the spare hours have gone.
+  live is_squeezed = trimming.steps[..@cuts].any(step => step.cut == :squeeze)
+  live hours = if @is_squeezed or @is_done { last_end(@case.intervals) } else { day_end }
+
+  task play {
+    run while @is_playing
+
+    while not @is_done {
+      await sleep(pause)
+      @cuts += 1
+    }
+  }
+
+  fn scrub(cuts_made: Int) {
+    @is_playing = false
+    @cuts = cuts_made
+  }
+
+  fn put_on_board() {
+    work.set_board(puzzle, Board(trimming.essentials().intervals))
+    on.close()
+  }
+
+  <dialog.Dialog class="trimmer" aria-label="Trimming your counterexample" on.close={on.close()}>
+    <div class="top">
+      <h2><s>{puzzle.title}</s></h2>
+      <button class="ghost icon" aria-label="Close" on.click={on.close()}>
+        <Icon name={icons.x}/>
+      </button>
+    </div>
+    <CaseFigure puzzle={puzzle} case={@case} original={trimming.found.intervals} hours={@hours}/>
+    <div class="caption" role="status">
+      <p>{words.tell_cut(trimming, @cuts)}</p>
+      if @is_done {
+        <p class="moral">"No interval can be spared. {coach.moral(puzzle)}"</p>
+      }
+    </div>
+    <div class="bottom">
+      if not trimming.steps.is_empty() {
+        <input
+          type="range"
+          aria-label="Cuts made"
+          min="0"
+          max={trimming.steps.size}
+          value={@cuts}
+          on.input={scrub(value)}
+        />
+      }
+      <button on.click={put_on_board()}>"Put it on my board"</button>
+      <button class="primary" on.click={on.next()}>
+        "Carry on" <Icon name={icons.arrow_right}/>
+      </button>
+    </div>
+  </dialog.Dialog>
+}

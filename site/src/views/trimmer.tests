@@ -1,0 +1,61 @@
+import test_tabs { BrowserTab, css, open_tab, wait }
+import ./reader { break_earliest_start, button, hours, labeled }
+
+with test_tabs
+
+fn start_trimming() -> BrowserTab {
+  tab = open_tab("/")
+  break_earliest_start(tab)
+  tab.click("Trim it to its essentials")
+  tab
+}
+
+fn caption(tab: BrowserTab) -> Text { tab.texts(css("dialog .caption p"))[0] }
+
+test "the trimming plays by itself, and the rule loses at every cut" {
+  tab = start_trimming()
+  for expected in [
+    "Here are your 6 intervals. The rule loses, 3 to 4.",
+    "Take away D, and the rule still loses, 3 to 4.",
+    "Take away E, and the rule still loses, 2 to 3.",
+    "Take away F, and the rule still loses, 1 to 2.",
+  ] {
+    expect caption(tab) == expected and tab.count(css("dialog .moral")) == 0
+    wait(pause)
+  }
+
+  expect caption(tab) == "Squeeze out the spare hours, and the rule still loses, 1 to 2."
+  expect tab.texts(css("dialog .kept")) == ["A", "B", "C"] and tab.count(css("dialog .moral")) == 1
+  expect tab.texts(css("dialog .score")) == ["1", "2"]
+  expect tab.texts(css("dialog .axis span")) == ["0", "1", "2", "3"]
+  expect tab.attribute(css("dialog .rows .tone-rule"), "aria-label") == "B, 0 to 3"
+}
+
+test "the slider stops the playing, and closing starts it over" {
+  tab = start_trimming()
+  tab.type("Cuts made", "2")
+  wait(10s)
+  expect tab.texts(css("dialog .kept")) == ["A", "B", "C", "F"]
+  tab.press("escape")
+  expect hours(tab, "E") == "E, 14 to 19"
+  tab.click("Trim it to its essentials")
+  expect tab.count(css("dialog .kept")) == 6
+}
+
+test "the essentials go on the board even before they've been shown, and that can be undone" {
+  tab = start_trimming()
+  tab.click("Put it on my board")
+  expect hours(tab, "B") == "B, 0 to 3" and tab.count(css("#shortcuts .piece")) == 3
+  tab.click("Trim it to its essentials")
+  expect tab.has_text(css("dialog"), "No interval can be spared.")
+  tab.click("Close")
+  tab.click(button("shortcuts", "Undo"))
+  expect hours(tab, "B") == "B, 0 to 9"
+}
+
+test "carrying on opens the next rule, which has nothing to trim yet" {
+  tab = start_trimming()
+  tab.click("Carry on")
+  expect tab.has_text(css("#shortcuts [aria-selected=true]"), "Shortest first")
+  expect tab.count(css("dialog")) == 0 and not tab.is_visible("Trim it to its essentials")
+}
