@@ -21,3 +21,21 @@ pub table moral(puzzle: Puzzle) -> Str {
   :heaviest                            => "A heavy interval can block others that add up to more."
   :best_rate                           => "A fine rate for a few hours can block a greater total."
 }
+
+// Each hint gives away more than the one before.
+pub table hints(puzzle: Puzzle) -> List<Text> {
+  :earliest_start  => ["The rule never looks at where an interval ends.", "Let a long interval start first, and cover two short ones."]
+  :shortest        => ["A short interval can do harm if it's in just the wrong place.", "Lay it across the gap between two longer ones."]
+  :fewest_overlaps => [
+    "This is the hard one. Start from four intervals in a row, with a bridge over each gap.",
+    "If the rule takes the middle bridge, it can only get three. So make everything else look worse.",
+    "Pile two more copies on each of the outer bridges.",
+  ]
+  :earliest_finish => [
+    "Try the shapes that broke the other rules. What goes differently?",
+    "Can the first to finish ever overlap two intervals that don't overlap each other?",
+  ]
+  :weighted_finish => ["The rule only looks at weights to settle a tie.", "Find an interval that it throws away, and make that one heavy."]
+  :heaviest        => ["Two light intervals can outweigh a heavy one.", "Make the heaviest block two that are each almost as heavy."]
+  :best_rate       => ["A high rate isn't worth much if it doesn't last.", "Let a short interval clip a long one with a lower rate but more weight."]
+}

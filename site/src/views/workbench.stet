@@ -8,6 +8,7 @@ import ../work
 import ./case_figure { Scores }
 import ./coach
 import ./editor { Editor }
+import ./hints { Hints }
 import ./timeline { Axis, Timeline }
 import ./toolbar { Toolbar }
 import ./verdict { Turns, Verdict }
@@ -80,6 +81,7 @@ view Bench(puzzle: Puzzle, on.next) {
     <div class="commentary">
       <p class="pitch">"“{coach.pitch(puzzle)}”"</p>
       <Verdict puzzle={puzzle} intervals={@board.intervals} on.next={on.next()}/>
+      <Hints puzzle={puzzle} on.next={on.next()}/>
       <Turns puzzle={puzzle} intervals={@board.intervals}/>
     </div>
   </div>
