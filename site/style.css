@@ -26,7 +26,6 @@ h1, h2, h3 { font-family: var(--font-heading); letter-spacing: -0.01em }
 s { text-decoration: line-through 2px var(--red-pen) }
 
 .prose { font: 1.2rem/1.5 var(--font-heading); max-width: 44rem }
-.prose + .prose { margin-top: 0.8rem }
 .note { color: var(--pencil); font-size: 0.85rem }
 
 .kicker {
