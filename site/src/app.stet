@@ -1,8 +1,14 @@
 import ./core/puzzle { Puzzle, unweighted_puzzles }
 import ./views/judge { Judge }
+import ./views/picker { Picker }
 import ./views/workbench { Workbench }
 
 var shortcut = Puzzle.earliest_start
+
+fn open_shortcut(puzzle: Puzzle) {
+  @shortcut = puzzle
+  Window.scroll_to("shortcuts")
+}
 
 view Page() {
   <main>
@@ -15,6 +21,7 @@ view Page() {
       on.finish={Window.scroll_to("testing")}
     />
     <Testing/>
+    <Choosing/>
   </main>
 }
 
@@ -41,18 +48,22 @@ view Chapter(id: HtmlName, kicker: Str, title: Str, children: view()) {
 }
 
 view Testing() {
-  fn open(puzzle: Puzzle) {
-    @shortcut = puzzle
-    Window.scroll_to("shortcuts")
-  }
-
   <Chapter id="testing" kicker="Evidence" title="Passing tests proves nothing">
     <p class="prose">
       "If you can't break a rule, let the machine try. Each square is a random board of twelve intervals, and turns red if the rule falls short there."
     </p>
-    <Judge on.open={open(value)}/>
+    <Judge on.open={open_shortcut(value)}/>
     <p class="prose">
       "Fewest overlaps first passes over 99.8% of these, and it's wrong. Earliest finish first might just be wrong more rarely. To trust it, we need an argument that covers every board."
     </p>
+  </Chapter>
+}
+
+view Choosing() {
+  <Chapter id="choosing" kicker="Your turn" title="Find a best answer of your own">
+    <p class="prose">
+      "This is your board for earliest finish first. Forget the rule, and fit in as many intervals as you can by eye. The stranger your answer, the more the proof will have to do."
+    </p>
+    <Picker on.redraw={open_shortcut(:earliest_finish)} on.next={Window.scroll_to("proof")}/>
   </Chapter>
 }

@@ -3,6 +3,7 @@ import storage
 import extra/undo { History }
 import ./core/board { Board }
 import ./core/counterexample { Counterexample }
+import ./core/interval { Id }
 import ./core/notebook { Notebook }
 import ./core/puzzle { Puzzle }
 
@@ -10,6 +11,10 @@ var histories = Puzzle.all.map(_ => History<Board>.new())
 
 // When another tab saves, the histories are dropped, so that Undo can't erase its work.
 live notebook = storage.slot("greedy-notebook", Notebook(), on.outside_change: forget_histories())
+
+pub live answer = @notebook.value.answer()
+
+pub fn set_picks(ids: [Id]) { @notebook.change(it => it.picks = ids) }
 
 pub fn board(puzzle: Puzzle) -> Board { @notebook.value.board(puzzle) }
 

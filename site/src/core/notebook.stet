@@ -1,8 +1,9 @@
 // All that's kept of the reader's work between visits.
 import json { Json }
+import ./answer { Answer }
 import ./board { Board }
 import ./counterexample { Counterexample, accept }
-import ./interval { Interval }
+import ./interval { Id, Interval }
 import ./puzzle { Puzzle }
 
 // Saved text can be edited by hand, so only plain intervals are kept, and they're judged again
@@ -10,6 +11,7 @@ import ./puzzle { Puzzle }
 pub type Notebook {
   boards: Map<Puzzle, List<Interval>> = Map(),
   finds: Map<Puzzle, List<Interval>> = Map(),
+  pub picks: List<Id> = [],
 }
 
 pub Notebook is Json
@@ -27,9 +29,13 @@ pub fn Notebook.counterexample(self, puzzle: Puzzle) -> Counterexample? {
   accept(puzzle.rule, (try saved_board(@finds, puzzle)).intervals)
 }
 
+// The reader's choice, on the board where they tried to break earliest finish first.
+pub fn Notebook.answer(self) -> Answer { Answer(@board(:earliest_finish).intervals, @picks) }
+
 pub fn Notebook.write(edit self, puzzle: Puzzle, board: Board) {
   @boards[puzzle] = board.intervals
   if accept(puzzle.rule, board.intervals) is some(found) { @finds[puzzle] = found.intervals }
+  @picks = @answer().picks.map(pick => pick.id)
 }
 
 fn saved_board(saved: Map<Puzzle, List<Interval>>, puzzle: Puzzle) -> Board? {

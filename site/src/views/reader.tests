@@ -36,3 +36,7 @@ pub fn drag(tab: BrowserTab, name: Str, from: F64, to: F64) {
 pub fn break_earliest_start(tab: BrowserTab) {
   for _ in 0..3 { tab.press_in(piece("B"), "left") }
 }
+
+pub fn pick(tab: BrowserTab, names: Str) {
+  for name in names.chars { tab.click(css(".choice[aria-label^='Pick {name}']")) }
+}
