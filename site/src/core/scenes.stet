@@ -1,0 +1,48 @@
+// The proof as a run of scenes, and where scrolling has got to in them.
+import ./exchange { Exchange }
+
+// A number is the position of the piece that the scene is about.
+pub type Scene = opening | agree(Int) | compare(Int) | swap(Int) | conclusion
+
+pub fn scenes_of(exchange: Exchange) -> List<Scene> {
+  var scenes: List<Scene> = [:opening]
+  for at, yours in exchange.yours {
+    if yours == exchange.greedy[at] {
+      scenes.push(:agree(at))
+    } else {
+      scenes += [:compare(at), :swap(at)]
+    }
+  }
+
+  scenes + [:conclusion]
+}
+
+// How many of the reader's pieces have been settled by this scene.
+pub fn Scene.settled(self, exchange: Exchange) -> Int {
+  match self {
+    :opening => 0
+    :compare(at) => at
+    :agree(at) | :swap(at) => at + 1
+    :conclusion => exchange.yours.size
+  }
+}
+
+// A swap slides two pieces down by one lane. The scene changes when they're halfway, so `slide`
+// runs from 0 to 0.5 as a comparison ends, and from -0.5 to 0 as its swap begins.
+pub data Frame { index: Int, scene: Scene, slide: F64 }
+
+// Pieces stay still this close to a scene, so that a reader needn't stop at just the right pixel.
+const rest = 0.25
+
+// `position` is how far the page has been scrolled, counted in scenes.
+pub fn frame_at(scenes: [Scene], position: F64) -> Frame {
+  index = position.round().to_int_clamped(0, scenes.size - 1)
+  past = position - F64(index)
+  beyond_rest = match scenes[index] {
+    :compare(_) => max(past - rest, 0.0)
+    :swap(_) => min(past + rest, 0.0)
+    else => 0.0
+  }
+
+  Frame { index, scene: scenes[index], slide: beyond_rest / (1.0 - 2.0 * rest) }
+}
