@@ -60,6 +60,8 @@ s { text-decoration: line-through 2px var(--red-pen) }
   width: calc(100% * (var(--end) - var(--start)) / var(--hours) - 1px);
 }
 
+@media (prefers-reduced-motion: no-preference) { html { scroll-behavior: smooth } }
+
 @media (prefers-reduced-motion: reduce) {
   * { animation: none !important; transition: none !important }
 }

@@ -1,6 +1,7 @@
 import ./core/puzzle { Puzzle, unweighted_puzzles }
 import ./views/judge { Judge }
 import ./views/picker { Picker }
+import ./views/proof { Proof }
 import ./views/workbench { Workbench }
 
 var shortcut = Puzzle.earliest_start
@@ -22,6 +23,7 @@ view Page() {
     />
     <Testing/>
     <Choosing/>
+    <Chapter id="proof" kicker="The proof" title="Swap it, piece by piece"><Proof/></Chapter>
   </main>
 }
 

@@ -3,7 +3,6 @@ import ../core/interval { Interval }
 import ../core/optimum { best_schedule }
 import ../core/puzzle { Puzzle }
 import ./timeline { Axis, Bar, Lane, Timeline, Track }
-import ./words
 
 pub view Scores(puzzle: Puzzle, intervals: [Interval]) {
   live picks = puzzle.rule.picks(intervals)
@@ -32,8 +31,6 @@ pub view CaseFigure(puzzle: Puzzle, case: Counterexample, original: [Interval], 
               interval={shown}
               tone={if @picks.has(shown) { :rule } else { :idle }}
               has_weights={puzzle.has_weights}
-              role="img"
-              aria-label={words.describe(shown, puzzle.has_weights)}
             />
           </Track>
         </div>

@@ -1,5 +1,5 @@
 .commentary { align-content: start; display: grid; gap: 0.5rem }
 .prose { min-height: 5.6rem }
-.blocked { opacity: 0.4 }
+.blocked { opacity: 0.55 }
 .choice { background: none; border-radius: 0.35rem; cursor: pointer; height: auto; min-height: 0 }
 .choice:hover { box-shadow: 0 0 0 2px var(--yours) }

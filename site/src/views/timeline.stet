@@ -25,6 +25,8 @@ pub view Bar(interval: Interval, tone: Tone, has_weights: Bool = false, ...div) 
     class="bar span tone-{tone.name}"
     style.--start={interval.start}
     style.--end={interval.end}
+    role="img"
+    aria-label={words.describe(interval, has_weights)}
     ...
   >
     <b>{interval.name()}</b>
@@ -34,19 +36,17 @@ pub view Bar(interval: Interval, tone: Tone, has_weights: Bool = false, ...div) 
 
 // A schedule on a single line, with its score.
 pub view Lane(label: Str, picks: [Interval], tone: Tone, has_weights: Bool = false) {
+  <LaneFrame label={label} tone={tone} total={score(picks)}>
+    for pick in in_time_order(picks) {
+      <Bar interval={pick} tone={tone} has_weights={has_weights}/>
+    }
+  </LaneFrame>
+}
+
+pub view LaneFrame(label: Str, tone: Tone, total: Int?, children: view()) {
   <div class="lane lane-{tone.name}" role="group" aria-label={label}>
     <span class="lane-label">{label}</span>
-    <Track>
-      for pick in in_time_order(picks) {
-        <Bar
-          interval={pick}
-          tone={tone}
-          has_weights={has_weights}
-          role="img"
-          aria-label={words.describe(pick, has_weights)}
-        />
-      }
-    </Track>
-    <span class="score">"{score(picks)}"</span>
+    <Track>children()</Track>
+    if total is some(points) { <span class="score">"{points}"</span> }
   </div>
 }

@@ -1,0 +1,63 @@
+import test_tabs { BrowserTab, css, open_tab, wait }
+import ./reader { button, open_rule, pick }
+
+with test_tabs
+
+fn lane(tab: BrowserTab, tone: Str) -> Text { tab.texts(css(".stage .lane-{tone} .bar")).join("") }
+
+test "the steps swap the reader's own answer into the greedy one, and back" {
+  tab = open_tab("/")
+  pick(tab, "ADGJ")
+  for expected in ["ADGJ", "ADGJ", "ACGJ", "ACGJ", "ACFJ", "ACFJ", "ACFH", "ACFH"] {
+    tab.click("Next step")
+    wait(1s)
+    expect lane(tab, "yours") == expected and lane(tab, "rule") == "ACFH"
+    expect tab.texts(css(".stage .score")) == ["4", "4"]
+  }
+
+  expect lane(tab, "idle") == "DGJ"
+    and tab.is_visible("Step 9 of 9")
+    and tab.is_disabled("Next step")
+  for _ in 0..2 {
+    tab.click("Previous step")
+    wait(1s)
+  }
+
+  expect lane(tab, "yours") == "ACFJ" and tab.is_visible("The rule's H ends no later than your J.")
+}
+
+test "wherever scrolling stops, the stage is in view, and shows four pieces that don't overlap" {
+  set_time_limit(120s)
+  (width, height) = each((1280, 800), (375, 620), (740, 360))
+  tab = open_tab("/")
+  tab.resize(width, height)
+  tab.click("Next step")
+  var seen = Set<Text>()
+  for _ in 0..20 {
+    wait(200ms)
+    seen.add(lane(tab, "yours"))
+    boxes = tab.bounding_boxes(css(".stage .lane-yours .bar"))
+    expect boxes.size == 4
+    for at in 1..4 { expect boxes[at - 1].x + boxes[at - 1].width <= boxes[at].x }
+    stage = tab.bounding_box(css(".stage"))
+    expect stage.y >= 0.0 and stage.y + stage.height <= F64(height)
+    tab.scroll_by(css(".stage"), 0.0, F64(height) * 0.17)
+  }
+
+  expect seen == Set.of(["BDGJ", "ADGJ", "ACGJ", "ACFJ", "ACFH"])
+}
+
+test "an answer is borrowed until the reader's is a best one" {
+  tab = open_tab("/")
+  pick(tab, "ADG")
+  expect lane(tab, "yours") == "BDGJ" and tab.is_visible("Your borrowed answer")
+  pick(tab, "J")
+  expect lane(tab, "yours") == "ADGJ" and not tab.is_visible("Your borrowed answer")
+}
+
+test "an empty board has no stage" {
+  tab = open_tab("/")
+  open_rule(tab, "Earliest finish first")
+  tab.click(button("shortcuts", "Clear"))
+  expect tab.count(css(".stage")) == 0 and tab.has_text(css("#proof"), "nothing to swap")
+}
