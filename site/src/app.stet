@@ -1,10 +1,11 @@
-import ./core/puzzle { Puzzle, unweighted_puzzles }
+import ./core/puzzle { Puzzle, unweighted_puzzles, weighted_puzzles }
 import ./views/judge { Judge }
 import ./views/picker { Picker }
 import ./views/proof { Proof }
 import ./views/workbench { Workbench }
 
 var shortcut = Puzzle.earliest_start
+var weighted = Puzzle.weighted_finish
 
 fn open_shortcut(puzzle: Puzzle) {
   @shortcut = puzzle
@@ -24,6 +25,7 @@ view Page() {
     <Testing/>
     <Choosing/>
     <Chapter id="proof" kicker="The proof" title="Swap it, piece by piece"><Proof/></Chapter>
+    <Weights/>
   </main>
 }
 
@@ -67,5 +69,22 @@ view Choosing() {
       "This is your board for earliest finish first. Forget the rule, and fit in as many intervals as you can by eye. The stranger your answer, the more the proof will have to do."
     </p>
     <Picker on.redraw={open_shortcut(:earliest_finish)} on.next={Window.scroll_to("proof")}/>
+  </Chapter>
+}
+
+view Weights() {
+  <Chapter id="twist" kicker="The twist" title="Now some bookings pay more">
+    <p class="prose">
+      "Give each interval a weight, and go for the greatest total. Our swaps kept the "
+      <em>"number"</em>
+      " of intervals, but nothing stopped one from trading a heavy piece for a light one. Press + beside an interval, and break the rule that you just proved. Then try the two obvious repairs."
+    </p>
+    <Workbench
+      id="weights"
+      label="Rules for weights"
+      puzzles={weighted_puzzles}
+      open={edit @weighted}
+      on.finish={Window.scroll_to("remedy")}
+    />
   </Chapter>
 }

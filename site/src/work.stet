@@ -18,6 +18,8 @@ pub fn set_picks(ids: [Id]) { @notebook.change(it => it.picks = ids) }
 
 pub fn board(puzzle: Puzzle) -> Board { @notebook.value.board(puzzle) }
 
+pub fn starter(puzzle: Puzzle) -> Board { @notebook.value.starter(puzzle) }
+
 pub fn counterexample(puzzle: Puzzle) -> Counterexample? { @notebook.value.counterexample(puzzle) }
 
 pub fn set_board(puzzle: Puzzle, next: Board) {

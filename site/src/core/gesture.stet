@@ -1,5 +1,5 @@
-// What a drag or an arrow key does to an interval.
-import ./interval { Id, Interval, day_end }
+// What a drag or a key does to an interval.
+import ./interval { Id, Interval, day_end, max_weight }
 
 const usual_length = 3
 
@@ -36,6 +36,10 @@ pub fn shifted(interval: Interval, hours: Int) -> Interval {
 
 pub fn stretched(interval: Interval, hours: Int) -> Interval {
   Interval { ..interval, end: (interval.end + hours).clamp(interval.start + 1, day_end) }
+}
+
+pub fn reweighted(interval: Interval, change: Int) -> Interval {
+  Interval { ..interval, weight: (interval.weight + change).clamp(1, max_weight) }
 }
 
 // What a click at this hour adds to an empty row.

@@ -19,7 +19,13 @@ pub Notebook is Json
 pub fn Notebook.new() -> Notebook { Notebook {} }
 
 pub fn Notebook.board(self, puzzle: Puzzle) -> Board {
-  saved_board(@boards, puzzle) else puzzle.starter()
+  saved_board(@boards, puzzle) else @starter(puzzle)
+}
+
+// Weights are first added to the very board that the proof was about.
+pub fn Notebook.starter(self, puzzle: Puzzle) -> Board {
+  proved = if puzzle is :weighted_finish { saved_board(@boards, :earliest_finish) } else { none }
+  proved else puzzle.starter()
 }
 
 // The latest board that defeated the puzzle's rule.

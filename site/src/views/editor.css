@@ -52,3 +52,6 @@
 }
 
 .row-controls button:hover { background: var(--idle); color: var(--ink) }
+.row-controls button:disabled { opacity: 0.3 }
+
+.weigher { align-items: center; background: var(--paper); border-radius: 0.3rem; display: flex }

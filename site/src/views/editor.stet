@@ -1,8 +1,8 @@
 // The rows in which intervals are drawn, dragged and stretched.
 import icons { Icon }
 import ../core/board { Board }
-import ../core/gesture { Drag, Grip, new_interval, shifted, stretched }
-import ../core/interval { Id, Interval, day_end, max_intervals }
+import ../core/gesture { Drag, Grip, new_interval, reweighted, shifted, stretched }
+import ../core/interval { Id, Interval, day_end, max_intervals, max_weight }
 import ./timeline { Bar, Track }
 import ./words
 
@@ -78,6 +78,8 @@ view Row(
         on.place(if event.shift { stretched(focused, -1) } else { shifted(focused, -1) })
       "ArrowRight" =>
         on.place(if event.shift { stretched(focused, 1) } else { shifted(focused, 1) })
+      "ArrowUp" if has_weights => on.place(reweighted(focused, 1))
+      "ArrowDown" if has_weights => on.place(reweighted(focused, -1))
       "Delete" | "Backspace" => on.remove()
       else => return
     }
@@ -122,6 +124,9 @@ view Row(
       }
     </Track>
     <div class="row-controls">
+      if has_weights and interval is some(shown) {
+        <Weigher interval={shown} on.change={on.place(value)}/>
+      }
       <button
         class="plain"
         aria-label="{if interval is none { "Add" } else { "Remove" }} {@spare.name()}"
@@ -130,5 +135,27 @@ view Row(
         <Icon name={if interval is none { icons.plus } else { icons.x }}/>
       </button>
     </div>
+  </div>
+}
+
+view Weigher(interval: Interval, on.change: Interval) {
+  <div class="weigher">
+    <button
+      class="plain"
+      aria-label="Make {interval.name()} lighter"
+      disabled={interval.weight == 1}
+      on.click={on.change(reweighted(interval, -1))}
+    >
+      <Icon name={icons.minus}/>
+    </button>
+    <b>"{interval.weight}"</b>
+    <button
+      class="plain"
+      aria-label="Make {interval.name()} heavier"
+      disabled={interval.weight == max_weight}
+      on.click={on.change(reweighted(interval, 1))}
+    >
+      <Icon name={icons.plus}/>
+    </button>
   </div>
 }

@@ -24,8 +24,8 @@ pub view Toolbar(puzzle: Puzzle) {
       </button>
       <button
         class="ghost small"
-        disabled={@board == puzzle.starter()}
-        on.click={work.set_board(puzzle, puzzle.starter())}
+        disabled={@board == work.starter(puzzle)}
+        on.click={work.set_board(puzzle, work.starter(puzzle))}
       >
         <Icon name={icons.rotate_ccw}/>"Reset"
       </button>

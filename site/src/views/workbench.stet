@@ -62,7 +62,7 @@ view Bench(puzzle: Puzzle, on.next) {
     }
   }
 
-  <div class="leaf spread" on.keydown={press(event)}>
+  <div class="leaf spread" class.weighted={puzzle.has_weights} on.keydown={press(event)}>
     <div>
       <Timeline>
         <Scores puzzle={puzzle} intervals={@board.intervals}/>
