@@ -2,7 +2,9 @@ import ./core/puzzle { Puzzle, unweighted_puzzles, weighted_puzzles }
 import ./views/judge { Judge }
 import ./views/picker { Picker }
 import ./views/proof { Proof }
+import ./views/staircase { Staircase }
 import ./views/workbench { Workbench }
+import ./work
 
 var shortcut = Puzzle.earliest_start
 var weighted = Puzzle.weighted_finish
@@ -26,6 +28,7 @@ view Page() {
     <Choosing/>
     <Chapter id="proof" kicker="The proof" title="Swap it, piece by piece"><Proof/></Chapter>
     <Weights/>
+    <Remedy/>
   </main>
 }
 
@@ -86,5 +89,14 @@ view Weights() {
       open={edit @weighted}
       on.finish={Window.scroll_to("remedy")}
     />
+  </Chapter>
+}
+
+view Remedy() {
+  <Chapter id="remedy" kicker="What works instead" title="If no choice is safe, try them all">
+    <p class="prose">
+      "Let best(t) be the most that you can score by hour t. Either you wait through the last hour, or some interval ends at t and adds its weight to the best from before it started. Take whichever is greatest. That's dynamic programming, and it's how this page has known the optimum all along. Slide through the hours of the board above."
+    </p>
+    <Staircase key={@weighted} intervals={work.board(@weighted).intervals}/>
   </Chapter>
 }

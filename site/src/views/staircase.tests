@@ -1,0 +1,20 @@
+import test_tabs { css, open_tab }
+import ./reader { button, open_rule }
+
+test "the stairs give the best score by each hour, and the choice behind it" with test_tabs {
+  tab = open_tab("/")
+  open_rule(tab, "Heaviest first")
+  expect tab.texts(css(".stair")).join(" ")
+    == "0 0 0 0 0 2 2 2 2 2 2 8 8 8 8 8 8 8 8 13 13 13 13 13 13"
+  expect tab.texts(css(".options .winner")) == ["End with D: best(14) + 5 = 13"]
+
+  tab.type("Hour", "14")
+  expect tab.texts(css(".options > *"))
+    == ["best(14) = 8", "Wait: best(13) = 8", "End with C: best(9) + 3 = 5"]
+  expect tab.texts(css(".options .winner")) == ["Wait: best(13) = 8"]
+  expect tab.texts(css(".staircase .bar")) == ["B 8"]
+
+  tab.click(button("weights", "Clear"))
+  tab.type("Hour", "0")
+  expect tab.texts(css(".options > *")) == ["best(0) = 0", "Nothing is over when the day begins."]
+}
