@@ -1,4 +1,6 @@
+import widgets/toasts
 import ./core/puzzle { Puzzle, unweighted_puzzles, weighted_puzzles }
+import ./views/gallery { Gallery }
 import ./views/judge { Judge }
 import ./views/picker { Picker }
 import ./views/proof { Proof }
@@ -9,9 +11,9 @@ import ./work
 var shortcut = Puzzle.earliest_start
 var weighted = Puzzle.weighted_finish
 
-fn open_shortcut(puzzle: Puzzle) {
-  @shortcut = puzzle
-  Window.scroll_to("shortcuts")
+fn open_puzzle(puzzle: Puzzle) {
+  if puzzle.has_weights { @weighted = puzzle } else { @shortcut = puzzle }
+  Window.scroll_to(if puzzle.has_weights { "weights" } else { "shortcuts" })
 }
 
 view Page() {
@@ -29,6 +31,10 @@ view Page() {
     <Chapter id="proof" kicker="The proof" title="Swap it, piece by piece"><Proof/></Chapter>
     <Weights/>
     <Remedy/>
+    <Chapter id="notebook" kicker="To take away" title="Your notebook">
+      <Gallery on.open={open_puzzle(value)}/>
+    </Chapter>
+    <toasts.ToastList/>
   </main>
 }
 
@@ -59,7 +65,7 @@ view Testing() {
     <p class="prose">
       "If you can't break a rule, let the machine try. Each square is a random board of twelve intervals, and turns red if the rule falls short there."
     </p>
-    <Judge on.open={open_shortcut(value)}/>
+    <Judge on.open={open_puzzle(value)}/>
     <p class="prose">
       "Fewest overlaps first passes over 99.8% of these, and it's wrong. Earliest finish first might just be wrong more rarely. To trust it, we need an argument that covers every board."
     </p>
@@ -71,7 +77,7 @@ view Choosing() {
     <p class="prose">
       "This is your board for earliest finish first. Forget the rule, and fit in as many intervals as you can by eye. The stranger your answer, the more the proof will have to do."
     </p>
-    <Picker on.redraw={open_shortcut(:earliest_finish)} on.next={Window.scroll_to("proof")}/>
+    <Picker on.redraw={open_puzzle(:earliest_finish)} on.next={Window.scroll_to("proof")}/>
   </Chapter>
 }
 

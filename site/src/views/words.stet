@@ -39,3 +39,14 @@ pub fn tell_cut(trimming: Trimming, cuts: Int) -> Text {
 
   "{cut}, and the rule still loses, {margin}."
 }
+
+// The usual form of an olympiad's input: a count, and then a line for each interval.
+pub fn as_test_input(intervals: [Interval], has_weights: Bool) -> Text {
+  var input = "{intervals.size}\n"
+  for interval in intervals {
+    weight = if has_weights { " {interval.weight}" } else { "" }
+    input.add("{interval.start} {interval.end}{weight}\n")
+  }
+
+  input
+}

@@ -1,0 +1,14 @@
+.gallery { display: grid; gap: 1rem; grid-template-columns: repeat(auto-fit, minmax(min(19rem, 100%), 1fr)) }
+.exhibit { display: flex; flex-direction: column; gap: 0.6rem }
+.exhibit :global(.timeline) { --row: 1.6rem }
+.leaf button { align-self: start; margin-top: auto }
+h3 { font-size: 1.2rem }
+.moral { color: var(--red-pen); font: italic 1.05rem/1.3 var(--font-heading) }
+
+.missing {
+  align-items: center;
+  border: 2px dashed var(--edge);
+  border-radius: 0.6rem;
+  justify-content: center;
+  padding: 1.5rem 1rem;
+}
