@@ -73,7 +73,7 @@ pub spec fn always_finishes_first(picks: [Interval], intervals: [Interval]) -> B
   }
 }
 
-// One pick, explained. `ties` has those of the discarded intervals that the rule liked as much.
+// One pick, explained. `ties` has the other intervals that the rule liked just as much.
 pub data Turn { pick: Interval, discarded: List<Interval>, ties: List<Interval> }
 
 pub fn Rule.turns(self, intervals: [Interval]) -> List<Turn> {
@@ -85,7 +85,7 @@ pub fn Rule.turns(self, intervals: [Interval]) -> List<Turn> {
     Turn {
       pick,
       discarded,
-      ties: discarded.filter(other => @rank(other, left) == @rank(pick, left)),
+      ties: left.filter(other => other != pick and @rank(other, left) == @rank(pick, left)),
     }
   })
 }

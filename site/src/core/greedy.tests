@@ -25,8 +25,9 @@ test "overlaps are counted again after each pick" {
   expect names(Rule.fewest_overlaps.picks(intervals)) == "ACE"
 }
 
-test "a turn lists only what it discards itself, and the ties among those" {
+test "a turn lists only what it discards itself, and its ties" {
   turns = Rule.shortest.turns(lettered([(0, 2), (1, 3), (1, 9), (5, 8), (4, 9)]))
   told = turns.map(turn => "{turn.pick.name()}/{names(turn.discarded)}/{names(turn.ties)}")
   expect told == ["A/BC/B", "D/E/"]
+  expect names(Rule.shortest.turns(lettered([(0, 2), (5, 7)]))[0].ties) == "B"
 }

@@ -37,4 +37,7 @@ pub view CaseFigure(puzzle: Puzzle, case: Counterexample, original: [Interval], 
       }
     </div>
   </Timeline>
+  if case.rule.turns(original).any(turn => not turn.ties.is_empty()) {
+    <p class="note">"Ties go to the earlier finish."</p>
+  }
 }

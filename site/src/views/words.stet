@@ -17,7 +17,7 @@ pub fn listed(intervals: [Interval]) -> Text {
 }
 
 pub fn tell_turn(turn: Turn) -> Text {
-  tie = if turn.ties.is_empty() { "" } else { " (tied with {listed(turn.ties)})" }
+  tie = if turn.ties.is_empty() { "" } else { " on a tie" }
   cost = if turn.discarded.is_empty() { "" } else { ", which rules out {listed(turn.discarded)}" }
   "Takes {turn.pick.name()}{tie}{cost}."
 }
