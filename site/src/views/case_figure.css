@@ -10,6 +10,8 @@
 .rows > div { --gutter: 0px; height: var(--row); position: relative; transition: height 0.4s, opacity 0.4s }
 .rows > .gone { height: 0; opacity: 0; overflow: hidden; transition-delay: 0.5s }
 
+.note { min-height: 1lh }
+
 .gone::after {
   animation: strike 0.35s ease-out;
   border-top: 2px solid var(--red-pen);

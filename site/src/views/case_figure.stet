@@ -17,12 +17,13 @@ pub view Scores(puzzle: Puzzle, intervals: [Interval]) {
 // Each of the `original` intervals has a row, which folds away once the case no longer has it.
 pub view CaseFigure(puzzle: Puzzle, case: Counterexample, original: [Interval], hours: Int) {
   live picks = case.rule.picks(case.intervals)
+  live has_ties = case.rule.turns(case.intervals).any(turn => not turn.ties.is_empty())
 
   <Timeline hours={hours}>
     <Scores puzzle={puzzle} intervals={case.intervals}/>
     <Axis hours={hours}/>
     <div class="rows" style.--count={original.size}>
-      for first in original {
+      for first in original.sorted_by(interval => (interval.start, interval.end)) {
         kept = case.intervals.first_where(interval => interval.id == first.id)
         shown = kept else first
         <div class={if kept is none { "gone" } else { "kept" }} aria-hidden={kept is none}>
@@ -37,7 +38,7 @@ pub view CaseFigure(puzzle: Puzzle, case: Counterexample, original: [Interval], 
       }
     </div>
   </Timeline>
-  if case.rule.turns(original).any(turn => not turn.ties.is_empty()) {
-    <p class="note">"Ties go to the earlier finish."</p>
-  }
+  <p class="note">
+    if @has_ties { "Ties go to the earlier finish." }
+  </p>
 }

@@ -15,7 +15,7 @@
 .vacant + .vacant:not(:hover) .invitation { opacity: 0 }
 
 /* A piece is the part of an interval that takes the pointer and the keys. It lies over the bar. */
-.piece { border-radius: 0.35rem; box-shadow: 0 2px 2px -1px #0005; cursor: grab; touch-action: none; z-index: 1 }
+.piece { border-radius: 0.35rem; box-shadow: 0 2px 2px -1px #0005; container-type: inline-size; cursor: grab; touch-action: none; z-index: 1 }
 .piece:hover, .held { box-shadow: 0 0 0 1.5px var(--ink), 0 4px 8px -2px #0005 }
 .held { cursor: grabbing }
 
@@ -39,6 +39,8 @@
 .grip-start::after { left: calc(14px + (100% - 16px) / 2) }
 .grip-end::after { right: calc(14px + (100% - 16px) / 2) }
 
+@container (max-width: 2.5rem) { .grip::after { display: none } }
+
 .row-controls { align-items: center; display: flex; inset: 0 0 0 auto; position: absolute }
 
 .row-controls button {
@@ -54,4 +56,5 @@
 .row-controls button:hover { background: var(--idle); color: var(--ink) }
 .row-controls button:disabled { opacity: 0.3 }
 
+.weigher b { text-align: center; width: 0.8rem }
 .weigher { align-items: center; background: var(--paper); border-radius: 0.3rem; display: flex }

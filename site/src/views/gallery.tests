@@ -9,7 +9,7 @@ test "each counterexample is trimmed into the notebook, and copies as a test" {
   break_earliest_start(tab)
   tab.click("Make B heavier")
   expect tab.has_text(css(".tally-line"), "You've broken 2 of the 6")
-  expect tab.texts(css(".exhibit .kept")) == ["A", "B", "C", "A 1", "B 2"]
+  expect tab.texts(css(".exhibit .kept")) == ["B", "A", "C", "A 1", "B 2"]
   tab.click(in_row("Earliest start first", "Copy as test input"))
   expect tab.copied() == "3\n1 2\n0 3\n2 3\n"
   tab.click(in_row("Earliest finish, with weights", "Copy as test input"))

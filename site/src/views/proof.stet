@@ -53,7 +53,7 @@ view Stage(exchange: Exchange, label: Str) {
         <p class="prose">
           {@caption.body}
           if @frame.scene is :conclusion {
-            " " <abbr lang="pl" title="co należało dowieść, the Polish Q.E.D.">"c.n.d. ∎"</abbr>
+            " " <abbr lang="pl" title="co należało dowieść, the Polish Q.E.D.">"c.n.d."</abbr>
           }
         </p>
       </div>

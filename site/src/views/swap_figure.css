@@ -4,6 +4,7 @@
 /* Lanes are a fixed distance apart, which is how far a piece slides. */
 .swaps :global(.lane) { align-content: end; display: grid; height: calc(var(--row) + var(--label)); margin: 0 }
 .swaps :global(.bar) { font-size: 1rem; z-index: 1 }
+.swaps :global(.lane-label) { background: var(--sheet); justify-self: start; z-index: 1 }
 
 .sliding { translate: 0 calc(var(--slide) * (var(--row) + var(--label))) }
 .spent { opacity: 0.45 }

@@ -24,15 +24,18 @@
 .bar {
   align-items: center;
   border-radius: 0.35rem;
+  container-type: inline-size;
   display: flex;
   font-size: 0.8rem;
-  gap: 0.3rem;
   justify-content: center;
   overflow: hidden;
   user-select: none;
 }
 
-.weight { background: #8884; border-radius: 1rem; line-height: 1.35; padding: 0 0.35rem }
+.weight { background: #8884; border-radius: 1rem; line-height: 1.35; margin-left: 0.3rem; padding: 0 0.35rem }
+
+@container (max-width: 3.4rem) { .weight { background: none; font-size: 0.7rem; margin-left: 2px; padding: 0 } }
+@container (max-width: 1.1rem) { .weight { display: none } }
 
 .tone-idle { background: var(--idle); box-shadow: inset 0 0 0 1px #8a806a88; color: var(--ink) }
 .tone-rule { background: var(--rule); box-shadow: inset 0 0 0 1px #a5660688; color: #2e1d00 }

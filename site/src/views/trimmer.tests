@@ -25,7 +25,7 @@ test "the trimming plays by itself, and the rule loses at every cut" {
   }
 
   expect caption(tab) == "Squeeze out the spare hours, and the rule still loses, 1 to 2."
-  expect tab.texts(css("dialog .kept")) == ["A", "B", "C"] and tab.count(css("dialog .moral")) == 1
+  expect tab.texts(css("dialog .kept")) == ["B", "A", "C"] and tab.count(css("dialog .moral")) == 1
   expect tab.texts(css("dialog .score")) == ["1", "2"]
   expect tab.texts(css("dialog .axis span")) == ["0", "1", "2", "3"]
   expect tab.attribute(css("dialog .rows .tone-rule"), "aria-label") == "B, 0 to 3"
@@ -35,7 +35,7 @@ test "the slider stops the playing, and closing starts it over" {
   tab = start_trimming()
   tab.type("Cuts made", "2")
   wait(10s)
-  expect tab.texts(css("dialog .kept")) == ["A", "B", "C", "F"]
+  expect tab.texts(css("dialog .kept")) == ["B", "A", "C", "F"]
   tab.press("escape")
   expect hours(tab, "E") == "E, 14 to 19"
   tab.click("Trim it to its essentials")
