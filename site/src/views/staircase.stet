@@ -17,6 +17,7 @@ pub view Staircase(intervals: [Interval]) {
         for at, total in @scores key at {
           <div
             class="stair"
+            role="presentation"
             class.now={at == @hour}
             class.later={at > @hour}
             style.--start={at}
