@@ -41,6 +41,7 @@ pub fn is_free(interval: Interval, picks: [Interval]) -> Bool {
 
 // The intervals that the rule takes, in the order that it takes them.
 pub fn Rule.picks(self, intervals: [Interval]) -> List<Interval> {
+  claim terminates
   claim is_schedule(result, intervals)
 
   // A rule never loses by stopping while something still fits.

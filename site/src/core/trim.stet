@@ -1,7 +1,7 @@
 // Trims a counterexample to its essentials. Each cut is only a proposal, which is kept if what it
 // leaves is accepted as a counterexample too.
 import ./counterexample { Counterexample, accept }
-import ./interval { Hour, Interval, last_end, day_end }
+import ./interval { Hour, Interval, last_end }
 import ./optimum { best_score }
 
 pub type Cut = remove | squeeze | lighten
