@@ -25,8 +25,6 @@ pub fn begin(answer: Answer) -> Exchange? {
   greedy = Rule.earliest_finish.picks(answer.intervals)
   yours = in_time_order(answer.picks)
   if yours.size < greedy.size { return none }
-  prove is_schedule(yours, answer.intervals)
-  proof greedy_is_in_order(greedy, answer.intervals)
   proof greedy_stays_ahead(greedy, yours, answer.intervals)
   Exchange { intervals: answer.intervals, yours, greedy }
 }
@@ -56,17 +54,7 @@ pub proof fn earliest_finish_takes_the_most(picks: [Interval], intervals: [Inter
   claim picks.size <= Rule.earliest_finish.picks(intervals).size
 
   sorted = in_time_order(picks)
-  prove is_schedule(sorted, intervals)
   greedy_stays_ahead(Rule.earliest_finish.picks(intervals), sorted, intervals)
-}
-
-proof fn greedy_is_in_order(greedy: [Interval], intervals: [Interval]) {
-  require is_schedule(greedy, intervals) and always_finishes_first(greedy, intervals)
-  claim is_in_order(greedy)
-
-  prove every later in 0..greedy.size {
-    every earlier in 0..later { is_free(greedy[later], greedy[..earlier]) }
-  }
 }
 
 proof fn greedy_stays_ahead(greedy: [Interval], other: [Interval], intervals: [Interval]) {

@@ -50,10 +50,8 @@ pub fn Rule.picks(self, intervals: [Interval]) -> List<Interval> {
 
   var picks = List<Interval>(), left: List<Interval> = intervals
   while not left.is_empty() {
-    invariant is_schedule(picks, intervals)
     invariant every interval in left { intervals.has(interval) and is_free(interval, picks) }
     invariant every interval in intervals { left.has(interval) or not is_free(interval, picks) }
-    invariant if self is :earliest_finish { always_finishes_first(picks, intervals) }
 
     pick = @favorite(left)
     picks.push(pick)

@@ -71,7 +71,6 @@ pub proof fn nothing_beats_the_best(picks: [Interval], intervals: [Interval]) {
   sorted = in_time_order(picks)
   permutation_sum(sorted, picks, pick => pick.weight)
   prove is_schedule(sorted, intervals)
-  prove is_in_order(sorted)
   bounded_by_table(sorted, intervals, best_by_hour(intervals), day_end)
 }
 

@@ -31,7 +31,6 @@ pub fn trim(found: Counterexample) -> Trimming {
 
   var steps = List<Step>(), left = copy found
   loop {
-    invariant left.rule == found.rule and every step in steps { step.left.rule == found.rule }
     invariant left == if steps.is_empty() { found } else { steps[steps.size - 1].left }
 
     step = next_step(left) else return Trimming { found, steps }
