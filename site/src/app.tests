@@ -1,5 +1,5 @@
 import test_tabs { BrowserTab, becomes_true, css, open_tab, wait }
-import ./views/reader { break_earliest_start, button, open_rule }
+import ./views/reader { break_earliest_start, button }
 
 with test_tabs
 

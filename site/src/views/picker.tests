@@ -1,5 +1,5 @@
 import test_tabs { BrowserTab, css, open_tab }
-import ./reader { button, labeled, open_rule, pick, piece }
+import ./reader { button, labeled, pick, piece }
 
 with test_tabs
 

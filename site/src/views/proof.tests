@@ -61,3 +61,18 @@ test "an empty board has no stage" {
   tab.click(button("shortcuts", "Clear"))
   expect tab.count(css(".stage")) == 0 and tab.has_text(css("#proof"), "nothing to swap")
 }
+
+test "the band spans the hours that a swap frees, and the pieces slide with the scrolling" {
+  tab = open_tab("/")
+  tab.click("Next step")
+  wait(1s)
+  (greedy, yours) = (css(".stage .lane-rule .bar", text: "A"), css(".stage .bar", text: "B"))
+  (above, below) = (tab.bounding_box(greedy), tab.bounding_box(yours))
+  band = tab.bounding_box(css(".slack"))
+  expect (band.x - above.x - above.width).abs() < 2.0
+  expect (band.x + band.width - below.x - below.width).abs() < 2.0
+
+  tab.scroll_by(css(".stage"), 0.0, 140.0)
+  wait(1s)
+  expect tab.bounding_box(yours).y > below.y + 10.0 and tab.count(greedy) == 2
+}

@@ -18,3 +18,12 @@ test "the stairs give the best score by each hour, and the choice behind it" wit
   tab.type("Hour", "0")
   expect tab.texts(css(".options > *")) == ["best(0) = 0", "Nothing is over when the day begins."]
 }
+
+test "a stair is as tall as its score, and a click chooses its hour" with test_tabs {
+  tab = open_tab("/")
+  stairs = tab.bounding_boxes(css(".stair"))
+  (floor, top) = (stairs[0].height, stairs[24].height)
+  expect top > 100.0 and (stairs[9].height - (floor + top) / 2.0).abs() < 1.0
+  tab.click(css(".stair:nth-child(10)"))
+  expect tab.texts(css(".options h3")) == ["best(9) = 2"]
+}

@@ -1,5 +1,5 @@
 import test_tabs { BrowserTab, css, open_tab, wait }
-import ./reader { break_earliest_start, button, hours, labeled }
+import ./reader { break_earliest_start, button, hours }
 
 with test_tabs
 

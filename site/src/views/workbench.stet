@@ -1,7 +1,5 @@
 // A row of rules, and a board on which to break the one that's open.
 import widgets/tabs
-import ../core/optimum { best_schedule }
-import ../core/counterexample { accept }
 import ../core/puzzle { Puzzle }
 import ../core/gesture { Drag }
 import ../work
