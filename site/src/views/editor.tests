@@ -12,6 +12,7 @@ test "the scores follow a drag, which is one step to undo" {
   tab.pointer_up()
   expect hours(tab, "B") == "B, 0 to 9"
   expect tab.texts(css("#shortcuts .lane-rule .bar")) == ["B", "D", "F"]
+  expect tab.texts(css("#shortcuts .editor .tone-rule")) == ["B", "D", "F"]
   expect tab.texts(css("#shortcuts .lane-best .bar")) == ["A", "C", "D", "F"]
   expect tab.is_visible("Counterexample!")
     and tab.is_visible("The rule scores 3, but 4 is possible.")

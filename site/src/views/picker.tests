@@ -11,6 +11,8 @@ test "a pick replaces those that it overlaps, and a second click drops it" {
   expect picked(tab) == "BDG" and tab.is_visible("You have 3, and there's a way to fit 4.")
   pick(tab, "C")
   expect picked(tab) == "CG"
+  expect tab.texts(css(".picker .tone-yours")) == ["C", "G", "C", "G"]
+  expect tab.texts(css(".picker .tone-idle:not(.blocked)")) == ["A", "J"]
   pick(tab, "G")
   tab.reload()
   expect picked(tab) == "C"
