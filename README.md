@@ -37,7 +37,7 @@ These hold for every board. The claims are in site/src/core, and most are about 
 
 - **The optimum is exact.** It's the score of a legal schedule, and no legal schedule scores more (optimum.stet).
 - **A board is accepted just when the rule scores below that optimum** (counterexample.stet). The rule's own picks are a legal schedule, and it doesn't stop while anything fits (greedy.stet).
-- **Every step of a trimming defeats the same rule,** and at the end it wouldn't if any one interval were removed (trim.stet).
+- **Every step of a trimming defeats the same rule,** and at the end it wouldn't if any one interval were removed (trim.stet). Each cut is checked as it's made, and only kept if it passes.
 - **Every swap leaves a legal schedule of the same size.** The swaps begin at your picks and end at the rule's, and they're offered for any answer that's as large as the rule's (exchange.stet).
 - **No schedule has more intervals than earliest finish first takes** (exchange.stet).
 - **Your picks never overlap,** even after their board has changed (answer.stet).

@@ -57,6 +57,7 @@ pub spec fn needs_every_interval(case: Counterexample) -> Bool {
 
 fn all_but(intervals: [Interval], at: Int) -> List<Interval> {
   require 0 <= at < intervals.size
+  claim result == intervals.without(at)
 
   intervals[..at] + intervals[at + 1..]
 }
