@@ -1,7 +1,8 @@
-.gallery { columns: 19rem; gap: 1rem }
-.exhibit { break-inside: avoid; display: flex; flex-direction: column; gap: 0.6rem; margin-bottom: 1rem }
+.gallery { display: grid; gap: 1rem; grid-template-columns: repeat(auto-fit, minmax(min(19rem, 100%), 1fr)) }
+.exhibit { display: flex; flex-direction: column; gap: 0.6rem }
 .exhibit :global(.timeline) { --row: 1.6rem }
-.leaf button { align-self: start }
+.exhibit :global(.rows) { --row: clamp(1.3rem, 9rem / var(--count), 2.6rem) }
+.leaf button { align-self: start; margin-top: auto }
 .exhibit :global(.note:empty) { display: none }
 h3 { font-size: 1.2rem }
 .moral { color: var(--red-pen); font: italic 1.05rem/1.3 var(--font-heading) }
