@@ -1,5 +1,7 @@
+import random
 import ./interval { lettered, weighted }
-import ./samples { names }
+import ./model { play_slowly }
+import ./samples { crowded_board, names }
 
 test "no rule takes anything from an empty board" (rule: Rule) { expect rule.picks([]).is_empty() }
 
@@ -30,4 +32,33 @@ test "a turn lists only what it discards itself, and its ties" {
   told = turns.map(turn => "{turn.pick.name()}/{names(turn.discarded)}/{names(turn.ties)}")
   expect told == ["A/BC/B", "D/E/"]
   expect names(Rule.shortest.turns(lettered([(0, 2), (5, 7)]))[0].ties) == "B"
+}
+
+test "every turn and every tie is the slow model's" (rule: Rule, has_weights: Bool, seed: Int) {
+  var rng = random.new(seed)
+  intervals = crowded_board(edit rng, has_weights)
+  turns = play_slowly(rule, intervals)
+  expect rule.turns(intervals) == turns
+  expect rule.picks(intervals) == turns.map(turn => turn.pick)
+  expect rule.score(intervals) == turns.sum(turn => turn.pick.weight)
+}
+
+// The counts show that these boards really do reach each way of settling a tie.
+test "each rule meets every kind of tie that it can, and settles it as the model does" {
+  rule = Rule.all[each(0..Rule.all.size)]
+  var rng = random.new(1), by_finish = 0, by_weight = 0, by_letter = 0
+  for _ in 0..2000 {
+    intervals = crowded_board(edit rng, true)
+    turns = play_slowly(rule, intervals)
+    expect rule.turns(intervals) == turns
+    for Turn { pick, ties, .. } in turns {
+      by_finish += ties.count(other => other.end != pick.end)
+      by_weight += ties.count(other => other.end == pick.end and other.weight != pick.weight)
+      by_letter += ties.count(other => other.end == pick.end and other.weight == pick.weight)
+    }
+  }
+
+  expect by_finish >= 10 or rule == :earliest_finish
+  expect by_weight >= 10 or rule == :heaviest
+  expect by_letter >= 10
 }

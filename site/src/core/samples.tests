@@ -1,5 +1,6 @@
 // Generated boards, and slow, obvious answers to compare the real ones with.
-import ./interval { Interval, Weight, day_end, max_intervals }
+import random { Rng }
+import ./interval { Interval, Weight, day_end, max_intervals, max_weight }
 
 pub type Start = Int where 0 <= it < day_end
 pub type Length = Int where 1 <= it <= day_end
@@ -14,6 +15,19 @@ pub fn board_of(sketches: [Sketch], has_weights: Bool = true) -> List<Interval> 
       end: min(start + length, day_end),
       weight: if has_weights { weight } else { 1 },
     }
+  })
+}
+
+// Sketches lean toward a few long intervals at dawn. These boards are spread over a day of any
+// length, and often have few lengths and weights to go round, so they're full of ties.
+pub fn crowded_board(edit rng: Rng, has_weights: Bool) -> List<Interval> {
+  hours = rng.between(4, day_end)
+  longest = rng.between(2, hours)
+  heaviest = if has_weights { rng.between(2, max_weight) } else { 1 }
+  List.filled_by(rng.between(2, max_intervals), id => {
+    length = rng.between(1, longest)
+    start = rng.between(0, hours - length)
+    Interval { id, start, end: start + length, weight: rng.between(1, heaviest) }
   })
 }
 

@@ -1,0 +1,27 @@
+// The rules as README.md words them, played slowly. This calls nothing in greedy.stet.
+import ./greedy { Rule, Turn }
+import ./interval { Interval }
+
+fn rivals(one: Interval, left: [Interval]) -> List<Interval> {
+  left.filter(other => other.id != one.id and max(one.start, other.start) < min(one.end, other.end))
+}
+
+fn beats(rule: Rule, one: Interval, other: Interval, left: [Interval]) -> Bool {
+  match rule {
+    :earliest_start => one.start < other.start
+    :shortest => one.end - one.start < other.end - other.start
+    :fewest_overlaps => rivals(one, left).size < rivals(other, left).size
+    :earliest_finish => one.end < other.end
+    :heaviest => one.weight > other.weight
+    :best_rate => one.weight * (other.end - other.start) > other.weight * (one.end - one.start)
+  }
+}
+
+pub fn play_slowly(rule: Rule, left: [Interval]) -> List<Turn> {
+  tied = left.filter(one => not left.any(other => beats(rule, other, one, left)))
+  soonest = tied.filter(one => tied.all(other => one.end <= other.end))
+  heaviest = soonest.filter(one => soonest.all(other => one.weight >= other.weight))
+  pick = heaviest.min_by(one => one.id) else return []
+  turn = Turn { pick, discarded: rivals(pick, left), ties: tied.filter(other => other != pick) }
+  [turn] + play_slowly(rule, left.filter(other => other != pick and not turn.discarded.has(other)))
+}
