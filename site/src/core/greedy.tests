@@ -36,7 +36,8 @@ test "a turn lists only what it discards itself, and its ties" {
 
 test "every turn and every tie is the slow model's" (rule: Rule, has_weights: Bool, seed: Int) {
   var rng = random.new(seed)
-  intervals = crowded_board(edit rng, has_weights)
+  var intervals = crowded_board(edit rng, has_weights)
+  rng.shuffle(edit intervals)
   turns = play_slowly(rule, intervals)
   expect rule.turns(intervals) == turns
   expect rule.picks(intervals) == turns.map(turn => turn.pick)
