@@ -1,4 +1,4 @@
-// The rules as README.md words them, played slowly. This calls nothing in greedy.stet.
+// The rules as README.md words them, played slowly. This calls none of the page's own functions.
 import ./greedy { Rule, Turn }
 import ./interval { Interval }
 
@@ -24,4 +24,19 @@ pub fn play_slowly(rule: Rule, left: [Interval]) -> List<Turn> {
   pick = heaviest.min_by(one => one.id) else return []
   turn = Turn { pick, discarded: rivals(pick, left), ties: tied.filter(other => other != pick) }
   [turn] + play_slowly(rule, left.filter(other => other != pick and not turn.discarded.has(other)))
+}
+
+// Tries each interval both in the schedule and out of it.
+fn best_slowly(intervals: [Interval]) -> Int {
+  first = intervals.first() else return 0
+  apart = intervals.filter(other => other.end <= first.start or first.end <= other.start)
+  max(first.weight + best_slowly(apart), best_slowly(intervals[1..]))
+}
+
+pub fn loses(rule: Rule, intervals: [Interval]) -> Bool {
+  play_slowly(rule, intervals).sum(turn => turn.pick.weight) < best_slowly(intervals)
+}
+
+pub fn ties_met(rule: Rule, intervals: [Interval]) -> Int {
+  play_slowly(rule, intervals).sum(turn => turn.ties.size)
 }

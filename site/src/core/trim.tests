@@ -1,6 +1,11 @@
+import random { Rng }
+import ./gesture { new_interval, shifted, stretched }
 import ./greedy { Rule }
-import ./interval { lettered, weighted }
-import ./samples { Sketch, best_by_brute_force, board_of, names, subsets }
+import ./interval { day_end, lettered, max_intervals, weighted }
+import ./model { loses, ties_met }
+import ./puzzle { Puzzle }
+import ./samples { Sketch, best_by_brute_force, board_of, crowded_board, names, subsets }
+import ./stress { random_board }
 
 fn trimmed(rule: Rule, intervals: [Interval]) -> Trimming {
   trim(accept(rule, intervals) else panic("the test's board should defeat the rule"))
@@ -20,6 +25,12 @@ test "the shortest interval stays strictly the shortest" {
 test "weights come down as far as they can" {
   trimming = trimmed(:earliest_finish, weighted([(3, 8, 4), (5, 20, 9)]))
   expect trimming.essentials().intervals == weighted([(0, 1, 1), (0, 2, 2)])
+}
+
+test "a weight stays if it can only come down by adding a tie" {
+  // B would tie with C at 6, and the rule would be right if A or C were any lighter.
+  trimming = trimmed(:heaviest, weighted([(0, 5, 5), (3, 11, 8), (9, 14, 6)]))
+  expect trimming.essentials().intervals == weighted([(0, 1, 2), (0, 2, 7), (1, 2, 6)])
 }
 
 test "two intervals go together when neither can go alone" {
@@ -47,4 +58,121 @@ test "every step defeats the rule, and no part of the end does" (
   kept = trimming.essentials().intervals
   expect kept.all(interval => names(found.intervals).contains(interval.name()))
   expect subsets(kept).count(subset => accept(rule, subset) is not none) == 1
+}
+
+// Each board that's left when one hour is cut out of the day, unless an interval would vanish.
+fn an_hour_shorter(intervals: [Interval]) -> List<List<Interval>> {
+  var boards = List<List<Interval>>()
+  for cut in 0..day_end {
+    hours = List.filled_by(day_end, hour => hour).filter(hour => hour != cut)
+    board = intervals.filter_map(interval => {
+      start = hours.count(hour => hour < interval.start)
+      end = hours.count(hour => hour < interval.end)
+      if start < end { some(Interval { ..interval, start, end }) } else { none }
+    })
+
+    if board.size == intervals.size and board != intervals { boards.push(board) }
+  }
+
+  boards
+}
+
+fn a_unit_lighter(intervals: [Interval]) -> List<List<Interval>> {
+  intervals.filter(heavy => heavy.weight > 1).map(heavy => {
+    intervals.map(one => if one == heavy {
+      Interval { ..one, weight: one.weight - 1 }
+    } else {
+      one
+    })
+  })
+}
+
+fn expect_cut(cut: Cut, rule: Rule, from: [Interval], to: [Interval]) {
+  expect to != from and loses(rule, to)
+  if cut == :remove {
+    expect to == from.filter(interval => to.has(interval))
+    return
+  }
+
+  expect names(to) == names(from) and ties_met(rule, to) <= ties_met(rule, from)
+  var times: List<(Int, Int)> = [(0, 0)]
+  for at, now in to {
+    times += [(from[at].start, now.start), (from[at].end, now.end)]
+    expect if cut == :squeeze {
+      now.weight == from[at].weight
+    } else {
+      now.weight <= from[at].weight
+    }
+  }
+
+  // A squeeze may bring two times closer, but never parts them or changes their order.
+  for (was, now) in times {
+    expect cut == :squeeze or now == was
+    expect times.all(((later, moved)) => later < was or 0 <= moved - now <= later - was)
+  }
+}
+
+fn trimmed_with_checks(rule: Rule, intervals: [Interval]) -> Trimming {
+  trimming = trimmed(rule, intervals)
+  var kept: List<Interval> = intervals
+  for step in trimming.steps {
+    expect_cut(step.cut, rule, kept, step.left.intervals)
+    kept = step.left.intervals
+  }
+
+  expect trimming.essentials().intervals == kept
+  expect subsets(kept).filter(subset => loses(rule, subset)) == [kept]
+  for smaller in an_hour_shorter(kept) + a_unit_lighter(kept) {
+    expect not loses(rule, smaller) or ties_met(rule, smaller) > ties_met(rule, kept)
+  }
+
+  trimming
+}
+
+const wrong_rules = Puzzle.all.filter(puzzle => puzzle.can_be_broken())
+
+// Chance hardly ever defeats fewest overlaps first. So if it fails, this drags the coach's board
+// about, and keeps each change after which the rule still loses.
+fn losing_board(edit rng: Rng, puzzle: Puzzle) -> List<Interval> {
+  for _ in 0..200 {
+    intervals = crowded_board(edit rng, puzzle.has_weights)
+    if loses(puzzle.rule, intervals) { return intervals }
+  }
+
+  var board = puzzle.solution() else panic("only a wrong rule can lose")
+  for _ in 0..200 {
+    id = rng.below(max_intervals)
+    held = board.get(id) else new_interval(id, F64(rng.below(day_end)))
+    moved = board.placing(stretched(shifted(held, rng.between(-4, 4)), rng.between(-2, 2)))
+    if loses(puzzle.rule, moved.intervals) { board = moved }
+  }
+
+  board.intervals
+}
+
+test "for every wrong rule, each step is the cut that it names, and nothing spare is left" (
+  seed: Int,
+) {
+  var rng = random.new(seed)
+  for puzzle in wrong_rules {
+    _ = trimmed_with_checks(puzzle.rule, losing_board(edit rng, puzzle))
+  }
+}
+
+test "the random tests that defeat fewest overlaps are trimmed, some by several intervals at once" {
+  set_time_limit(120s)
+  var rng = random.new(1), cases = 0, joint_removals = 0
+  for _ in 0..150_000 {
+    intervals = random_board(edit rng)
+    if accept(:fewest_overlaps, intervals) is none { continue }
+    trimming = trimmed_with_checks(:fewest_overlaps, intervals)
+    cases += 1
+    for at, step in trimming.steps {
+      if step.left.intervals.size < trimming.after(at).intervals.size - 1 { joint_removals += 1 }
+    }
+  }
+
+  // Without these, the test could pass and have tried nothing.
+  expect cases >= 40
+  expect joint_removals >= 2
 }
