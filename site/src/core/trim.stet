@@ -1,10 +1,10 @@
 // Trims a counterexample to its essentials. Each cut is only a proposal, which is kept if what it
 // leaves is accepted as a counterexample too.
 import ./counterexample { Counterexample, accept }
+import ./cut { Cut, bulk, count_ties, has_fewer, is_lightened, is_squeezed, two_cuts_make_one }
 import ./interval { Hour, Interval, last_end }
 import ./optimum { best_score }
 
-pub type Cut = remove | squeeze | lighten
 pub data Step { cut: Cut, left: Counterexample }
 pub data Trimming { found: Counterexample, steps: List<Step> = [] }
 
@@ -20,10 +20,14 @@ pub fn Trimming.essentials(self) -> Counterexample { @after(@steps.size) }
 pub fn trim(found: Counterexample) -> Trimming {
   spec rule = found.rule
   spec kept = result.essentials().intervals
+  claim terminates
   claim result.found == found
   claim every step in result.steps {
     step.left.rule == rule and rule.score(step.left.intervals) < best_score(step.left.intervals)
   }
+
+  // Each step comes from the one before it by the cut that it names, and is smaller.
+  claim every at, step in result.steps { step.cut.leads(result.after(at), step.left) }
 
   // The end still defeats the rule, and wouldn't if any one interval were taken away.
   claim rule.score(kept) < best_score(kept)
@@ -31,19 +35,33 @@ pub fn trim(found: Counterexample) -> Trimming {
 
   var steps = List<Step>(), left = copy found
   loop {
+    decreases bulk(left.intervals)
+    invariant every at, step in steps {
+      step.cut.leads(if at == 0 { found } else { steps[at - 1].left }, step.left)
+    }
+
     invariant left == if steps.is_empty() { found } else { steps[steps.size - 1].left }
 
     step = next_step(left) else return Trimming { found, steps }
 
     // Hours and weights come off one at a time, but a run of them is shown as a single step.
-    if step.cut != :remove and steps.last()?.cut == step.cut { _ = steps.pop() }
+    if step.cut != :remove and steps.last()?.cut == step.cut {
+      spec earlier = if steps.size == 1 { found } else { steps[steps.size - 2].left }
+      proof two_cuts_make_one(step.cut, earlier, left, step.left)
+      _ = steps.pop()
+    }
+
     left = step.left
     steps.push(step)
   }
 }
 
 fn next_step(case: Counterexample) -> Step? {
-  claim if result is some(step) { step.left.rule == case.rule } else { needs_every_interval(case) }
+  claim if result is some(step) {
+    step.cut.leads(case, step.left)
+  } else {
+    needs_every_interval(case)
+  }
 
   if remove_one(case) is some(left) { return Step { cut: :remove, left } }
   if squeeze_an_hour(case) is some(left) { return Step { cut: :squeeze, left } }
@@ -58,12 +76,17 @@ pub spec fn needs_every_interval(case: Counterexample) -> Bool {
 fn all_but(intervals: [Interval], at: Int) -> List<Interval> {
   require 0 <= at < intervals.size
   claim result == intervals.without(at)
+  claim has_fewer(intervals, result) and bulk(result) < bulk(intervals)
 
   intervals[..at] + intervals[at + 1..]
 }
 
 fn remove_one(case: Counterexample) -> Counterexample? {
-  claim if result is some(smaller) { smaller.rule == case.rule } else { needs_every_interval(case) }
+  claim if result is some(smaller) {
+    Cut.remove.leads(case, smaller)
+  } else {
+    needs_every_interval(case)
+  }
 
   for at in 0..case.intervals.size {
     if accept(case.rule, all_but(case.intervals, at)) is some(smaller) { return smaller }
@@ -74,34 +97,74 @@ fn remove_one(case: Counterexample) -> Counterexample? {
 
 // Some intervals can only go together. This tries every subset, so it's kept for last.
 fn remove_several(case: Counterexample) -> Counterexample? {
-  for mask in 0..2.pow(case.intervals.size) - 1 {
-    var subset = List<Interval>()
-    for at, interval in case.intervals {
-      if (mask >> at) & 1 == 1 { subset.push(interval) }
-    }
+  claim if result is some(smaller) { Cut.remove.leads(case, smaller) }
 
-    if accept(case.rule, subset) is some(smaller) { return smaller }
+  for mask in 0..2.pow(case.intervals.size) - 1 {
+    if accept(case.rule, masked(case.intervals, mask)) is some(smaller) { return smaller }
   }
 
   none
 }
 
+// The intervals whose bits are set in the mask, where the lowest bit is the first interval's.
+fn masked(intervals: [Interval], mask: Int) -> List<Interval> {
+  proved require 0 <= mask < 2.pow(intervals.size) - 1
+  claim has_fewer(intervals, result) and bulk(result) < bulk(intervals)
+
+  var kept = List<Interval>(), bits = mask
+  for at, interval in intervals {
+    invariant every one: Interval { kept.count_of(one) <= intervals[..at].count_of(one) }
+    invariant kept.size <= at and bulk(kept) + at - kept.size <= bulk(intervals[..at])
+    invariant bits >= 0 and (kept.size < at or bits < 2.pow(intervals.size - at) - 1)
+
+    if bits % 2 == 1 { kept.push(interval) }
+    bits /= 2
+  }
+
+  kept
+}
+
 fn squeeze_an_hour(case: Counterexample) -> Counterexample? {
+  claim if result is some(smaller) { Cut.squeeze.leads(case, smaller) }
+
   for hour in 0..last_end(case.intervals) {
-    if case.intervals.any(interval => interval.start == hour and interval.length() == 1) {
-      continue
-    }
-
-    squeezed = case.intervals.map(interval => Interval {
-      ..interval,
-      start: skipping(hour, interval.start),
-      end: skipping(hour, interval.end),
-    })
-
+    squeezed = without_hour(case.intervals, hour) else continue
     if accept_reshaped(case, squeezed) is some(smaller) { return smaller }
   }
 
   none
+}
+
+// Cuts the hour that starts at `hour` out of the day, unless some interval is just that hour.
+fn without_hour(intervals: [Interval], hour: Hour) -> List<Interval>? {
+  claim if result is some(squeezed) {
+    is_squeezed(intervals, squeezed)
+      and (hour >= last_end(intervals) or bulk(squeezed) < bulk(intervals))
+  }
+
+  if intervals.any(interval => interval.start == hour and interval.length() == 1) { return none }
+  squeezed = intervals.map(interval => Interval {
+    ..interval,
+    start: skipping(hour, interval.start),
+    end: skipping(hour, interval.end),
+  })
+
+  proof earlier_ends_have_less_bulk(intervals, squeezed)
+  squeezed
+}
+
+proof fn earlier_ends_have_less_bulk(from: [Interval], to: [Interval]) {
+  require to.size == from.size
+  require every at in 0..to.size {
+    to[at].end <= from[at].end and to[at].weight == from[at].weight
+  }
+
+  claim bulk(to) <= bulk(from)
+  claim every at in 0..to.size { to[at].end == from[at].end or bulk(to) < bulk(from) }
+
+  if to.size > 0 {
+    earlier_ends_have_less_bulk(from[..to.size - 1], to[..to.size - 1])
+  }
 }
 
 // Where a time falls once the hour that starts at `hour` is cut out of the day.
@@ -110,22 +173,31 @@ fn skipping(hour: Hour, time: Hour) -> Hour {
 }
 
 fn lighten_one(case: Counterexample) -> Counterexample? {
-  for at, interval in case.intervals {
-    if interval.weight == 1 { continue }
-    var lighter = copy case.intervals
-    lighter[at].weight -= 1
+  claim if result is some(smaller) { Cut.lighten.leads(case, smaller) }
+
+  for at in 0..case.intervals.size {
+    lighter = without_unit(case.intervals, at) else continue
     if accept_reshaped(case, lighter) is some(smaller) { return smaller }
   }
 
   none
 }
 
+// Takes one unit off an interval's weight, unless that's all it has.
+fn without_unit(intervals: [Interval], at: Int) -> List<Interval>? {
+  require 0 <= at < intervals.size
+  claim if result is some(lighter) {
+    is_lightened(intervals, lighter) and bulk(lighter) < bulk(intervals)
+  }
+
+  if intervals[at].weight == 1 { return none }
+  var lighter: List<Interval> = intervals
+  lighter[at].weight -= 1
+  lighter
+}
+
 // Smaller numbers aren't worth a new tie, which would make the rule look unlucky instead of wrong.
 fn accept_reshaped(case: Counterexample, reshaped: [Interval]) -> Counterexample? {
   smaller = try accept(case.rule, reshaped)
   if count_ties(smaller) > count_ties(case) { none } else { smaller }
-}
-
-fn count_ties(case: Counterexample) -> Int {
-  case.rule.turns(case.intervals).sum(turn => turn.ties.size)
 }
