@@ -8,8 +8,8 @@ pub type Cut = remove | squeeze | lighten
 pub spec fn Cut.leads(self, from: Counterexample, to: Counterexample) -> Bool {
   to.rule == from.rule and bulk(to.intervals) < bulk(from.intervals) and match self {
     :remove => has_fewer(from.intervals, to.intervals)
-    :squeeze => is_squeezed(from.intervals, to.intervals) and count_ties(to) <= count_ties(from)
-    :lighten => is_lightened(from.intervals, to.intervals) and count_ties(to) <= count_ties(from)
+    :squeeze => is_squeezed(from.intervals, to.intervals) and ties_in(to) <= ties_in(from)
+    :lighten => is_lightened(from.intervals, to.intervals) and ties_in(to) <= ties_in(from)
   }
 }
 
@@ -53,7 +53,7 @@ pub spec fn is_lightened(from: [Interval], to: [Interval]) -> Bool {
 }
 
 // Each interval that the rule liked as much as its pick counts once, at every turn.
-pub fn count_ties(case: Counterexample) -> Int {
+pub spec fn ties_in(case: Counterexample) -> Int {
   case.rule.turns(case.intervals).sum(turn => turn.ties.size)
 }
 

@@ -43,6 +43,9 @@ pub spec fn is_in_order(picks: [Interval]) -> Bool {
 pub fn in_time_order(picks: [Interval]) -> List<Interval> { picks.sorted_by(pick => pick.start) }
 
 pub fn last_end(intervals: [Interval]) -> Hour {
+  claim every interval in intervals { interval.end <= result }
+  claim result == 0 or any interval in intervals { interval.end == result }
+
   intervals.map(interval => interval.end).max() else 0
 }
 

@@ -1,7 +1,7 @@
 // Trims a counterexample to its essentials. Each cut is only a proposal, which is kept if what it
 // leaves is accepted as a counterexample too.
 import ./counterexample { Counterexample, accept }
-import ./cut { Cut, bulk, count_ties, has_fewer, is_lightened, is_squeezed, two_cuts_make_one }
+import ./cut { Cut, bulk, has_fewer, is_lightened, is_squeezed, ties_in, two_cuts_make_one }
 import ./interval { Hour, Interval, last_end }
 import ./optimum { best_score }
 
@@ -29,9 +29,10 @@ pub fn trim(found: Counterexample) -> Trimming {
   // Each step comes from the one before it by the cut that it names, and is smaller.
   claim every at, step in result.steps { step.cut.leads(result.after(at), step.left) }
 
-  // The end still defeats the rule, and wouldn't if any one interval were taken away.
+  // The end still defeats the rule, and has no interval, hour or weight to spare.
   claim rule.score(kept) < best_score(kept)
   claim needs_every_interval(result.essentials())
+  claim needs_every_hour(result.essentials()) and needs_every_unit(result.essentials())
 
   var steps = List<Step>(), left = copy found
   loop {
@@ -60,7 +61,7 @@ fn next_step(case: Counterexample) -> Step? {
   claim if result is some(step) {
     step.cut.leads(case, step.left)
   } else {
-    needs_every_interval(case)
+    needs_every_interval(case) and needs_every_hour(case) and needs_every_unit(case)
   }
 
   if remove_one(case) is some(left) { return Step { cut: :remove, left } }
@@ -71,6 +72,23 @@ fn next_step(case: Counterexample) -> Step? {
 
 pub spec fn needs_every_interval(case: Counterexample) -> Bool {
   every at in 0..case.intervals.size { accept(case.rule, all_but(case.intervals, at)) is none }
+}
+
+pub spec fn needs_every_hour(case: Counterexample) -> Bool {
+  every hour in 0..last_end(case.intervals) {
+    if without_hour(case.intervals, hour) is some(squeezed) { spoils(case, squeezed) }
+  }
+}
+
+pub spec fn needs_every_unit(case: Counterexample) -> Bool {
+  every at in 0..case.intervals.size {
+    if without_unit(case.intervals, at) is some(lighter) { spoils(case, lighter) }
+  }
+}
+
+// On these intervals, the rule would either be right or meet more ties.
+spec fn spoils(case: Counterexample, reshaped: [Interval]) -> Bool {
+  if accept(case.rule, reshaped) is some(smaller) { ties_in(smaller) > ties_in(case) }
 }
 
 fn all_but(intervals: [Interval], at: Int) -> List<Interval> {
@@ -125,7 +143,11 @@ fn masked(intervals: [Interval], mask: Int) -> List<Interval> {
 }
 
 fn squeeze_an_hour(case: Counterexample) -> Counterexample? {
-  claim if result is some(smaller) { Cut.squeeze.leads(case, smaller) }
+  claim if result is some(smaller) {
+    Cut.squeeze.leads(case, smaller)
+  } else {
+    needs_every_hour(case)
+  }
 
   for hour in 0..last_end(case.intervals) {
     squeezed = without_hour(case.intervals, hour) else continue
@@ -137,6 +159,16 @@ fn squeeze_an_hour(case: Counterexample) -> Counterexample? {
 
 // Cuts the hour that starts at `hour` out of the day, unless some interval is just that hour.
 fn without_hour(intervals: [Interval], hour: Hour) -> List<Interval>? {
+  claim (result is none) == any one in intervals { one.start == hour and one.end == hour + 1 }
+
+  // Later intervals move up by an hour, and those that held that hour lose it.
+  claim if result is some(squeezed) {
+    squeezed.size == intervals.size and every at, was in intervals {
+      squeezed[at].start == was.start - Int(hour < was.start)
+        and squeezed[at].length() == was.length() - Int(was.start <= hour < was.end)
+    }
+  }
+
   claim if result is some(squeezed) {
     is_squeezed(intervals, squeezed)
       and (hour >= last_end(intervals) or bulk(squeezed) < bulk(intervals))
@@ -173,7 +205,11 @@ fn skipping(hour: Hour, time: Hour) -> Hour {
 }
 
 fn lighten_one(case: Counterexample) -> Counterexample? {
-  claim if result is some(smaller) { Cut.lighten.leads(case, smaller) }
+  claim if result is some(smaller) {
+    Cut.lighten.leads(case, smaller)
+  } else {
+    needs_every_unit(case)
+  }
 
   for at in 0..case.intervals.size {
     lighter = without_unit(case.intervals, at) else continue
@@ -186,6 +222,12 @@ fn lighten_one(case: Counterexample) -> Counterexample? {
 // Takes one unit off an interval's weight, unless that's all it has.
 fn without_unit(intervals: [Interval], at: Int) -> List<Interval>? {
   require 0 <= at < intervals.size
+  claim (result is none) == (intervals[at].weight == 1)
+  claim if result is some(lighter) {
+    lighter.size == intervals.size
+      and every row, was in intervals { lighter[row].weight == was.weight - Int(row == at) }
+  }
+
   claim if result is some(lighter) {
     is_lightened(intervals, lighter) and bulk(lighter) < bulk(intervals)
   }
@@ -200,4 +242,8 @@ fn without_unit(intervals: [Interval], at: Int) -> List<Interval>? {
 fn accept_reshaped(case: Counterexample, reshaped: [Interval]) -> Counterexample? {
   smaller = try accept(case.rule, reshaped)
   if count_ties(smaller) > count_ties(case) { none } else { smaller }
+}
+
+fn count_ties(case: Counterexample) -> Int {
+  case.rule.turns(case.intervals).sum(turn => turn.ties.size)
 }
