@@ -2,8 +2,9 @@
 // leaves is accepted as a counterexample too.
 import ./counterexample { Counterexample, accept }
 import ./cut { Cut, bulk, has_fewer, is_lightened, is_squeezed, ties_in, two_cuts_make_one }
-import ./interval { Hour, Interval, last_end }
+import ./interval { Hour, Id, Interval, last_end }
 import ./optimum { best_score }
+import ./masks { mask_of, masked, masks_reach_every_subset, selected }
 
 pub data Step { cut: Cut, left: Counterexample }
 pub data Trimming { found: Counterexample, steps: List<Step> = [] }
@@ -31,7 +32,7 @@ pub fn trim(found: Counterexample) -> Trimming {
 
   // The end still defeats the rule, and has no interval, hour or weight to spare.
   claim rule.score(kept) < best_score(kept)
-  claim needs_every_interval(result.essentials())
+  claim needs_every_interval(result.essentials()) and has_no_losing_subset(result.essentials())
   claim needs_every_hour(result.essentials()) and needs_every_unit(result.essentials())
 
   var steps = List<Step>(), left = copy found
@@ -61,7 +62,10 @@ fn next_step(case: Counterexample) -> Step? {
   claim if result is some(step) {
     step.cut.leads(case, step.left)
   } else {
-    needs_every_interval(case) and needs_every_hour(case) and needs_every_unit(case)
+    needs_every_interval(case)
+      and has_no_losing_subset(case)
+      and needs_every_hour(case)
+      and needs_every_unit(case)
   }
 
   if remove_one(case) is some(left) { return Step { cut: :remove, left } }
@@ -72,6 +76,15 @@ fn next_step(case: Counterexample) -> Step? {
 
 pub spec fn needs_every_interval(case: Counterexample) -> Bool {
   every at in 0..case.intervals.size { accept(case.rule, all_but(case.intervals, at)) is none }
+}
+
+// Whichever letters are kept, the rule is right on them unless they're the whole case.
+pub spec fn has_no_losing_subset(case: Counterexample) -> Bool {
+  every ids: List<Id> {
+    if any one in case.intervals { not ids.has(one.id) } {
+      accept(case.rule, case.intervals.filter(one => ids.has(one.id))) is none
+    }
+  }
 }
 
 pub spec fn needs_every_hour(case: Counterexample) -> Bool {
@@ -115,31 +128,30 @@ fn remove_one(case: Counterexample) -> Counterexample? {
 
 // Some intervals can only go together. This tries every subset, so it's kept for last.
 fn remove_several(case: Counterexample) -> Counterexample? {
-  claim if result is some(smaller) { Cut.remove.leads(case, smaller) }
+  claim if result is some(smaller) {
+    Cut.remove.leads(case, smaller)
+  } else {
+    has_no_losing_subset(case)
+  }
 
   for mask in 0..2.pow(case.intervals.size) - 1 {
+    invariant every ids: List<Id> {
+      if mask_of(case.intervals, ids) < mask {
+        accept(case.rule, case.intervals.filter(one => ids.has(one.id))) is none
+      }
+    }
+
+    prove every ids: List<Id> {
+      selected(case.intervals, mask_of(case.intervals, ids))
+        == case.intervals.filter(one => ids.has(one.id))
+    } by {
+      masks_reach_every_subset(case.intervals, ids)
+    }
+
     if accept(case.rule, masked(case.intervals, mask)) is some(smaller) { return smaller }
   }
 
   none
-}
-
-// The intervals whose bits are set in the mask, where the lowest bit is the first interval's.
-fn masked(intervals: [Interval], mask: Int) -> List<Interval> {
-  proved require 0 <= mask < 2.pow(intervals.size) - 1
-  claim has_fewer(intervals, result) and bulk(result) < bulk(intervals)
-
-  var kept = List<Interval>(), bits = mask
-  for at, interval in intervals {
-    invariant every one: Interval { kept.count_of(one) <= intervals[..at].count_of(one) }
-    invariant kept.size <= at and bulk(kept) + at - kept.size <= bulk(intervals[..at])
-    invariant bits >= 0 and (kept.size < at or bits < 2.pow(intervals.size - at) - 1)
-
-    if bits % 2 == 1 { kept.push(interval) }
-    bits /= 2
-  }
-
-  kept
 }
 
 fn squeeze_an_hour(case: Counterexample) -> Counterexample? {
