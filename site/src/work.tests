@@ -39,6 +39,18 @@ test "saved text that makes no sense gives the starting board" {
   expect hours(tab, "B") == "B, 3 to 12"
 }
 
+test "weights that were saved by hand don't reach the picker or the proof" {
+  tab = open_blank_tab()
+  (weight, room) = each((1, 1), (5, 4))
+  interval = `{"id":0,"start":0,"end":9,"weight":` + "{weight}}"
+  tab.store(:local, "greedy-notebook", `{"boards":[["earliest_finish",[` + interval + "]]]}")
+  tab.visit("/")
+
+  // With a weight of 1 the saved board is used, and otherwise the starting one.
+  expect tab.is_visible("Click intervals to pick them. There's room for {room}.")
+  expect tab.texts(css(".stage .score")) == ["{room}", "{room}"]
+}
+
 test "the page still works when nothing can be saved" {
   tab = open_tab("/")
   tab.set_storage_full(true)

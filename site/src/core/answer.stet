@@ -1,13 +1,16 @@
 import ./greedy { is_free }
-import ./interval { Id, Interval, is_schedule, score }
+import ./interval { Id, Interval, is_schedule, is_unweighted, score }
 import ./optimum { best_score }
 
 // The reader's own choice of intervals, which is always a legal schedule.
 pub type Answer { pub readonly intervals: List<Interval>, pub readonly picks: List<Interval> }
   claim is_schedule(@picks, @intervals)
+  // The picker judges an answer by its score, and the proof by its size, so those must be the same.
+  claim is_unweighted(@intervals)
 
 // The board may have changed since the ids were chosen, so this leaves out any that now clash.
 pub fn Answer.new(intervals: [Interval], ids: [Id]) -> Answer {
+  proved require is_unweighted(intervals)
   claim result.intervals == intervals and every pick in result.picks { ids.has(pick.id) }
 
   var picks = List<Interval>()
@@ -28,11 +31,11 @@ pub fn Answer.is_best(self) -> Bool { score(@picks) == best_score(@intervals) }
 
 // A best answer for a reader who hasn't got one. It works back from the end of the day, so that it
 // has as little in common with earliest finish first as it can.
-pub fn stand_in(intervals: [Interval]) -> Answer {
+pub fn Answer.stand_in(self) -> Answer {
   var picks = List<Interval>()
-  for interval in intervals.sorted_by(interval => (-interval.start, -interval.end)) {
+  for interval in @intervals.sorted_by(interval => (-interval.start, -interval.end)) {
     if is_free(interval, picks) { picks.push(interval) }
   }
 
-  Answer(intervals, picks.map(pick => pick.id))
+  Answer(@intervals, picks.map(pick => pick.id))
 }

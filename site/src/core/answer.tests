@@ -20,5 +20,5 @@ test "an answer that has no room for more isn't always a best one" {
 
 test "the stand-in is a best answer" (sketches: List<Sketch>) {
   intervals = board_of(sketches, has_weights: false)
-  expect stand_in(intervals).picks.size == best_by_brute_force(intervals)
+  expect Answer(intervals, []).stand_in().picks.size == best_by_brute_force(intervals)
 }

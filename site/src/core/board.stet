@@ -7,6 +7,8 @@ pub type Board { pub readonly intervals: List<Interval> }
   }
 
 pub fn Board.new(intervals: [Interval]) -> Board {
+  claim every interval in result.intervals { intervals.has(interval) }
+
   var board = Board { intervals: [] }
   for interval in intervals { board = board.placing(interval) }
   board
@@ -18,6 +20,7 @@ pub fn Board.get(self, id: Id) -> Interval? { @intervals.first_where(each => eac
 pub fn Board.placing(self, interval: Interval) -> Board {
   claim result.intervals.has(interval)
   claim every other in @intervals { other.id == interval.id or result.intervals.has(other) }
+  claim every other in result.intervals { other == interval or @intervals.has(other) }
 
   above = @intervals.filter(other => other.id < interval.id)
   below = @intervals.filter(other => other.id > interval.id)

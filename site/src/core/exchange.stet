@@ -1,7 +1,8 @@
 // The exchange argument, which turns a best answer into that of earliest finish first.
 import ./answer { Answer }
 import ./greedy { Rule, always_finishes_first, is_free }
-import ./interval { Interval, in_time_order, is_in_order, is_schedule }
+import ./interval { Interval, in_time_order, is_in_order, is_schedule, is_unweighted, score }
+import ./optimum { best_schedule, best_score, nothing_beats_the_best }
 
 pub type Exchange {
   pub readonly intervals: List<Interval>,
@@ -16,6 +17,9 @@ pub type Exchange {
 pub fn begin(answer: Answer) -> Exchange? {
   spec picks = Rule.earliest_finish.picks(answer.intervals)
   claim (result is none) == (answer.picks.size < picks.size)
+
+  // The proof starts from just those answers that the picker calls best.
+  claim (result is not none) == answer.is_best()
   claim if result is some(exchange) {
     exchange.intervals == answer.intervals
       and exchange.greedy == picks
@@ -24,6 +28,9 @@ pub fn begin(answer: Answer) -> Exchange? {
 
   greedy = Rule.earliest_finish.picks(answer.intervals)
   yours = in_time_order(answer.picks)
+  proof earliest_finish_is_best(answer.intervals)
+  proof earliest_finish_takes_the_most(answer.picks, answer.intervals)
+  prove score(answer.picks) == answer.picks.size
   if yours.size < greedy.size { return none }
   proof greedy_stays_ahead(greedy, yours, answer.intervals)
   Exchange { intervals: answer.intervals, yours, greedy }
@@ -55,6 +62,19 @@ pub proof fn earliest_finish_takes_the_most(picks: [Interval], intervals: [Inter
 
   sorted = in_time_order(picks)
   greedy_stays_ahead(Rule.earliest_finish.picks(intervals), sorted, intervals)
+}
+
+// So without weights, no board is a counterexample to it.
+pub proof fn earliest_finish_is_best(intervals: [Interval]) {
+  require is_unweighted(intervals)
+
+  spec greedy = Rule.earliest_finish.picks(intervals)
+  claim greedy.size == best_score(intervals) and score(greedy) == best_score(intervals)
+
+  best = best_schedule(intervals)
+  earliest_finish_takes_the_most(best, intervals)
+  nothing_beats_the_best(greedy, intervals)
+  prove score(best) == best.size and score(greedy) == greedy.size
 }
 
 proof fn greedy_stays_ahead(greedy: [Interval], other: [Interval], intervals: [Interval]) {

@@ -1,4 +1,3 @@
-import ./answer { stand_in }
 import ./counterexample { accept }
 import ./interval { lettered }
 import ./samples { Sketch, board_of, books_an_hour_twice, names }
@@ -14,7 +13,7 @@ expect begin(Answer(board, [0, 2])) is none
 expect begin(Answer([], [])) is not none
 
 test "no swap loses an interval or books an hour twice" (sketches: List<Sketch>) {
-  answer = stand_in(board_of(sketches, has_weights: false))
+  answer = Answer(board_of(sketches, has_weights: false), []).stand_in()
   exchange = begin(answer) else panic("the stand-in is a best answer")
   for count in 0..=answer.picks.size {
     expect exchange.after(count).size == answer.picks.size

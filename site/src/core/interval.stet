@@ -26,6 +26,10 @@ pub fn Interval.overlaps(self, other: Interval) -> Bool {
 
 pub fn score(picks: [Interval]) -> Int { picks.sum(pick => pick.weight) }
 
+pub spec fn is_unweighted(intervals: [Interval]) -> Bool {
+  every interval in intervals { interval.weight == 1 }
+}
+
 // A legal answer, in any order: its picks come from the intervals, and no two of them overlap.
 pub spec fn is_schedule(picks: [Interval], intervals: [Interval]) -> Bool {
   (every pick in picks { intervals.has(pick) }) and every later in 0..picks.size {

@@ -3,7 +3,7 @@ import json { Json }
 import ./answer { Answer }
 import ./board { Board }
 import ./counterexample { Counterexample, accept }
-import ./interval { Id, Interval }
+import ./interval { Id, Interval, is_unweighted }
 import ./puzzle { Puzzle }
 
 // Saved text can be edited by hand, so only plain intervals are kept, and they're judged again
@@ -19,6 +19,8 @@ pub Notebook is Json
 pub fn Notebook.new() -> Notebook { Notebook {} }
 
 pub fn Notebook.board(self, puzzle: Puzzle) -> Board {
+  claim puzzle.has_weights or is_unweighted(result.intervals)
+
   saved_board(@boards, puzzle) else @starter(puzzle)
 }
 
@@ -31,6 +33,9 @@ pub fn Notebook.starter(self, puzzle: Puzzle) -> Board {
 // The latest board that defeated the puzzle's rule.
 pub fn Notebook.counterexample(self, puzzle: Puzzle) -> Counterexample? {
   claim if result is some(found) { found.rule == puzzle.rule }
+
+  // A rule is never struck out because of weights that its board doesn't show.
+  claim if result is some(found) { puzzle.has_weights or is_unweighted(found.intervals) }
 
   accept(puzzle.rule, (try saved_board(@finds, puzzle)).intervals)
 }

@@ -1,7 +1,7 @@
 // The rules that the page offers for breaking, with the boards that go with them.
 import ./board { Board }
 import ./greedy { Rule }
-import ./interval { lettered, weighted }
+import ./interval { is_unweighted, lettered, weighted }
 
 pub table Puzzle  | rule: Rule       | has_weights: Bool | title: Str {
   earliest_start  | :earliest_start  | false             | "Earliest start first"
@@ -18,6 +18,8 @@ pub const weighted_puzzles = Puzzle.all.filter(puzzle => puzzle.has_weights)
 
 // A board that the rule gets right, for the reader to spoil.
 pub fn Puzzle.starter(self) -> Board {
+  claim @has_weights or is_unweighted(result.intervals)
+
   Board(match self {
     :earliest_start => lettered([(1, 4), (3, 12), (7, 10), (11, 15), (14, 19), (19, 23)])
     :shortest => lettered([(0, 6), (2, 5), (7, 13), (11, 19), (18, 22), (19, 24)])

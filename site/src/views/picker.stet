@@ -1,6 +1,6 @@
 // Where the reader chooses a best answer of their own.
 import icons { Icon }
-import ../core/answer { Answer, stand_in }
+import ../core/answer { Answer }
 import ../core/greedy { Rule, is_free }
 import ../core/interval { Interval, in_time_order }
 import ../core/optimum { best_score }
@@ -24,7 +24,7 @@ pub view Picker(on.redraw, on.next) {
           "On to the proof" <Icon name={icons.arrow_down}/>
         </button>
       } else if not @answer.is_best() {
-        <button on.click={work.set_picks(stand_in(@answer.intervals).picks.map(pick => pick.id))}>
+        <button on.click={work.set_picks(@answer.stand_in().picks.map(pick => pick.id))}>
           "Pick for me"
         </button>
       }

@@ -1,7 +1,6 @@
 // The proof's stage, which stays in place while the page scrolls through its scenes.
 import icons { Icon }
 import page
-import ../core/answer { stand_in }
 import ../core/exchange { Exchange, begin }
 import ../core/scenes { frame_at, scenes_of }
 import ../work
@@ -9,14 +8,12 @@ import ./argument { caption_for }
 import ./swap_figure { SwapFigure }
 
 pub view Proof() {
-  live intervals = work.answer.intervals
-
-  if @intervals.is_empty() {
+  if work.answer.intervals.is_empty() {
     <p class="prose">"There's nothing to swap on an empty board. Draw some intervals above."</p>
   } else if begin(work.answer) is some(exchange) {
     <p class="prose">"Keep scrolling, and watch your answer turn into the rule's."</p>
     <Stage exchange={exchange} label="Your answer"/>
-  } else if begin(stand_in(@intervals)) is some(exchange) {
+  } else if begin(work.answer.stand_in()) is some(exchange) {
     <p class="prose">
       "The proof starts from a best answer, so the coach has lent you one. "
       <a href="#choosing">"Pick your own"</a>
