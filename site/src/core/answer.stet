@@ -1,17 +1,22 @@
 import ./greedy { is_free }
-import ./interval { Id, Interval, is_schedule, is_unweighted, score }
-import ./optimum { best_score }
+import ./interval {
+  Id, Interval, day_end, has_distinct_letters, is_in_order, is_schedule, is_unweighted, score,
+}
+import ./optimum { best_schedule, best_score, nothing_beats_the_best }
 
 // The reader's own choice of intervals, which is always a legal schedule.
 pub type Answer { pub readonly intervals: List<Interval>, pub readonly picks: List<Interval> }
-  claim is_schedule(@picks, @intervals)
+  claim is_schedule(@picks, @intervals) and has_distinct_letters(@intervals)
   // The picker judges an answer by its score, and the proof by its size, so those must be the same.
   claim is_unweighted(@intervals)
 
 // The board may have changed since the ids were chosen, so this leaves out any that now clash.
 pub fn Answer.new(intervals: [Interval], ids: [Id]) -> Answer {
-  proved require is_unweighted(intervals)
+  proved require is_unweighted(intervals) and has_distinct_letters(intervals)
   claim result.intervals == intervals and every pick in result.picks { ids.has(pick.id) }
+  claim every interval in intervals {
+    not (ids.has(interval.id) and is_free(interval, result.picks))
+  }
 
   var picks = List<Interval>()
   for interval in intervals {
@@ -19,6 +24,14 @@ pub fn Answer.new(intervals: [Interval], ids: [Id]) -> Answer {
   }
 
   Answer { intervals, picks }
+}
+
+// Only the ids are saved, as after "Pick for me", and they bring back the very same picks.
+pub proof fn ids_bring_back_the_picks(answer: Answer, ids: [Id]) {
+  require ids == answer.picks.map(pick => pick.id)
+
+  spec again = Answer(answer.intervals, ids)
+  claim every pick: Interval { again.picks.has(pick) == answer.picks.has(pick) }
 }
 
 // The ids after a click, which drops a pick, or else takes it in place of any that it overlaps.
@@ -32,10 +45,51 @@ pub fn Answer.is_best(self) -> Bool { score(@picks) == best_score(@intervals) }
 // A best answer for a reader who hasn't got one. It works back from the end of the day, so that it
 // has as little in common with earliest finish first as it can.
 pub fn Answer.stand_in(self) -> Answer {
+  claim result.intervals == @intervals and result.is_best()
+
   var picks = List<Interval>()
-  for interval in @intervals.sorted_by(interval => (-interval.start, -interval.end)) {
+  latest_first = @intervals.sorted_by(interval => (-interval.start, -interval.end))
+  for at, interval in latest_first {
+    invariant is_schedule(picks, @intervals) and pins_down(picks, latest_first[..at])
+    invariant every pick in picks {
+      every later in at..latest_first.size { latest_first[later].start <= pick.start }
+    }
+
     if is_free(interval, picks) { picks.push(interval) }
   }
 
-  Answer(@intervals, picks.map(pick => pick.id))
+  lent = Answer(@intervals, picks.map(pick => pick.id))
+  prove every pick in lent.picks { picks.has(pick) }
+  prove every pick in picks { lent.picks.has(pick) }
+  proof pinning_is_best(lent)
+  lent
+}
+
+// Every interval holds the first hour of some pick.
+spec fn pins_down(picks: [Interval], intervals: [Interval]) -> Bool {
+  every interval in intervals {
+    any pick in picks { interval.start <= pick.start < interval.end }
+  }
+}
+
+proof fn pinning_is_best(answer: Answer) {
+  require pins_down(answer.picks, answer.intervals)
+  claim score(answer.picks) == best_score(answer.intervals)
+
+  best = best_schedule(answer.intervals)
+  one_interval_for_each_pin(best, answer.picks, day_end)
+  nothing_beats_the_best(answer.picks, answer.intervals)
+  prove score(best) == best.size and score(answer.picks) == answer.picks.size
+}
+
+// No two intervals of a schedule hold the same hour, so it can't have more intervals than pins.
+proof fn one_interval_for_each_pin(schedule: [Interval], picks: [Interval], hour: Int) {
+  require is_in_order(schedule) and pins_down(picks, schedule)
+  require every interval in schedule { interval.end <= hour }
+  claim schedule.size <= picks.count(pick => pick.start < hour)
+
+  if schedule.last() is some(last) {
+    one_interval_for_each_pin(schedule[..schedule.size - 1], picks, last.start)
+    prove picks.count(pick => pick.start < last.start) < picks.count(pick => pick.start < hour)
+  }
 }

@@ -36,6 +36,11 @@ pub fn begin(answer: Answer) -> Exchange? {
   Exchange { intervals: answer.intervals, yours, greedy }
 }
 
+// The proof's chapter is never blank, since it can always begin from the borrowed answer.
+pub proof fn the_stand_in_always_begins(answer: Answer) {
+  claim if best_score(answer.intervals) returns _ { begin(answer.stand_in()) is not none }
+}
+
 // The reader's answer once its first `count` pieces have been swapped for the greedy ones.
 pub fn Exchange.after(self, count: Int) -> List<Interval> {
   require 0 <= count <= @greedy.size

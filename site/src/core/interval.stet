@@ -30,6 +30,12 @@ pub spec fn is_unweighted(intervals: [Interval]) -> Bool {
   every interval in intervals { interval.weight == 1 }
 }
 
+pub spec fn has_distinct_letters(intervals: [Interval]) -> Bool {
+  every one in intervals {
+    every other in intervals { one.id != other.id or one == other }
+  }
+}
+
 // A legal answer, in any order: its picks come from the intervals, and no two of them overlap.
 pub spec fn is_schedule(picks: [Interval], intervals: [Interval]) -> Bool {
   (every pick in picks { intervals.has(pick) }) and every later in 0..picks.size {

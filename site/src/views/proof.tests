@@ -1,5 +1,5 @@
 import test_tabs { BrowserTab, css, open_tab, wait }
-import ./reader { button, open_rule, pick }
+import ./reader { button, labeled, open_rule, pick }
 
 with test_tabs
 
@@ -53,6 +53,19 @@ test "an answer is borrowed until the reader's is a best one" {
   expect lane(tab, "yours") == "BDGJ" and tab.is_visible("Your borrowed answer")
   pick(tab, "J")
   expect lane(tab, "yours") == "ADGJ" and not tab.is_visible("Your borrowed answer")
+}
+
+test "there's a borrowed answer on the stage as the board shrinks to one interval" {
+  set_time_limit(120s)
+  tab = open_tab("/")
+  open_rule(tab, "Earliest finish first")
+  for (removed, lent) in [
+    ("J", "ACFH"), ("H", "BDI"), ("I", "BDG"), ("G", "ACF"), ("F", "BD"), ("D", "AE"), ("E", "AC"),
+    ("C", "B"), ("B", "A"),
+  ] {
+    tab.click(labeled("shortcuts", "Remove {removed}"))
+    expect lane(tab, "yours") == lent
+  }
 }
 
 test "an empty board has no stage" {
