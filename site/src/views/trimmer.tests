@@ -1,5 +1,5 @@
 import test_tabs { BrowserTab, css, open_tab, wait }
-import ./reader { break_earliest_start, button, hours }
+import ./reader { break_earliest_start, button, hours, open_rule }
 
 with test_tabs
 
@@ -58,4 +58,17 @@ test "carrying on opens the next rule, which has nothing to trim yet" {
   tab.click("Carry on")
   expect tab.has_text(css("#shortcuts [aria-selected=true]"), "Shortest first")
   expect tab.count(css("dialog")) == 0 and not tab.is_visible("Trim it to its essentials")
+}
+
+test "a case says how ties are settled only if it has one" {
+  note = css("dialog .note", text: "Ties go to the earlier finish.")
+  tab = start_trimming()
+  wait(20s)
+  expect tab.count(note) == 0
+  tab.click("Close")
+  open_rule(tab, "Fewest overlaps first")
+  for _ in 0..4 { tab.click(css("#shortcuts .hints button")) }
+  tab.click("Trim it to its essentials")
+  wait(20s)
+  expect tab.count(note) == 1
 }
