@@ -5,8 +5,23 @@ import ./exchange { Exchange }
 pub type Scene = opening | agree(Int) | compare(Int) | swap(Int) | conclusion
 
 pub fn scenes_of(exchange: Exchange) -> List<Scene> {
+  // The scenes lead from the reader's answer to the rule's, and never swap two pieces at once.
+  claim result.size >= 2
+    and result[0].settled(exchange) == 0
+    and result[result.size - 1].settled(exchange) == exchange.greedy.size
+  claim every at in 1..result.size {
+    0 <= result[at].settled(exchange) - result[at - 1].settled(exchange) <= 1
+  }
+
   var scenes: List<Scene> = [:opening]
   for at, yours in exchange.yours {
+    invariant scenes.size > 0
+      and scenes[0] == :opening
+      and scenes[scenes.size - 1].settled(exchange) == at
+    invariant every i in 1..scenes.size {
+      0 <= scenes[i].settled(exchange) - scenes[i - 1].settled(exchange) <= 1
+    }
+
     if yours == exchange.greedy[at] {
       scenes.push(:agree(at))
     } else {
