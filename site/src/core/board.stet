@@ -1,4 +1,4 @@
-import ./interval { Id, Interval }
+import ./interval { Id, Interval, has_distinct_letters }
 
 // The intervals that the reader has laid out. Each letter has a row, which holds at most one.
 pub type Board { pub readonly intervals: List<Interval> }
@@ -8,6 +8,9 @@ pub type Board { pub readonly intervals: List<Interval> }
 
 pub fn Board.new(intervals: [Interval]) -> Board {
   claim every interval in result.intervals { intervals.has(interval) }
+  claim if has_distinct_letters(intervals) {
+    every interval in intervals { result.intervals.has(interval) }
+  }
 
   var board = Board { intervals: [] }
   for interval in intervals { board = board.placing(interval) }

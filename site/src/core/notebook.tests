@@ -1,4 +1,7 @@
+import random
 import ./interval { lettered, weighted }
+import ./model { loses }
+import ./samples { crowded_board }
 
 test "a counterexample is kept after its board has moved on" {
   var notebook = Notebook()
@@ -15,4 +18,40 @@ test "a forged counterexample isn't believed" {
   notebook.finds[:earliest_finish] = weighted([(0, 1, 1), (0, 2, 2)])
   expect notebook.counterexample(:shortest) is none
   expect notebook.counterexample(:earliest_finish) is none
+}
+
+type Change = draw(Puzzle) | ask_the_coach(Puzzle) | reload
+
+test "each puzzle keeps its latest board and its latest counterexample" (
+  changes: List<Change>,
+  seed: Int,
+) {
+  var notebook = Notebook(), rng = random.new(seed), written = List<(Puzzle, Board)>()
+  for change in changes {
+    (puzzle, board) = match change {
+      :draw(puzzle) => (puzzle, Board(crowded_board(edit rng, puzzle.has_weights)))
+      :ask_the_coach(puzzle) => (puzzle, puzzle.solution() else Board([]))
+      :reload => {
+        notebook = json.decode<Notebook>(json.encode(notebook))
+        continue
+      }
+    }
+
+    notebook.write(puzzle, board)
+    written.push((puzzle, board))
+  }
+
+  proved = written.last_where(entry => entry.0 == :earliest_finish).map(entry => entry.1)
+  for puzzle in Puzzle.all {
+    boards = written.filter(entry => entry.0 == puzzle).map(entry => entry.1)
+    untouched = if puzzle == :weighted_finish {
+      proved else puzzle.starter()
+    } else {
+      puzzle.starter()
+    }
+
+    expect notebook.board(puzzle) == (boards.last() else untouched)
+    expect notebook.counterexample(puzzle)?.intervals
+      == boards.last_where(board => loses(puzzle.rule, board.intervals))?.intervals
+  }
 }
