@@ -2,7 +2,7 @@
 import ./exchange { Exchange }
 
 // A number is the position of the piece that the scene is about.
-pub type Scene = opening | agree(Int) | compare(Int) | swap(Int) | conclusion
+pub type Scene = opening | agree(Size) | compare(Size) | swap(Size) | conclusion
 
 pub fn scenes_of(exchange: Exchange) -> List<Scene> {
   // The scenes lead from the reader's answer to the rule's, and never swap two pieces at once.
