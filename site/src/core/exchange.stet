@@ -30,6 +30,8 @@ pub fn begin(answer: Answer) -> Exchange? {
   yours = in_time_order(answer.picks)
   proof earliest_finish_is_best(answer.intervals)
   proof earliest_finish_takes_the_most(answer.picks, answer.intervals)
+
+  // This is where it matters that every weight is 1.
   prove score(answer.picks) == answer.picks.size
   if yours.size < greedy.size { return none }
   proof greedy_stays_ahead(greedy, yours, answer.intervals)
@@ -79,7 +81,6 @@ pub proof fn earliest_finish_is_best(intervals: [Interval]) {
   best = best_schedule(intervals)
   earliest_finish_takes_the_most(best, intervals)
   nothing_beats_the_best(greedy, intervals)
-  prove score(best) == best.size and score(greedy) == greedy.size
 }
 
 proof fn greedy_stays_ahead(greedy: [Interval], other: [Interval], intervals: [Interval]) {

@@ -64,13 +64,15 @@ proof fn rates_compare_exactly(weight: Int, hours: Int, other_weight: Int, other
 
   divides_the_scale(hours)
   divides_the_scale(other_hours)
+
+  // Multiplying by both lengths clears the fractions.
   prove rate * (hours * other_hours) == weight * other_hours * rate_scale
-  prove other_rate * (hours * other_hours) == other_weight * hours * rate_scale
+    and other_rate * (hours * other_hours) == other_weight * hours * rate_scale
 }
 
 proof fn divides_the_scale(hours: Int) {
   require 1 <= hours <= day_end
-  claim rate_scale / hours * hours == rate_scale by { cases hours }
+  claim rate_scale / hours * hours == rate_scale
 }
 
 fn Rule.prefers(self, one: Interval, other: Interval, left: [Interval]) -> Bool {
@@ -92,7 +94,6 @@ fn Rule.favorite(self, left: [Interval]) -> Interval {
       and (@likes_more(favorite, other, left) or not wins_tie(other, favorite))
   } by {
     rank_follows_the_name(self, favorite, other, left)
-    rank_follows_the_name(self, other, favorite, left)
   }
 
   favorite

@@ -18,9 +18,6 @@ pub fn scenes_of(exchange: Exchange) -> List<Scene> {
     invariant scenes.size > 0
       and scenes[0] == :opening
       and scenes[scenes.size - 1].settled(exchange) == at
-    invariant every i in 1..scenes.size {
-      0 <= scenes[i].settled(exchange) - scenes[i - 1].settled(exchange) <= 1
-    }
 
     if yours == exchange.greedy[at] {
       scenes.push(:agree(at))

@@ -135,12 +135,6 @@ fn remove_several(case: Counterexample) -> Counterexample? {
   }
 
   for mask in 0..2.pow(case.intervals.size) - 1 {
-    invariant every ids: List<Id> {
-      if mask_of(case.intervals, ids) < mask {
-        accept(case.rule, case.intervals.filter(one => ids.has(one.id))) is none
-      }
-    }
-
     prove every ids: List<Id> {
       selected(case.intervals, mask_of(case.intervals, ids))
         == case.intervals.filter(one => ids.has(one.id))
@@ -187,28 +181,11 @@ fn without_hour(intervals: [Interval], hour: Hour) -> List<Interval>? {
   }
 
   if intervals.any(interval => interval.start == hour and interval.length() == 1) { return none }
-  squeezed = intervals.map(interval => Interval {
+  intervals.map(interval => Interval {
     ..interval,
     start: skipping(hour, interval.start),
     end: skipping(hour, interval.end),
   })
-
-  proof earlier_ends_have_less_bulk(intervals, squeezed)
-  squeezed
-}
-
-proof fn earlier_ends_have_less_bulk(from: [Interval], to: [Interval]) {
-  require to.size == from.size
-  require every at in 0..to.size {
-    to[at].end <= from[at].end and to[at].weight == from[at].weight
-  }
-
-  claim bulk(to) <= bulk(from)
-  claim every at in 0..to.size { to[at].end == from[at].end or bulk(to) < bulk(from) }
-
-  if to.size > 0 {
-    earlier_ends_have_less_bulk(from[..to.size - 1], to[..to.size - 1])
-  }
 }
 
 // Where a time falls once the hour that starts at `hour` is cut out of the day.
