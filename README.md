@@ -26,7 +26,8 @@ The brief left these open, so they were decided here.
 
 - Intervals that only touch don't overlap. A board has up to 12, on whole hours from 0 to 24, with weights from 1 to 9.
 - A rule's ties go to the earlier finish, then the greater weight, then the earlier letter. A counterexample may depend on that, and the page says when there's a tie. Fewest overlaps first counts again after each pick.
-- Trimming removes intervals, spare hours and spare weight. It keeps an hour or a weight if cutting it would add a tie.
+- Trimming removes intervals, spare hours and spare weight. It keeps an hour or a weight if cutting it would add a tie. Ties are counted over all the turns, one for each interval that the rule liked as much as its pick, so a cut may trade one tie for another. An interval is removed whatever that does to the ties.
+- Hours and weights come off one at a time, so a trimmed case may not have the smallest numbers possible. The coach's case for heaviest first stops at weights of 2, 7 and 6, though 2, 3 and 2 would do.
 - Each rule keeps the latest board that defeated it, even one from the coach or from a random test. A board that a drag only passes through isn't kept.
 - Until your picks are a best answer, the proof borrows one, and says so.
 - The first weighted board follows the proof's board until you change it.
@@ -36,19 +37,28 @@ The brief left these open, so they were decided here.
 These hold for every board. The claims are in site/src/core, and most are about calls that return.
 
 - **The optimum is exact.** It's the score of a legal schedule, and no legal schedule scores more (optimum.stet).
-- **A board is accepted just when the rule scores below that optimum** (counterexample.stet). The rule's own picks are a legal schedule, and it doesn't stop while anything fits (greedy.stet).
-- **Every step of a trimming defeats the same rule,** and at the end it wouldn't if any one interval were removed (trim.stet). Each cut is checked as it's made, and only kept if it passes.
-- **Every swap leaves a legal schedule of the same size.** The swaps begin at your picks and end at the rule's, and they're offered for any answer that's as large as the rule's (exchange.stet).
-- **No schedule has more intervals than earliest finish first takes** (exchange.stet).
+- **A board is accepted just when the rule scores below that optimum** (counterexample.stet).
+- **All six rules play as their names say,** at every turn, and settle ties as above. A rule's picks are a legal schedule, and it doesn't stop while anything fits. Each turn lists just the intervals that it rules out, and just those that tied (greedy.stet).
+- **Every step of a trimming defeats the same rule, and is smaller than the one before.** It only removes intervals, only squeezes hours or only lowers weights, whichever it's labeled with, and the last two never raise the count of ties (trim.stet, cut.stet). That the rule still loses, and that count, are checked as each cut is made, and what's proved is that no cut is kept without passing.
+- **Trimming ends, with nothing to spare.** No smaller subset of what's left defeats the rule. Cutting any one hour or unit of weight would erase an interval, let the rule be right, or raise the count of ties (trim.stet).
+- **Every swap leaves a legal schedule of the same size.** The swaps begin at your picks and end at the rule's (exchange.stet), and the scenes go through them one piece at a time (scenes.stet).
+- **No schedule has more intervals than earliest finish first takes,** so without weights nothing defeats it (exchange.stet).
+- **The proof can begin from just those answers that the picker calls best** (exchange.stet). That's because every weight is 1 on a board that shows no weights, whatever was saved (notebook.stet).
+- **The borrowed answer is a best one,** so the proof always has one to begin from. Saving an answer's letters, as "Pick for me" does, brings back the same picks (answer.stet, exchange.stet).
 - **Your picks never overlap,** even after their board has changed (answer.stet).
+
+The proofs stop at the values that the core hands to the views. None says what's drawn, how long a call takes, or that it can't panic. Hours, weights, letters and positions are checked at run time wherever they aren't proved to be in range, and saved work is checked as it's read.
 
 ## What's only tested
 
-- That each of the other rules prefers what its name says, and how ties are settled.
-- That trimming comes to an end, keeps only your own intervals, and leaves no smaller subset that defeats the rule.
-- That the borrowed answer is a best one.
+- That each tab plays the rule in its title.
+- That the captions put each cut, turn and tie into the right words.
+- That each rule keeps its latest board and its latest counterexample, and that the first weighted board follows the proof's.
+- What a click does to your picks.
 - That fewest overlaps first passes over 99.8% of the random tests, which is measured on a sample of 10,000.
 - All that the page draws and says, and its dragging, keys, scrolling, undo and saving. Page tests read the figures back, and compare them with answers that were worked out by hand.
+
+A claim can be wrong too, so the rules and the trimming are also compared with a slow model that shares none of their code (model.tests). Those tests trim counterexamples to every wrong rule. They fail if their boards stop reaching each kind of tie, or intervals that can only be removed together.
 
 ## The code
 
