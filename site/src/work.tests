@@ -1,5 +1,5 @@
 import test_tabs { css, open_blank_tab, open_tab }
-import ./views/reader { break_earliest_start, button, hours, piece, pull }
+import ./views/reader { break_earliest_start, button, hours, open_rule, pick, picked, piece, pull }
 
 with test_tabs
 
@@ -21,6 +21,28 @@ test "a counterexample that a drag only passes through isn't kept" {
   tab.press("escape")
   tab.pointer_up()
   expect tab.texts(css(standing)) == ["Still standing"]
+}
+
+test "Undo brings back the picks that went with the board" {
+  tab = open_tab("/")
+  pick(tab, "ADGJ")
+  open_rule(tab, "Earliest finish first")
+  tab.click(button("shortcuts", "Clear"))
+  expect picked(tab) == ""
+  tab.click(button("shortcuts", "Undo"))
+  expect picked(tab) == "ADGJ"
+}
+
+test "Undo brings back the reader's counterexample after the coach's has replaced it" {
+  tab = open_tab("/")
+  for _ in 0..14 { tab.press_in(piece("E"), "left") }
+  for _ in 0..3 { tab.press("shift+right") }
+  expect tab.texts(css(".exhibit .kept")) == ["E", "A", "C"]
+  tab.click(button("shortcuts", "Reset"))
+  for _ in 0..3 { tab.click(css("#shortcuts .hints button")) }
+  expect tab.texts(css(".exhibit .kept")) == ["B", "A", "C"]
+  tab.click(button("shortcuts", "Undo"))
+  expect tab.texts(css(".exhibit .kept")) == ["E", "A", "C"]
 }
 
 test "Undo can't erase what another tab has done" {

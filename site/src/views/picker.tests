@@ -1,9 +1,7 @@
-import test_tabs { BrowserTab, css, open_tab }
-import ./reader { button, labeled, pick, piece }
+import test_tabs { css, open_tab }
+import ./reader { button, labeled, pick, picked, piece }
 
 with test_tabs
-
-fn picked(tab: BrowserTab) -> Text { tab.texts(css(".picker .lane .bar")).join("") }
 
 test "a pick replaces those that it overlaps, and a second click drops it" {
   tab = open_tab("/")

@@ -40,3 +40,5 @@ pub fn break_earliest_start(tab: BrowserTab) {
 pub fn pick(tab: BrowserTab, names: Str) {
   for name in names.chars { tab.click(css(".choice[aria-label^='Pick {name}']")) }
 }
+
+pub fn picked(tab: BrowserTab) -> Text { tab.texts(css(".picker .lane .bar")).join("") }
