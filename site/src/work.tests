@@ -1,5 +1,11 @@
-import test_tabs { css, open_blank_tab, open_tab }
-import ./views/reader { break_earliest_start, button, hours, open_rule, pick, picked, piece, pull }
+import json
+import random { Rng }
+import test_tabs { BrowserTab, css, open_blank_tab, open_tab }
+import ./core/samples { crowded_board, losing_board }
+import ./views/reader {
+  bench_of, break_earliest_start, button, hours, labeled, open_rule, pick, picked, piece, pull,
+  resume,
+}
 
 with test_tabs
 
@@ -43,6 +49,71 @@ test "Undo brings back the reader's counterexample after the coach's has replace
   expect tab.texts(css(".exhibit .kept")) == ["B", "A", "C"]
   tab.click(button("shortcuts", "Undo"))
   expect tab.texts(css(".exhibit .kept")) == ["E", "A", "C"]
+}
+
+// Everything that a reader has made, as a reload would find it.
+data Belongings { boards: List<Board>, finds: List<Counterexample?>, picks: Text }
+
+fn belongings(tab: BrowserTab) -> Belongings {
+  saved = json.decode<Notebook>(tab.stored(:local, "greedy-notebook") else "")
+  Belongings {
+    boards: Puzzle.all.map(puzzle => saved.board(puzzle)),
+    finds: Puzzle.all.map(puzzle => saved.counterexample(puzzle)),
+    picks: picked(tab),
+  }
+}
+
+// A best answer is picked, and each wrong rule has a counterexample that its board has moved on
+// from.
+fn full_notebook(edit rng: Rng) -> Notebook {
+  var full = Notebook()
+  for puzzle in Puzzle.all {
+    if puzzle.can_be_broken() { full.write(puzzle, Board(losing_board(edit rng, puzzle))) }
+    full.write(puzzle, Board(crowded_board(edit rng, puzzle.has_weights)))
+  }
+
+  full.picks = full.answer().stand_in().picks.map(pick => pick.id)
+  full
+}
+
+fn change_at_random(edit rng: Rng, tab: BrowserTab, puzzle: Puzzle) {
+  bench = bench_of(puzzle)
+  name = "{Char(u8('A' + rng.below(8)))}"
+  keys = ["left", "right", "shift+right", "up", "delete"]
+  match rng.below(8) {
+    0 | 1 => {
+      tool = button(bench, if rng.below(2) == 0 { "Reset" } else { "Clear" })
+      if tab.is_enabled(tool) { tab.click(tool) }
+    }
+    2 if puzzle.can_be_broken() => {
+      for _ in 0..4 { tab.click(css("#{bench} .hints button")) }
+    }
+    _ if tab.count(piece(name, bench)) == 0 => tab.click(labeled(bench, "Add {name}"))
+    else => tab.press_in(piece(name, bench), keys[rng.below(keys.size)])
+  }
+}
+
+test "Undo and Redo bring back all that the reader had, however the board was changed" {
+  set_time_limit(120s)
+  puzzle = Puzzle.all[each(0..Puzzle.all.size)]
+  var rng = random.new(Int(puzzle))
+  tab = resume(full_notebook(edit rng), puzzle)
+  var versions: List<Belongings> = [belongings(tab)]
+  while versions.size < 12 {
+    change_at_random(edit rng, tab, puzzle)
+    now = belongings(tab)
+    if now != versions.last() { versions.push(now) }
+  }
+
+  for version in reverse versions[..versions.size - 1] {
+    tab.click(button(bench_of(puzzle), "Undo"))
+    expect belongings(tab) == version
+  }
+
+  for version in versions[1..] {
+    tab.click(button(bench_of(puzzle), "Redo"))
+    expect belongings(tab) == version
+  }
 }
 
 test "Undo can't erase what another tab has done" {

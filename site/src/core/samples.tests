@@ -1,6 +1,9 @@
 // Generated boards, and slow, obvious answers to compare the real ones with.
 import random { Rng }
+import ./gesture { new_interval, shifted, stretched }
 import ./interval { Interval, Weight, day_end, max_intervals, max_weight }
+import ./model { loses }
+import ./puzzle { Puzzle }
 
 pub type Start = Int where 0 <= it < day_end
 pub type Length = Int where 1 <= it <= day_end
@@ -29,6 +32,27 @@ pub fn crowded_board(edit rng: Rng, has_weights: Bool) -> List<Interval> {
     start = rng.between(0, hours - length)
     Interval { id, start, end: start + length, weight: rng.between(1, heaviest) }
   })
+}
+
+pub const wrong_rules = Puzzle.all.filter(puzzle => puzzle.can_be_broken())
+
+// Chance hardly ever defeats fewest overlaps first. So if it fails, this drags the coach's board
+// about, and keeps each change after which the rule still loses.
+pub fn losing_board(edit rng: Rng, puzzle: Puzzle) -> List<Interval> {
+  for _ in 0..200 {
+    intervals = crowded_board(edit rng, puzzle.has_weights)
+    if loses(puzzle.rule, intervals) { return intervals }
+  }
+
+  var board = puzzle.solution() else panic("only a wrong rule can lose")
+  for _ in 0..200 {
+    id = rng.below(max_intervals)
+    held = board.get(id) else new_interval(id, F64(rng.below(day_end)))
+    moved = board.placing(stretched(shifted(held, rng.between(-4, 4)), rng.between(-2, 2)))
+    if loses(puzzle.rule, moved.intervals) { board = moved }
+  }
+
+  board.intervals
 }
 
 pub fn names(intervals: [Interval]) -> Text { intervals.map(each => each.name()).join("") }

@@ -1,10 +1,8 @@
-import random { Rng }
-import ./gesture { new_interval, shifted, stretched }
+import random
 import ./greedy { Rule }
-import ./interval { day_end, lettered, max_intervals, weighted }
+import ./interval { day_end, lettered, weighted }
 import ./model { loses, ties_met }
-import ./puzzle { Puzzle }
-import ./samples { Sketch, best_by_brute_force, board_of, crowded_board, names, subsets }
+import ./samples { Sketch, best_by_brute_force, board_of, losing_board, names, subsets, wrong_rules }
 import ./stress { random_board }
 
 fn trimmed(rule: Rule, intervals: [Interval]) -> Trimming {
@@ -127,27 +125,6 @@ fn trimmed_with_checks(rule: Rule, intervals: [Interval]) -> Trimming {
   }
 
   trimming
-}
-
-const wrong_rules = Puzzle.all.filter(puzzle => puzzle.can_be_broken())
-
-// Chance hardly ever defeats fewest overlaps first. So if it fails, this drags the coach's board
-// about, and keeps each change after which the rule still loses.
-fn losing_board(edit rng: Rng, puzzle: Puzzle) -> List<Interval> {
-  for _ in 0..200 {
-    intervals = crowded_board(edit rng, puzzle.has_weights)
-    if loses(puzzle.rule, intervals) { return intervals }
-  }
-
-  var board = puzzle.solution() else panic("only a wrong rule can lose")
-  for _ in 0..200 {
-    id = rng.below(max_intervals)
-    held = board.get(id) else new_interval(id, F64(rng.below(day_end)))
-    moved = board.placing(stretched(shifted(held, rng.between(-4, 4)), rng.between(-2, 2)))
-    if loses(puzzle.rule, moved.intervals) { board = moved }
-  }
-
-  board.intervals
 }
 
 test "for every wrong rule, each step is the cut that it names, and nothing spare is left" (

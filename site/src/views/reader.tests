@@ -1,5 +1,19 @@
 // The things that a reader does and sees, for the page tests.
-import test_tabs { BrowserTab, css }
+import json
+import test_tabs { BrowserTab, css, open_blank_tab }
+import ../core/notebook { Notebook }
+import ../core/puzzle { Puzzle }
+
+// Comes back to saved work, and opens this puzzle.
+pub fn resume(notebook: Notebook, puzzle: Puzzle) -> BrowserTab {
+  tab = open_blank_tab()
+  tab.store(:local, "greedy-notebook", json.encode(notebook))
+  tab.visit("/")
+  open_rule(tab, puzzle.title)
+  tab
+}
+
+pub fn bench_of(puzzle: Puzzle) -> Str { if puzzle.has_weights { "weights" } else { "shortcuts" } }
 
 pub fn open_rule(tab: BrowserTab, title: Str) { tab.click(css("[role=tab]", showing: title)) }
 
