@@ -4,10 +4,10 @@ import extra/undo { History }
 import ./core/board { Board }
 import ./core/counterexample { Counterexample }
 import ./core/interval { Id }
-import ./core/notebook { Notebook }
+import ./core/notebook { Notebook, Version }
 import ./core/puzzle { Puzzle }
 
-var histories = Puzzle.all.map(_ => History<Board>.new())
+var histories = Puzzle.all.map(_ => History<Version>.new())
 
 // When another tab saves, the histories are dropped, so that Undo can't erase its work.
 live notebook = storage.slot("greedy-notebook", Notebook(), on.outside_change: forget_histories())
@@ -24,24 +24,24 @@ pub fn counterexample(puzzle: Puzzle) -> Counterexample? { @notebook.value.count
 
 pub fn set_board(puzzle: Puzzle, next: Board) {
   if next == board(puzzle) { return }
-  @histories[Int(puzzle)].record(board(puzzle))
-  save_board(puzzle, next)
+  @histories[Int(puzzle)].record(@notebook.value.version(puzzle))
+  @notebook.change(it => it.write(puzzle, next))
 }
 
 pub fn can_undo(puzzle: Puzzle) -> Bool { @histories[Int(puzzle)].can_undo() }
 pub fn can_redo(puzzle: Puzzle) -> Bool { @histories[Int(puzzle)].can_redo() }
 
 pub fn undo_change(puzzle: Puzzle) {
-  var restored = board(puzzle)
-  if @histories[Int(puzzle)].undo(edit restored) { save_board(puzzle, restored) }
+  var version = @notebook.value.version(puzzle)
+  if @histories[Int(puzzle)].undo(edit version) { restore(puzzle, version) }
 }
 
 pub fn redo_change(puzzle: Puzzle) {
-  var restored = board(puzzle)
-  if @histories[Int(puzzle)].redo(edit restored) { save_board(puzzle, restored) }
+  var version = @notebook.value.version(puzzle)
+  if @histories[Int(puzzle)].redo(edit version) { restore(puzzle, version) }
 }
 
-fn save_board(puzzle: Puzzle, next: Board) { @notebook.change(it => it.write(puzzle, next)) }
+fn restore(puzzle: Puzzle, version: Version) { @notebook.change(it => it.restore(puzzle, version)) }
 
 fn forget_histories() {
   for edit history in @histories { history.clear() }

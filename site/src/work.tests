@@ -51,6 +51,27 @@ test "Undo brings back the reader's counterexample after the coach's has replace
   expect tab.texts(css(".exhibit .kept")) == ["E", "A", "C"]
 }
 
+test "Undo leaves alone the picks that were made since, and a rule that has fallen" {
+  tab = open_tab("/")
+  pick(tab, "ADGJ")
+  break_earliest_start(tab)
+  open_rule(tab, "Earliest finish first")
+  tab.click(labeled("shortcuts", "Remove J"))
+  pick(tab, "H")
+  tab.click(button("shortcuts", "Undo"))
+  expect picked(tab) == "ADH"
+
+  tab.click(button("shortcuts", "Clear"))
+  open_rule(tab, "Earliest start first")
+  tab.click(button("shortcuts", "Undo"))
+  expect hours(tab, "B") == "B, 1 to 10" and tab.texts(css(standing)) == ["Broken"]
+
+  // Another puzzle's Undo hasn't brought back letters for a new interval to inherit.
+  open_rule(tab, "Earliest finish first")
+  tab.click(labeled("shortcuts", "Add A"))
+  expect picked(tab) == ""
+}
+
 // Everything that a reader has made, as a reload would find it.
 data Belongings { boards: List<Board>, finds: List<Counterexample?>, picks: Text }
 

@@ -49,6 +49,24 @@ pub fn Notebook.write(edit self, puzzle: Puzzle, board: Board) {
   @picks = @answer().picks.map(pick => pick.id)
 }
 
+// A puzzle's board, with all else that a change to it can take away.
+pub type Version { board: Board, found: Counterexample?, picks: List<Id> }
+
+pub fn Notebook.version(self, puzzle: Puzzle) -> Version {
+  Version { board: @board(puzzle), found: @counterexample(puzzle), picks: @picks }
+}
+
+// Goes to the version just before or after this one. A rule that has fallen since stays fallen.
+pub fn Notebook.restore(edit self, puzzle: Puzzle, version: Version) {
+  // Picking isn't a step to undo, so picks that the reader has changed since are left to them.
+  answer = @answer()
+  has_repicked = answer.picks != Answer(answer.intervals, version.picks).picks
+
+  @write(puzzle, version.board)
+  if version.found is some(found) { @finds[puzzle] = found.intervals }
+  if puzzle is :earliest_finish and not has_repicked { @picks = version.picks }
+}
+
 fn saved_board(saved: Map<Puzzle, List<Interval>>, puzzle: Puzzle) -> Board? {
   intervals = try saved.get(puzzle)
   if not puzzle.has_weights and intervals.any(interval => interval.weight != 1) { return none }

@@ -2,7 +2,9 @@ import random
 import ./greedy { Rule }
 import ./interval { day_end, lettered, weighted }
 import ./model { loses, ties_met }
-import ./samples { Sketch, best_by_brute_force, board_of, losing_board, names, subsets, wrong_rules }
+import ./samples {
+  Sketch, best_by_brute_force, board_of, losing_board, names, subsets, wrong_rules,
+}
 import ./stress { random_board }
 
 fn trimmed(rule: Rule, intervals: [Interval]) -> Trimming {

@@ -13,7 +13,9 @@ pub fn resume(notebook: Notebook, puzzle: Puzzle) -> BrowserTab {
   tab
 }
 
-pub fn bench_of(puzzle: Puzzle) -> Str { if puzzle.has_weights { "weights" } else { "shortcuts" } }
+pub fn bench_of(puzzle: Puzzle) -> Str {
+  if puzzle.has_weights { "weights" } else { "shortcuts" }
+}
 
 pub fn open_rule(tab: BrowserTab, title: Str) { tab.click(css("[role=tab]", showing: title)) }
 
