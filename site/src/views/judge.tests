@@ -30,3 +30,14 @@ test "a failing board opens under its own rule" {
   expect tab.texts(css("#shortcuts [aria-selected=true] s")) == ["Shortest first"]
   expect tab.count(css("#shortcuts .piece")) == 12 and tab.is_visible("Counterexample!")
 }
+
+test "the keyboard goes along to a failing board, and Ctrl+Z puts the reader's own back" {
+  tab = open_tab("/")
+  tab.click("Run 500 random tests")
+  wait(2s)
+  tab.press_in(css(".tally[aria-label='Shortest first'] button"), "enter")
+  tab.press("ctrl+z")
+  expect tab.count(css("#shortcuts .piece")) == 6
+  tab.press("tab")
+  expect tab.is_focused(css("#shortcuts [aria-selected=true]"))
+}
