@@ -5,8 +5,12 @@ import ./views/judge { Judge }
 import ./views/picker { Picker }
 import ./views/proof { Proof }
 import ./views/staircase { Staircase }
+import ./views/travel { go_to, show_scene }
 import ./views/workbench { Workbench }
 import ./work
+
+// No button scrolls away and leaves the keyboard behind.
+claim never uses Window.scroll_to except [go_to, show_scene]
 
 var shortcut = Puzzle.earliest_start
 var weighted = Puzzle.weighted_finish

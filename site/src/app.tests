@@ -1,5 +1,5 @@
-import test_tabs { BrowserTab, becomes_true, css, open_tab, wait }
-import ./views/reader { break_earliest_start, button }
+import test_tabs { BrowserTab, becomes_true, css, in_row, open_tab, wait }
+import ./views/reader { break_earliest_start, button, open_rule }
 
 with test_tabs
 
@@ -21,6 +21,13 @@ test "a small phone has no sideways scrolling" {
 }
 
 fn distance_from_top(tab: BrowserTab, id: Str) -> F64 { tab.bounding_box(css("#{id}")).y.abs() }
+
+fn follow(tab: BrowserTab, control: Str, section: Str) {
+  tab.press_in(control, "enter")
+  expect becomes_true(5s, () => distance_from_top(tab, section) < 50.0)
+  tab.press("tab")
+  expect tab.count(css("#{section} :focus")) == 1
+}
 
 fn break_with_help(tab: BrowserTab, bench: Str) {
   for _ in 0..4 { tab.click(css("#{bench} .hints button")) }
@@ -45,6 +52,28 @@ test "the page's own buttons lead a reader from the first rule to a full noteboo
   expect becomes_true(5s, () => distance_from_top(tab, "remedy") < 50.0)
   expect tab.has_text(css(".tally-line"), "You've broken 6 of the 6 wrong rules. Brawo!")
   expect tab.texts(css("[role=tab] span")) == ["Earliest finish first"]
+}
+
+test "wherever a button or a link leads, the keyboard carries on from there" {
+  set_time_limit(120s)
+  tab = open_tab("/")
+  tab.click("Pick for me")
+  tab.click("Make B heavier")
+  open_rule(tab, "Earliest finish first")
+  for _ in 0..2 { tab.click(css("#shortcuts .hints button")) }
+
+  follow(tab, "I can't break it", "testing")
+  follow(tab, "On to the proof", "proof")
+  follow(tab, "Change this board", "shortcuts")
+  follow(tab, in_row("Shortest first", "Go and break it"), "shortcuts")
+  tab.click("Drop my picks")
+  follow(tab, "Pick your own", "choosing")
+  tab.click("Trim it to its essentials")
+  follow(tab, "Carry on", "weights")
+  follow(tab, in_row("Most per hour first", "Go and break it"), "weights")
+  for _ in 0..3 { tab.click(css("#weights .hints button")) }
+  tab.click("Trim it to its essentials")
+  follow(tab, "Carry on", "remedy")
 }
 
 test "nothing that a reader does at random breaks the page" {

@@ -6,6 +6,7 @@ import ../core/scenes { frame_at, scenes_of }
 import ../work
 import ./argument { caption_for }
 import ./swap_figure { SwapFigure }
+import ./travel { show_scene }
 
 pub view Proof() {
   if work.answer.intervals.is_empty() {
@@ -37,7 +38,7 @@ view Stage(exchange: Exchange, label: Str) {
   }
 
   // The buttons only scroll, so the scene always agrees with the scroll bar.
-  fn step(scenes: Int) { Window.scroll_to("scene-{@frame.index + scenes}") }
+  fn step(scenes: Int) { show_scene(@frame.index + scenes) }
 
   <div class="scroller" style.--scenes={@scenes.size}>
     <div class="stops">
