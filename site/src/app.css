@@ -17,7 +17,7 @@ h1 em {
 
 .masthead .prose { font-size: 1.1rem; line-height: 1.4 }
 
-.chapter { display: grid; gap: 1.1rem; grid-template-columns: minmax(0, 1fr); margin-top: 5.5rem; scroll-margin-top: 1.5rem }
+.chapter { display: grid; gap: 1.1rem; grid-template-columns: minmax(0, 1fr); margin-top: 5.5rem; outline: none; scroll-margin-top: 1.5rem }
 .chapter h2 { font-size: clamp(1.7rem, 3.4vw, 2.4rem); line-height: 1.15; margin-top: -0.9rem }
 
 @media (max-width: 56rem) {

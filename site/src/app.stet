@@ -17,7 +17,7 @@ var weighted = Puzzle.weighted_finish
 
 fn open_puzzle(puzzle: Puzzle) {
   if puzzle.has_weights { @weighted = puzzle } else { @shortcut = puzzle }
-  Window.scroll_to(if puzzle.has_weights { "weights" } else { "shortcuts" })
+  go_to(if puzzle.has_weights { "weights" } else { "shortcuts" })
 }
 
 view Page() {
@@ -28,7 +28,7 @@ view Page() {
       label="Rules"
       puzzles={unweighted_puzzles}
       open={edit @shortcut}
-      on.finish={Window.scroll_to("testing")}
+      on.finish={go_to("testing")}
     />
     <Testing/>
     <Choosing/>
@@ -57,7 +57,7 @@ view Masthead() {
 }
 
 view Chapter(id: HtmlName, kicker: Str, title: Str, children: view()) {
-  <section id={id} class="chapter" aria-label={title}>
+  <section id={id} class="chapter" tabindex="-1" aria-label={title}>
     <p class="kicker">{kicker}</p>
     <h2>{title}</h2>
     children()
@@ -81,7 +81,7 @@ view Choosing() {
     <p class="prose">
       "This is your board for earliest finish first. Forget the rule, and fit in as many intervals as you can by eye. The stranger your answer, the more the proof will have to do."
     </p>
-    <Picker on.redraw={open_puzzle(:earliest_finish)} on.next={Window.scroll_to("proof")}/>
+    <Picker on.redraw={open_puzzle(:earliest_finish)} on.next={go_to("proof")}/>
   </Chapter>
 }
 
@@ -97,7 +97,7 @@ view Weights() {
       label="Rules for weights"
       puzzles={weighted_puzzles}
       open={edit @weighted}
-      on.finish={Window.scroll_to("remedy")}
+      on.finish={go_to("remedy")}
     />
   </Chapter>
 }

@@ -52,6 +52,15 @@ test "Escape abandons a drag, and other keys wait for it to end" {
   expect tab.is_disabled(button("shortcuts", "Undo"))
 }
 
+test "Ctrl+Z waits for a drag to end" {
+  tab = open_tab("/")
+  tab.press_in(piece("A"), "left")
+  pull(tab, "B", 8.0, 10.0)
+  tab.press("ctrl+z")
+  tab.pointer_up()
+  expect hours(tab, "A") == "A, 0 to 3" and hours(tab, "B") == "B, 5 to 14"
+}
+
 test "an interrupted touch changes nothing, and a second finger is ignored" {
   tab = open_tab("/")
   tab.finger_down(track("B"), x_of(tab, 8.0), 15.0)

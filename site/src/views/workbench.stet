@@ -9,6 +9,7 @@ import ./editor { Editor }
 import ./hints { Hints }
 import ./timeline { Axis, Timeline }
 import ./toolbar { Toolbar }
+import ./travel { go_to }
 import ./verdict { Turns, Verdict }
 
 // on.finish hears that the reader wants to carry on from the last rule.
@@ -16,10 +17,17 @@ pub view Workbench(id: HtmlName, label: Str, puzzles: [Puzzle], edit open: Puzzl
   fn open_next() {
     next = puzzles.first_where(puzzle => Int(puzzle) > Int(@open)) else return on.finish()
     @open = next
-    Window.scroll_to(id)
+    go_to(id)
   }
 
-  <section id={id} class="workbench" tabindex="-1" aria-label={label}>
+  fn press(event: KeyEvent) {
+    if (event.ctrl or event.meta) and event.key.lower_ascii() == "z" {
+      event.prevent_default()
+      if event.shift { work.redo_change(@open) } else { work.undo_change(@open) }
+    }
+  }
+
+  <section id={id} class="workbench" tabindex="-1" aria-label={label} on.keydown={press(event)}>
     <tabs.Tabs
       id="{id}-tabs"
       aria-label={label}
@@ -52,12 +60,10 @@ view Bench(puzzle: Puzzle, on.next) {
     else => work.board(puzzle)
   }
 
+  // Ctrl+Z waits for a drag to end.
   fn press(event: KeyEvent) {
+    if @drag is not none { event.stop_propagation() }
     if event.key == "Escape" { @drag = none }
-    if (event.ctrl or event.meta) and event.key.lower_ascii() == "z" and @drag is none {
-      event.prevent_default()
-      if event.shift { work.redo_change(puzzle) } else { work.undo_change(puzzle) }
-    }
   }
 
   <div class="leaf spread" class.weighted={puzzle.has_weights} on.keydown={press(event)}>
