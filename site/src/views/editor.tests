@@ -78,6 +78,16 @@ test "an interrupted touch changes nothing, and a second finger is ignored" {
   expect hours(tab, "B") == "B, 5 to 14" and hours(tab, "E") == "E, 14 to 19"
 }
 
+test "a board that's cleared under a resting finger can still be drawn on" {
+  tab = open_tab("/")
+  open_rule(tab, "Earliest finish first")
+  tab.finger_down(track("J"), x_of(tab, 21.0), 15.0)
+  tab.press_in(button("shortcuts", "Clear"), "enter")
+  tab.finger_up()
+  tab.tap(labeled("shortcuts", "Add A"))
+  expect tab.texts(css("#shortcuts .editor .bar")) == ["A"]
+}
+
 test "the keyboard and the buttons can do all that the pointer can" {
   tab = open_tab("/")
   tab.click(labeled("shortcuts", "Add G"))
