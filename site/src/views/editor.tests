@@ -88,6 +88,36 @@ test "a board that's cleared under a resting finger can still be drawn on" {
   expect tab.texts(css("#shortcuts .editor .bar")) == ["A"]
 }
 
+type Interruption = undo | undo_key | reset | clear | other_tab
+
+test "whatever replaces a board during a drag has the last word, and the board still works" {
+  set_time_limit(120s)
+  interruption = Interruption.all[each(0..Interruption.all.size)]
+
+  // B's row is always there, and K's goes once the board is short enough.
+  (name, from, to) = each(("B", 3.5, 7.5), ("K", 12.5, 12.5))
+  (tab, other) = (open_tab("/"), open_tab("/"))
+  open_rule(tab, "Earliest finish first")
+  open_rule(other, "Earliest finish first")
+  tab.click(labeled("shortcuts", "Add K"))
+  tab.finger_down(track(name), x_of(tab, from), 15.0)
+  tab.finger_move(track(name), x_of(tab, to), 15.0)
+  match interruption {
+    :undo => tab.press_in(button("shortcuts", "Undo"), "enter")
+    :undo_key => tab.press_in(css("#shortcuts [aria-selected=true]"), "ctrl+z")
+    :reset => tab.press_in(button("shortcuts", "Reset"), "enter")
+    :clear => tab.press_in(button("shortcuts", "Clear"), "enter")
+    :other_tab => other.click(button("shortcuts", "Clear"))
+  }
+
+  replaced = tab.stored(:local, "greedy-notebook")
+  tab.finger_up()
+  expect tab.stored(:local, "greedy-notebook") == replaced
+  had = tab.count(piece("A"))
+  tab.tap(css("#shortcuts [data-row=A] button"))
+  expect tab.count(piece("A")) == 1 - had
+}
+
 test "the keyboard and the buttons can do all that the pointer can" {
   tab = open_tab("/")
   tab.click(labeled("shortcuts", "Add G"))
