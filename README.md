@@ -29,6 +29,7 @@ The brief left these open, so they were decided here.
 - Trimming removes intervals, spare hours and spare weight. It keeps an hour or a weight if cutting it would add a tie. Ties are counted over all the turns, one for each interval that the rule liked as much as its pick, so a cut may trade one tie for another. An interval is removed whatever that does to the ties.
 - Hours and weights come off one at a time, so a trimmed case may not have the smallest numbers possible. The coach's case for heaviest first stops at weights of 2, 7 and 6, though 2, 3 and 2 would do.
 - Each rule keeps the latest board that defeated it, even one from the coach or from a random test. A board that a drag only passes through isn't kept.
+- A drag is abandoned if its board is replaced meanwhile, from the toolbar or from another tab.
 - A pick is dropped when its interval is removed, or comes to overlap a pick with an earlier letter.
 - Undo and Redo bring back a board with the counterexample that was kept at the time, and with its picks unless you've changed them since. They never make a broken rule stand again.
 - Until your picks are a best answer, the proof borrows one, and says so.

@@ -55,9 +55,17 @@ view Standing(puzzle: Puzzle) {
 
 view Bench(puzzle: Puzzle, on.next) {
   var drag: Drag? = none
+  live saved = work.board(puzzle)
   live board = match @drag {
-    some(moving) if moving.has_moved() => work.board(puzzle).placing(moving.outcome())
-    else => work.board(puzzle)
+    some(moving) if moving.has_moved() => @saved.placing(moving.outcome())
+    else => @saved
+  }
+
+  // If the toolbar or another tab replaces the board, the row that would hear the drag end may go.
+  task abandon_drag {
+    restart on @saved
+
+    @drag = none
   }
 
   // Ctrl+Z waits for a drag to end.
