@@ -1,11 +1,21 @@
 import test_tabs { BrowserTab, css, open_tab, wait }
-import ./reader { break_earliest_start, button, hours, open_rule }
+import ../core/interval { Interval, weighted }
+import ../core/notebook { Notebook }
+import ./reader { break_earliest_start, button, hours, open_rule, resume }
 
 with test_tabs
 
 fn start_trimming() -> BrowserTab {
   tab = open_tab("/")
   break_earliest_start(tab)
+  tab.click("Trim it to its essentials")
+  tab
+}
+
+fn start_trimming_of(puzzle: Puzzle, intervals: [Interval]) -> BrowserTab {
+  var notebook = Notebook()
+  notebook.write(puzzle, Board(intervals))
+  tab = resume(notebook, puzzle)
   tab.click("Trim it to its essentials")
   tab
 }
@@ -71,4 +81,12 @@ test "a case says how ties are settled only if it has one" {
   tab.click("Trim it to its essentials")
   wait(20s)
   expect tab.count(note) == 1
+}
+
+test "a case that hangs on a tie between equal finishes says how that's settled" {
+  // The rule would be right if it took C, which is as heavy as B and ends with it.
+  tab = start_trimming_of(:heaviest, weighted([(0, 1, 1), (0, 2, 4), (1, 2, 4)]))
+  expect tab.texts(css("dialog .lane-rule .bar")) == ["B 4"]
+  expect tab.texts(css("dialog .note"))
+    == ["Ties go to the earlier finish, then the greater weight, then the earlier letter."]
 }
