@@ -1,7 +1,10 @@
+import random
 import test_tabs { BrowserTab, css, open_tab, wait }
 import ../core/interval { Interval, weighted }
+import ../core/model { play_slowly }
 import ../core/notebook { Notebook }
-import ./reader { break_earliest_start, button, hours, open_rule, resume }
+import ../core/samples { losing_board, wrong_rules }
+import ./reader { bench_of, break_earliest_start, button, hours, open_rule, resume }
 
 with test_tabs
 
@@ -89,4 +92,35 @@ test "a case that hangs on a tie between equal finishes says how that's settled"
   expect tab.texts(css("dialog .lane-rule .bar")) == ["B 4"]
   expect tab.texts(css("dialog .note"))
     == ["Ties go to the earlier finish, then the greater weight, then the earlier letter."]
+}
+
+// What sets each of the rule's picks apart from those that it tied with.
+fn tie_breakers(puzzle: Puzzle, intervals: [Interval]) -> List<Text> {
+  play_slowly(puzzle.rule, intervals).flat_map(turn => turn.ties.map(other => {
+    if other.end != turn.pick.end {
+      "earlier finish"
+    } else if other.weight != turn.pick.weight {
+      "greater weight"
+    } else {
+      "earlier letter"
+    }
+  }))
+}
+
+test "whatever settles a tie is named beside the board and under its trimming" {
+  set_time_limit(120s)
+  var rng = random.new(1), tried = 0
+  for puzzle in wrong_rules {
+    boards = List.filled_by(20, _ => losing_board(edit rng, puzzle))
+    for breaker in ["earlier finish", "greater weight", "earlier letter"] {
+      board = boards.first_where(board => tie_breakers(puzzle, board).has(breaker)) else continue
+      tab = start_trimming_of(puzzle, board)
+      expect tab.has_text(css("#{bench_of(puzzle)} .turns .note"), breaker)
+      expect tab.has_text(css("dialog .note"), breaker)
+      tab.close()
+      tried += 1
+    }
+  }
+
+  expect tried >= 10
 }
