@@ -3,6 +3,7 @@ import ../core/interval { Interval }
 import ../core/optimum { best_schedule }
 import ../core/puzzle { Puzzle }
 import ./timeline { Axis, Bar, Lane, Timeline, Track }
+import ./words
 
 pub view Scores(puzzle: Puzzle, intervals: [Interval]) {
   live picks = puzzle.rule.picks(intervals)
@@ -39,6 +40,6 @@ pub view CaseFigure(puzzle: Puzzle, case: Counterexample, original: [Interval], 
     </div>
   </Timeline>
   <p class="note">
-    if @has_ties { "Ties go to the earlier finish." }
+    if @has_ties { {words.tell_tie_rule(puzzle.has_weights)} }
   </p>
 }

@@ -8,6 +8,7 @@ h2 { font-size: 1.6rem }
 .moral { color: var(--red-pen); font: italic 1.2rem/1.35 var(--font-heading); margin-top: 0.3rem }
 
 @media (max-width: 40rem) {
+  .trimmer :global(.note) { min-height: 2lh }
   .caption { min-height: 7.5rem }
   .moral { font-size: 1.05rem }
 }

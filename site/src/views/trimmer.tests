@@ -74,7 +74,7 @@ test "carrying on opens the next rule, which has nothing to trim yet" {
 }
 
 test "a case says how ties are settled only if it has one" {
-  note = css("dialog .note", text: "Ties go to the earlier finish.")
+  note = css("dialog .note", text: "Ties go to the earlier finish, then the earlier letter.")
   tab = start_trimming()
   wait(20s)
   expect tab.count(note) == 0

@@ -48,10 +48,6 @@ pub view Turns(puzzle: Puzzle, intervals: [Interval]) {
     <ol>
       for at, turn in puzzle.rule.turns(intervals) key at { <li>{words.tell_turn(turn)}</li> }
     </ol>
-    <p class="note">
-      "Intervals may touch. Ties go to the earlier finish, "
-      if puzzle.has_weights { "then the greater weight, " }
-      "then the earlier letter."
-    </p>
+    <p class="note">"Intervals may touch. {words.tell_tie_rule(puzzle.has_weights)}"</p>
   </details>
 }

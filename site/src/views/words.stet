@@ -22,6 +22,11 @@ pub fn tell_turn(turn: Turn) -> Text {
   "Takes {turn.pick.name()}{tie}{cost}."
 }
 
+pub fn tell_tie_rule(has_weights: Bool) -> Text {
+  weight = if has_weights { " then the greater weight," } else { "" }
+  "Ties go to the earlier finish,{weight} then the earlier letter."
+}
+
 // Says what the latest of this many cuts did.
 pub fn tell_cut(trimming: Trimming, cuts: Int) -> Text {
   left = trimming.after(cuts).intervals
