@@ -124,3 +124,12 @@ test "whatever settles a tie is named beside the board and under its trimming" {
 
   expect tried >= 10
 }
+
+test "an interval that goes after a squeeze is struck out where it stood" {
+  tab = start_trimming_of(:heaviest, weighted([(3, 13, 8), (1, 4, 3), (5, 6, 3), (11, 19, 4)]))
+  tab.type("Cuts made", "2")
+  expect tab.count(css("dialog .kept [aria-label='B, 0 to 1, weight 3']")) == 1
+  tab.type("Cuts made", "3")
+  expect caption(tab).starts_with("Take away B,")
+  expect tab.attribute(css("dialog .gone .bar"), "aria-label") == "B, 0 to 1, weight 3"
+}
