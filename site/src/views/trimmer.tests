@@ -1,9 +1,11 @@
-import random
+import random { Rng }
 import test_tabs { BrowserTab, css, open_tab, wait }
 import ../core/interval { Interval, weighted }
 import ../core/model { play_slowly }
 import ../core/notebook { Notebook }
 import ../core/samples { losing_board, wrong_rules }
+import ../core/counterexample { accept }
+import ../core/trim { trim }
 import ./reader { bench_of, break_earliest_start, button, hours, open_rule, resume }
 
 with test_tabs
@@ -132,4 +134,34 @@ test "an interval that goes after a squeeze is struck out where it stood" {
   tab.type("Cuts made", "3")
   expect caption(tab).starts_with("Take away B,")
   expect tab.attribute(css("dialog .gone .bar"), "aria-label") == "B, 0 to 1, weight 3"
+}
+
+// About one case in a hundred loses an interval after its hours or weights have been cut.
+fn trimming_with_late_removal(edit rng: Rng, puzzle: Puzzle) -> Trimming {
+  loop {
+    trimming = trim(accept(puzzle.rule, losing_board(edit rng, puzzle)) else panic("it loses"))
+    reshaped = trimming.steps.find_where(step => step.cut != :remove) else continue
+    if trimming.steps[reshaped..].any(step => step.cut == :remove) { return trimming }
+  }
+}
+
+test "at every cut, each interval is drawn as the trimming last had it" {
+  set_time_limit(120s)
+  var rng = random.new(1)
+  for puzzle in [Puzzle.heaviest, :heaviest, :best_rate, :best_rate] {
+    trimming = trimming_with_late_removal(edit rng, puzzle)
+    tab = start_trimming_of(puzzle, trimming.found.intervals)
+    var latest = Map<Int, Interval>()
+    for cuts in 0..=trimming.steps.size {
+      tab.type("Cuts made", "{cuts}")
+      kept = trimming.after(cuts).intervals
+      for interval in kept { latest[interval.id] = interval }
+      for _, interval in latest {
+        row = if kept.has(interval) { "kept" } else { "gone" }
+        expect tab.count(css("dialog .{row} [aria-label='{words.describe(interval, true)}']")) == 1
+      }
+    }
+
+    tab.close()
+  }
 }
