@@ -18,6 +18,12 @@ pub fn Trimming.after(self, count: Int) -> Counterexample {
 
 pub fn Trimming.essentials(self) -> Counterexample { @after(@steps.size) }
 
+// What has become of an interval after this many steps, or else what it was when it was removed.
+pub fn Trimming.last_seen(self, interval: Interval, count: Int) -> Interval {
+  seen = @steps[..count].flat_map(step => step.left.intervals)
+  seen.last_where(one => one.id == interval.id) else interval
+}
+
 pub fn trim(found: Counterexample) -> Trimming {
   spec rule = found.rule
   spec kept = result.essentials().intervals

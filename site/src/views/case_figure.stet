@@ -15,19 +15,22 @@ pub view Scores(puzzle: Puzzle, intervals: [Interval]) {
   <Lane label="The best possible" picks={@best} tone={:best} has_weights={puzzle.has_weights}/>
 }
 
-// Each of the `original` intervals has a row, which folds away once the case no longer has it.
-pub view CaseFigure(puzzle: Puzzle, case: Counterexample, original: [Interval], hours: Int) {
+pub fn in_row_order(intervals: [Interval]) -> List<Interval> {
+  intervals.sorted_by(interval => (interval.start, interval.end))
+}
+
+// A row folds away once the case no longer has its interval.
+pub view CaseFigure(puzzle: Puzzle, case: Counterexample, rows: [Interval], hours: Int) {
   live picks = case.rule.picks(case.intervals)
   live has_ties = case.rule.turns(case.intervals).any(turn => not turn.ties.is_empty())
 
   <Timeline hours={hours}>
     <Scores puzzle={puzzle} intervals={case.intervals}/>
     <Axis hours={hours}/>
-    <div class="rows" style.--count={original.size}>
-      for first in original.sorted_by(interval => (interval.start, interval.end)) {
-        kept = case.intervals.first_where(interval => interval.id == first.id)
-        shown = kept else first
-        <div class={if kept is none { "gone" } else { "kept" }} aria-hidden={kept is none}>
+    <div class="rows" style.--count={rows.size}>
+      for shown in rows {
+        is_kept = case.intervals.has(shown)
+        <div class={if is_kept { "kept" } else { "gone" }} aria-hidden={not is_kept}>
           <Track>
             <Bar
               interval={shown}

@@ -5,7 +5,7 @@ import ../core/interval { Interval, last_end }
 import ../core/puzzle { Puzzle }
 import ../core/trim { trim }
 import ../work
-import ./case_figure { CaseFigure }
+import ./case_figure { CaseFigure, in_row_order }
 import ./coach
 import ./words
 
@@ -44,7 +44,7 @@ view Exhibit(puzzle: Puzzle, on.open) {
       <CaseFigure
         puzzle={puzzle}
         case={case}
-        original={case.intervals}
+        rows={in_row_order(case.intervals)}
         hours={last_end(case.intervals)}
       />
       <p class="moral">{coach.moral(puzzle)}</p>

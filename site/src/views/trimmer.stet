@@ -6,7 +6,7 @@ import ../core/interval { day_end, last_end }
 import ../core/puzzle { Puzzle }
 import ../core/trim { Trimming }
 import ../work
-import ./case_figure { CaseFigure }
+import ./case_figure { CaseFigure, in_row_order }
 import ./coach
 import ./words
 
@@ -16,6 +16,7 @@ pub view Trimmer(puzzle: Puzzle, trimming: Trimming, on.close, on.next) {
   var cuts = 0
   var is_playing = true
   live case = trimming.after(@cuts)
+  live rows = in_row_order(trimming.found.intervals).map(first => trimming.last_seen(first, @cuts))
   live is_done = @cuts == trimming.steps.size
 
   // The figure zooms in once the spare hours have gone.
@@ -48,7 +49,7 @@ pub view Trimmer(puzzle: Puzzle, trimming: Trimming, on.close, on.next) {
         <Icon name={icons.x}/>
       </button>
     </div>
-    <CaseFigure puzzle={puzzle} case={@case} original={trimming.found.intervals} hours={@hours}/>
+    <CaseFigure puzzle={puzzle} case={@case} rows={@rows} hours={@hours}/>
     <div class="caption" role="status">
       <p>{words.tell_cut(trimming, @cuts)}</p>
       if @is_done {
