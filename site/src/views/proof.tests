@@ -1,4 +1,4 @@
-import test_tabs { BrowserTab, css, open_tab, wait }
+import test_tabs { BrowserTab, becomes_true, css, open_tab, wait }
 import ./reader { button, labeled, open_rule, pick }
 
 with test_tabs
@@ -88,4 +88,12 @@ test "the band spans the hours that a swap frees, and the pieces slide with the 
   tab.scroll_by(css(".stage"), 0.0, 140.0)
   wait(1s)
   expect tab.bounding_box(yours).y > below.y + 10.0 and tab.count(greedy) == 2
+}
+
+test "the proof's last word is explained without a mouse" {
+  tab = open_tab("/")
+  tab.click("Next step")
+  tab.scroll_by(css(".stage"), 0.0, 3000.0)
+  expect becomes_true(5s, () => tab.is_disabled("Next step"))
+  expect tab.has_text(css(".argument"), "c.n.d. (co należało dowieść, the Polish Q.E.D.)")
 }
