@@ -76,6 +76,25 @@ test "wherever a button or a link leads, the keyboard carries on from there" {
   follow(tab, "Carry on", "remedy")
 }
 
+test "nothing is told only in a title, which takes a mouse to read" {
+  set_time_limit(120s)
+  tab = open_tab("/")
+  always(
+    () => tab.count(css("body [title]")) == 0,
+    () => {
+      break_with_help(tab, "shortcuts")
+      tab.click("Run 500 random tests")
+      tab.click("Pick for me")
+      while tab.is_enabled("Next step") {
+        tab.click("Next step")
+        wait(1s)
+      }
+
+      break_with_help(tab, "weights")
+    },
+  )
+}
+
 test "nothing that a reader does at random breaks the page" {
   set_time_limit(120s)
   tab = open_tab("/")
