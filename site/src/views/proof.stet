@@ -51,7 +51,10 @@ view Stage(exchange: Exchange, label: Str) {
         <p class="prose">
           {@caption.body}
           if @frame.scene is :conclusion {
-            " " <abbr lang="pl" title="co należało dowieść, the Polish Q.E.D.">"c.n.d."</abbr>
+            " " <abbr lang="pl">"c.n.d."</abbr> " "
+            <span class="note">
+              "(" <i lang="pl">"co należało dowieść"</i> ", the Polish Q.E.D.)"
+            </span>
           }
         </p>
       </div>
