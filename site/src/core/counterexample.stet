@@ -10,6 +10,9 @@ pub fn accept(rule: Rule, intervals: [Interval]) -> Counterexample? {
   claim (result is not none) == (rule.score(intervals) < best_score(intervals))
   claim if result is some(found) { found.rule == rule and found.intervals == intervals }
 
+  // A rule is never let off with more than the picks that the page shows for it are worth.
+  claim if result is none { score(rule.picks(intervals)) >= best_score(intervals) }
+
   if rule.score(intervals) < best_score(intervals) {
     Counterexample { rule, intervals }
   } else {

@@ -13,6 +13,9 @@ pub fn scenes_of(exchange: Exchange) -> List<Scene> {
     0 <= result[at].settled(exchange) - result[at - 1].settled(exchange) <= 1
   }
 
+  // No piece changes while the caption says that there's nothing to swap, or the other way round.
+  claim every scene in result { scene.is_true_of(exchange) }
+
   var scenes: List<Scene> = [:opening]
   for at, yours in exchange.yours {
     invariant scenes.size > 0
@@ -27,6 +30,15 @@ pub fn scenes_of(exchange: Exchange) -> List<Scene> {
   }
 
   scenes + [:conclusion]
+}
+
+spec fn Scene.is_true_of(self, exchange: Exchange) -> Bool {
+  match self {
+    :agree(at) => at < exchange.yours.size and exchange.yours[at] == exchange.greedy[at]
+    :compare(at) | :swap(at) =>
+      at < exchange.yours.size and exchange.yours[at] != exchange.greedy[at]
+    :opening | :conclusion => true
+  }
 }
 
 // How many of the reader's pieces have been settled by this scene.
