@@ -7,7 +7,7 @@ A page that teaches olympiad students to distrust a tempting algorithm until the
 3. **Pick a best answer of your own,** and scroll to swap it into that of earliest finish first.
 4. **Add weights,** which break that rule too, and see the dynamic program that works instead.
 
-Drag an interval to move it, an end to stretch it, or along an empty row to draw one. On a keyboard, ← and → move an interval, and stretch it if Shift is held. ↑ and ↓ change its weight, Delete removes it, Ctrl+Z undoes, and Escape abandons a drag. Your work is kept in your browser.
+Drag an interval to move it, an end to stretch it, or along an empty row to draw one. On a keyboard, ← and → move an interval, and stretch it if Shift is held. ↑ and ↓ change its weight, Delete removes it, Ctrl+Z undoes, and Escape abandons a drag. Your work is kept in your browser, which can lose the last minute of it if it's killed.
 
 It's written in Stet, whose pages are experimental. It has only been tried in Chromium.
 
@@ -15,6 +15,13 @@ It's written in Stet, whose pages are experimental. It has only been tried in Ch
     stet prove          # proves the claims
     stet test           # runs the tests, some of which need Chromium
     stet release        # writes the site to site/dist
+
+## Open questions for the owner
+
+1. **Should trimming keep a case that defeats the rule however its ties are settled?** Today it only has to defeat the rule with this page's ties, so removing an interval can leave the rule merely unlucky. The coach's 11 intervals defeat fewest overlaps first under any ties, but the 10 that are left don't, so a student's wrong program may pass the copied test. Among random cases that began that strong, trimming weakened all 132 for fewest overlaps, 85 of 2,766 for heaviest, 4 of 273 for shortest and 22 of 6,983 for most per hour. Refusing those removals would leave larger cases, and "No interval can be spared" would need other words.
+2. **Should weights come down together?** They come off one at a time, and hours do too, so a trimmed case may not have the smallest numbers possible. The coach's case for heaviest first stops at weights of 2, 7 and 6, though 2, 3 and 2 would do. Four in five random cases for that rule keep a weight over 3. Going lower needs a new kind of cut.
+3. **Should the coach's counterexample, or a random test's, replace the reader's own?** Today it does. Undo brings theirs back, but not after a reload or once another tab has saved. The notebook could prefer the reader's instead.
+4. **Should the borrowed answer avoid the rule's own?** On about one random board in five it's the same though another best answer exists, and the proof then has nothing to swap.
 
 ## The rules that it keeps
 
@@ -27,13 +34,12 @@ The brief left these open, so they were decided here.
 - Intervals that only touch don't overlap. A board has up to 12, on whole hours from 0 to 24, with weights from 1 to 9.
 - A rule's ties go to the earlier finish, then the greater weight, then the earlier letter. A counterexample may depend on that, and the page says when there's a tie. Fewest overlaps first counts again after each pick.
 - Trimming removes intervals, spare hours and spare weight. It keeps an hour or a weight if cutting it would add a tie. Ties are counted over all the turns, one for each interval that the rule liked as much as its pick, so a cut may trade one tie for another. An interval is removed whatever that does to the ties.
-- Hours and weights come off one at a time, so a trimmed case may not have the smallest numbers possible. The coach's case for heaviest first stops at weights of 2, 7 and 6, though 2, 3 and 2 would do.
 - Each rule keeps the latest board that defeated it, even one from the coach or from a random test. A board that a drag only passes through isn't kept.
 - A drag is abandoned if its board is replaced meanwhile, from the toolbar or from another tab.
 - A pick is dropped when its interval is removed, or comes to overlap a pick with an earlier letter.
 - Undo and Redo bring back a board with the counterexample that was kept at the time, and with its picks unless you've changed them since. They never make a broken rule stand again.
 - Until your picks are a best answer, the proof borrows one, and says so.
-- The first weighted board follows the proof's board until you change it.
+- The first weighted board follows the proof's board until you change it. Undo and Reset don't make it follow again.
 
 ## What's proved
 
@@ -44,7 +50,7 @@ These hold for every board. The claims are in site/src/core, and most are about 
 - **All six rules play as their names say,** at every turn, and settle ties as above. A rule's picks are a legal schedule, and it doesn't stop while anything fits. Each turn lists just the intervals that it rules out, and just those that tied (greedy.stet).
 - **Every step of a trimming defeats the same rule, and is smaller than the one before.** It only removes intervals, only squeezes hours or only lowers weights, whichever it's labeled with, and the last two never raise the count of ties (trim.stet, cut.stet). That the rule still loses, and that count, are checked as each cut is made, and what's proved is that no cut is kept without passing.
 - **Trimming ends, with nothing to spare.** No smaller subset of what's left defeats the rule. Cutting any one hour or unit of weight would erase an interval, let the rule be right, or raise the count of ties (trim.stet).
-- **Every swap leaves a legal schedule of the same size.** The swaps begin at your picks and end at the rule's (exchange.stet), and the scenes go through them one piece at a time (scenes.stet).
+- **Every swap leaves a legal schedule of the same size.** The swaps begin at your picks and end at the rule's (exchange.stet), and the scenes go through them one piece at a time. A scene only has a swap if the two pieces differ, and only skips it if they're the same (scenes.stet).
 - **No schedule has more intervals than earliest finish first takes,** so without weights nothing defeats it (exchange.stet).
 - **The proof can begin from just those answers that the picker calls best** (exchange.stet). That's because every weight is 1 on a board that shows no weights, whatever was saved (notebook.stet).
 - **The borrowed answer is a best one,** so the proof always has one to begin from. Saving an answer's letters, as "Pick for me" does, brings back the same picks (answer.stet, exchange.stet).
@@ -57,7 +63,9 @@ The proofs stop at the values that the core hands to the views. None says what's
 - That each tab plays the rule in its title.
 - That the captions put each cut, turn and tie into the right words.
 - That each rule keeps its latest board and its latest counterexample, and that the first weighted board follows the proof's.
-- What a click does to your picks.
+- That the picker shows the board for earliest finish first, and what a click does to your picks.
+- That Undo and Redo bring back the board, its counterexample and its picks.
+- That the focus arrives where a button leads. The compiler checks only that such a button scrolls by way of `go_to`, which also moves the focus.
 - That fewest overlaps first passes over 99.8% of the random tests, which is measured on a sample of 10,000.
 - All that the page draws and says, and its dragging, keys, scrolling, undo and saving. Page tests read the figures back, and compare them with answers that were worked out by hand.
 

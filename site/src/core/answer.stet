@@ -42,8 +42,8 @@ pub fn Answer.toggled(self, clicked: Interval) -> List<Id> {
 
 pub fn Answer.is_best(self) -> Bool { score(@picks) == best_score(@intervals) }
 
-// A best answer for a reader who hasn't got one. It works back from the end of the day, so that it
-// has as little in common with earliest finish first as it can.
+// A best answer for a reader who hasn't got one. It works back from the end of the day, so it tends
+// to differ from that of earliest finish first. It can still be the same when another would differ.
 pub fn Answer.stand_in(self) -> Answer {
   claim result.intervals == @intervals and result.is_best()
 
