@@ -16,29 +16,27 @@ It's written in Stet, whose pages are experimental. It has only been tried in Ch
     stet test           # runs the tests, some of which need Chromium
     stet release        # writes the site to site/dist
 
-## Open questions for the owner
-
-1. **Should trimming keep a case that defeats the rule however its ties are settled?** Today it only has to defeat the rule with this page's ties, so removing an interval can leave the rule merely unlucky. The coach's 11 intervals defeat fewest overlaps first under any ties, but the 10 that are left don't, so a student's wrong program may pass the copied test. Among random cases that began that strong, trimming weakened all 132 for fewest overlaps, 85 of 2,766 for heaviest, 4 of 273 for shortest and 22 of 6,983 for most per hour. Refusing those removals would leave larger cases, and "No interval can be spared" would need other words.
-2. **Should weights come down together?** They come off one at a time, and hours do too, so a trimmed case may not have the smallest numbers possible. The coach's case for heaviest first stops at weights of 2, 7 and 6, though 2, 3 and 2 would do. Four in five random cases for that rule keep a weight over 3. Going lower needs a new kind of cut.
-3. **Should the coach's counterexample, or a random test's, replace the reader's own?** Today it does. Undo brings theirs back, but not after a reload or once another tab has saved. The notebook could prefer the reader's instead.
-4. **Should the borrowed answer avoid the rule's own?** On about one random board in five it's the same though another best answer exists, and the proof then has nothing to swap.
-
 ## The rules that it keeps
 
 - A counterexample is accepted only when the rule scores strictly below the exact optimum.
-- Trimming always leaves a case that still defeats the rule.
+- Trimming always leaves a case that still defeats the rule, and no step turns a sure loss into a loss by a tie.
+- The page calls a case a *sure loss* just when no way of settling ties, at any turn, reaches the optimum. Any other counterexample *loses by a tie*. Intervals tie when the rule's own measure likes them equally.
 - Every swap in the proof keeps the same number of intervals and creates no overlap.
+- The borrowed answer is a best one, and is the rule's own only when there's no other.
 
 The brief left these open, so they were decided here.
 
 - Intervals that only touch don't overlap. A board has up to 12, on whole hours from 0 to 24, with weights from 1 to 9.
 - A rule's ties go to the earlier finish, then the greater weight, then the earlier letter. A counterexample may depend on that, and the page says when there's a tie. Fewest overlaps first counts again after each pick.
-- Trimming removes intervals, spare hours and spare weight. It keeps an hour or a weight if cutting it would add a tie. Ties are counted over all the turns, one for each interval that the rule liked as much as its pick, so a cut may trade one tie for another. An interval is removed whatever that does to the ties.
-- Each rule keeps the latest board that defeated it, even one from the coach or from a random test. A board that a drag only passes through isn't kept.
+- Trimming removes intervals, spare hours and spare weight. It keeps an hour or a weight if cutting it would add a tie. Ties are counted over all the turns, one for each interval that the rule liked as much as its pick, so a cut may trade one tie for another. An interval is removed whatever that does to the count.
+- Once a case is a sure loss, at the start or after any step, a cut has to leave a sure loss. So it may keep intervals without which the rule would still lose, but only by a tie, and the trimming then says so. Even a full board with many ties is trimmed with no wait to notice.
+- Hours come off singly. Weights come off until no group of intervals can each lose one unit at once, so they needn't end as the least possible. A run of either kind of cut is shown as one step.
+- The end of a trimming, and each case in the gallery, says whether it's a sure loss or loses by a tie. If it loses by a tie, the page gives its order of ties, and warns that a program with other ties may pass it.
+- Any edit by hand that leaves a counterexample replaces the one that's kept for its rule, wherever the board came from. A board from "Show me one", "Open a failing board" or "Put it on my board" is kept only if the rule has none yet. That holds through Undo, Redo and a reload. A board that a drag only passes through isn't kept.
 - A drag is abandoned if its board is replaced meanwhile, from the toolbar or from another tab.
 - A pick is dropped when its interval is removed, or comes to overlap a pick with an earlier letter.
 - Undo and Redo bring back a board with the counterexample that was kept at the time, and with its picks unless you've changed them since. They never make a broken rule stand again.
-- Until your picks are a best answer, the proof borrows one, and says so.
+- Until your picks are a best answer, the proof borrows one, and says so. "Pick for me" picks the same one. It's found by working back from the end of the day, and if that gives the rule's own letters, any other best answer is taken instead. Your own best answer is never replaced.
 - The first weighted board follows the proof's board until you change it. Undo and Reset don't make it follow again.
 
 ## What's proved
