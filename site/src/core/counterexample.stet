@@ -1,5 +1,6 @@
 import ./greedy { Rule }
 import ./interval { Interval, is_schedule, score }
+import ./luck { could_play, luckiest_picks }
 import ./optimum { best_schedule, best_score }
 
 // Intervals on which a rule scores strictly below the exact optimum. Only `accept` can make one.
@@ -18,6 +19,19 @@ pub fn accept(rule: Rule, intervals: [Interval]) -> Counterexample? {
   } else {
     none
   }
+}
+
+// The rule scores below the optimum however each tie is settled. Any other case loses by a tie.
+pub spec fn is_sure_loss(case: Counterexample) -> Bool {
+  every picks: List<Interval> {
+    if could_play(case.rule, picks, case.intervals) { score(picks) < best_score(case.intervals) }
+  }
+}
+
+pub fn Counterexample.is_sure(self) -> Bool {
+  claim result == is_sure_loss(self)
+
+  score(luckiest_picks(@rule, @intervals)) < best_score(@intervals)
 }
 
 // No rule is ever blamed falsely: there's a legal schedule to show that does better.

@@ -40,3 +40,18 @@ pub fn loses(rule: Rule, intervals: [Interval]) -> Bool {
 pub fn ties_met(rule: Rule, intervals: [Interval]) -> Int {
   play_slowly(rule, intervals).sum(turn => turn.ties.size)
 }
+
+// Whether some way of settling ties scores this much. Each pick has to leave that within reach.
+fn can_score(rule: Rule, left: [Interval], target: Int) -> Bool {
+  if target <= 0 { return true }
+  if best_slowly(left) < target { return false }
+  left.any(pick => {
+    rest = left.filter(other => other != pick and not rivals(pick, left).has(other))
+    not left.any(other => beats(rule, other, pick, left))
+      and can_score(rule, rest, target - pick.weight)
+  })
+}
+
+pub fn loses_surely(rule: Rule, intervals: [Interval]) -> Bool {
+  not can_score(rule, intervals, best_slowly(intervals))
+}

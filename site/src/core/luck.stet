@@ -1,0 +1,60 @@
+// What a rule could score if its ties were settled some other way, as in a student's own program.
+import ./greedy { Rule }
+import ./interval { Interval, score }
+
+// The rule makes these picks, in this order, under some way of settling each tie.
+pub spec fn could_play(rule: Rule, picks: [Interval], left: [Interval]) -> Bool {
+  pick = picks.first() else return left.is_empty()
+  could_take(rule, pick, left)
+    and could_play(rule, picks[1..], left.filter(other => not pick.overlaps(other)))
+}
+
+spec fn could_take(rule: Rule, pick: Interval, left: [Interval]) -> Bool {
+  left.has(pick) and every other in left { not rule.likes_more(other, pick, left) }
+}
+
+pub spec fn is_luckiest(rule: Rule, picks: [Interval], left: [Interval]) -> Bool {
+  could_play(rule, picks, left) and every other: List<Interval> {
+    if could_play(rule, other, left) { score(other) <= score(picks) }
+  }
+}
+
+// The picks that score the most, over every way of settling ties.
+pub fn luckiest_picks(rule: Rule, intervals: [Interval]) -> List<Interval> {
+  claim terminates
+  claim is_luckiest(rule, result, intervals)
+
+  var known = Map<List<Interval>, List<Interval>>()
+  search(rule, intervals, edit known)
+}
+
+// Nine tied intervals can be taken in 362,880 orders, but those leave only 512 different boards. So
+// `known` has the answer for each board that has been searched.
+fn search(
+  rule: Rule,
+  left: List<Interval>,
+  edit known: Map<List<Interval>, List<Interval>>,
+) -> List<Interval> {
+  proved require every board, picks in known { is_luckiest(rule, picks, board) }
+  claim every board, picks in known { is_luckiest(rule, picks, board) }
+  claim is_luckiest(rule, result, left)
+  decreases left.size
+
+  if known.get(left) is some(picks) { return picks }
+  var luckiest = List<Interval>()
+  for pick in tied_for_first(rule, left) {
+    rest = search(rule, left.filter(other => not pick.overlaps(other)), edit known)
+    if pick.weight + score(rest) > score(luckiest) { luckiest = [pick] + rest }
+  }
+
+  known[left] = luckiest
+  luckiest
+}
+
+fn tied_for_first(rule: Rule, left: [Interval]) -> List<Interval> {
+  claim every pick: Interval { result.has(pick) == could_take(rule, pick, left) }
+  claim result.is_empty() == left.is_empty()
+
+  lowest = left.map(one => rule.rank(one, left)).min() else return []
+  left.filter(one => rule.rank(one, left) == lowest)
+}
