@@ -1,16 +1,20 @@
 // The three cuts of a trimming, and what the caption of each one promises.
-import ./counterexample { Counterexample }
+import ./counterexample { Counterexample, is_sure_loss }
 import ./interval { Interval }
 
 pub type Cut = remove | squeeze | lighten
 
-// `to` is smaller than `from`, and comes from it by this kind of cut and no other.
+// `to` is smaller than `from`, loses as surely, and comes from it by this kind of cut and no other.
 pub spec fn Cut.leads(self, from: Counterexample, to: Counterexample) -> Bool {
-  to.rule == from.rule and bulk(to.intervals) < bulk(from.intervals) and match self {
+  to.rule == from.rule and bulk(to.intervals) < bulk(from.intervals) and is_as_sure(from, to) and match self {
     :remove => has_fewer(from.intervals, to.intervals)
     :squeeze => is_squeezed(from.intervals, to.intervals) and ties_in(to) <= ties_in(from)
     :lighten => is_lightened(from.intervals, to.intervals) and ties_in(to) <= ties_in(from)
   }
+}
+
+pub spec fn is_as_sure(from: Counterexample, to: Counterexample) -> Bool {
+  if is_sure_loss(from) { is_sure_loss(to) }
 }
 
 // Every cut makes this smaller, which is why a trimming ends.

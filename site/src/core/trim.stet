@@ -1,7 +1,9 @@
 // Trims a counterexample to its essentials. Each cut is only a proposal, which is kept if what it
-// leaves is accepted as a counterexample too.
-import ./counterexample { Counterexample, accept }
-import ./cut { Cut, bulk, has_fewer, is_lightened, is_squeezed, ties_in, two_cuts_make_one }
+// leaves is accepted as a counterexample too, and is a sure loss if the case was one.
+import ./counterexample { Counterexample, accept, is_sure_loss }
+import ./cut {
+  Cut, bulk, has_fewer, is_as_sure, is_lightened, is_squeezed, ties_in, two_cuts_make_one,
+}
 import ./interval { Hour, Id, Interval, last_end }
 import ./optimum { best_score }
 import ./masks { mask_of, masked, masks_reach_every_subset, selected }
@@ -36,9 +38,16 @@ pub fn trim(found: Counterexample) -> Trimming {
   // Each step comes from the one before it by the cut that it names, and is smaller.
   claim every at, step in result.steps { step.cut.leads(result.after(at), step.left) }
 
+  // Once the case is a sure loss, it stays one to the end.
+  claim every later in 0..=result.steps.size {
+    every earlier in 0..later {
+      if is_sure_loss(result.after(earlier)) { is_sure_loss(result.after(later)) }
+    }
+  }
+
   // The end still defeats the rule, and has no interval, hour or weight to spare.
   claim rule.score(kept) < best_score(kept)
-  claim needs_every_interval(result.essentials()) and has_no_losing_subset(result.essentials())
+  claim needs_every_interval(result.essentials()) and has_no_subset_as_strong(result.essentials())
   claim needs_every_hour(result.essentials()) and needs_every_unit(result.essentials())
 
   var steps = List<Step>(), left = copy found
@@ -69,7 +78,7 @@ fn next_step(case: Counterexample) -> Step? {
     step.cut.leads(case, step.left)
   } else {
     needs_every_interval(case)
-      and has_no_losing_subset(case)
+      and has_no_subset_as_strong(case)
       and needs_every_hour(case)
       and needs_every_unit(case)
   }
@@ -81,14 +90,14 @@ fn next_step(case: Counterexample) -> Step? {
 }
 
 pub spec fn needs_every_interval(case: Counterexample) -> Bool {
-  every at in 0..case.intervals.size { accept(case.rule, all_but(case.intervals, at)) is none }
+  every at in 0..case.intervals.size { weakens(case, all_but(case.intervals, at)) }
 }
 
-// Whichever letters are kept, the rule is right on them unless they're the whole case.
-pub spec fn has_no_losing_subset(case: Counterexample) -> Bool {
+// Whichever letters are kept, they make a weaker case unless they're the whole of it.
+pub spec fn has_no_subset_as_strong(case: Counterexample) -> Bool {
   every ids: List<Id> {
     if any one in case.intervals { not ids.has(one.id) } {
-      accept(case.rule, case.intervals.filter(one => ids.has(one.id))) is none
+      weakens(case, case.intervals.filter(one => ids.has(one.id)))
     }
   }
 }
@@ -105,9 +114,16 @@ pub spec fn needs_every_unit(case: Counterexample) -> Bool {
   }
 }
 
-// On these intervals, the rule would either be right or meet more ties.
+// On these intervals, either the rule would be right, or a sure loss would become one by a tie.
+spec fn weakens(case: Counterexample, left: [Interval]) -> Bool {
+  if accept(case.rule, left) is some(smaller) { is_sure_loss(case) and not is_sure_loss(smaller) }
+}
+
+// These intervals would either weaken the case or have more ties.
 spec fn spoils(case: Counterexample, reshaped: [Interval]) -> Bool {
-  if accept(case.rule, reshaped) is some(smaller) { ties_in(smaller) > ties_in(case) }
+  if accept(case.rule, reshaped) is some(smaller) {
+    weakens(case, reshaped) or ties_in(smaller) > ties_in(case)
+  }
 }
 
 fn all_but(intervals: [Interval], at: Int) -> List<Interval> {
@@ -126,7 +142,7 @@ fn remove_one(case: Counterexample) -> Counterexample? {
   }
 
   for at in 0..case.intervals.size {
-    if accept(case.rule, all_but(case.intervals, at)) is some(smaller) { return smaller }
+    if accept_cut(case, all_but(case.intervals, at)) is some(smaller) { return smaller }
   }
 
   none
@@ -137,7 +153,7 @@ fn remove_several(case: Counterexample) -> Counterexample? {
   claim if result is some(smaller) {
     Cut.remove.leads(case, smaller)
   } else {
-    has_no_losing_subset(case)
+    has_no_subset_as_strong(case)
   }
 
   for mask in 0..2.pow(case.intervals.size) - 1 {
@@ -148,7 +164,7 @@ fn remove_several(case: Counterexample) -> Counterexample? {
       masks_reach_every_subset(case.intervals, ids)
     }
 
-    if accept(case.rule, masked(case.intervals, mask)) is some(smaller) { return smaller }
+    if accept_cut(case, masked(case.intervals, mask)) is some(smaller) { return smaller }
   }
 
   none
@@ -233,9 +249,20 @@ fn without_unit(intervals: [Interval], at: Int) -> List<Interval>? {
   lighter
 }
 
+// Students settle ties in their own ways, so a case that defeats them all has to go on doing so.
+fn accept_cut(case: Counterexample, left: [Interval]) -> Counterexample? {
+  claim (result is none) == weakens(case, left)
+  claim if result is some(smaller) {
+    accept(case.rule, left) == smaller and is_as_sure(case, smaller)
+  }
+
+  smaller = try accept(case.rule, left)
+  if smaller.is_sure() or not case.is_sure() { smaller } else { none }
+}
+
 // Smaller numbers aren't worth a new tie, which would make the rule look unlucky instead of wrong.
 fn accept_reshaped(case: Counterexample, reshaped: [Interval]) -> Counterexample? {
-  smaller = try accept(case.rule, reshaped)
+  smaller = try accept_cut(case, reshaped)
   if count_ties(smaller) > count_ties(case) { none } else { smaller }
 }
 

@@ -1,7 +1,8 @@
 import random
 import ./greedy { Rule }
 import ./interval { day_end, lettered, weighted }
-import ./model { loses, ties_met }
+import ./model { loses, loses_surely, ties_met }
+import ./puzzle { Puzzle }
 import ./samples {
   Sketch, best_by_brute_force, board_of, losing_board, names, subsets, wrong_rules,
 }
@@ -44,7 +45,53 @@ test "a case that's already bare takes no steps" {
   expect trimmed(:shortest, lettered([(0, 3), (2, 4), (3, 6)])).steps.is_empty()
 }
 
-test "every step defeats the rule, and no part of the end does" (
+fn coachs_board(puzzle: Puzzle) -> List<Interval> {
+  (puzzle.solution() else panic("only a wrong rule can lose")).intervals
+}
+
+test "the coach's sure loss for fewest overlaps keeps all 11 intervals" {
+  trimming = trimmed_with_checks(:fewest_overlaps, coachs_board(:fewest_overlaps))
+  kept = trimming.essentials().intervals
+  expect trimming.steps.map(step => step.cut) == [:squeeze]
+  expect kept.size == 11 and trimming.essentials().is_sure()
+  expect Rule.fewest_overlaps.score(kept) == 3 and best_score(kept) == 4
+}
+
+test "an interval stays if the rule would only lose by a tie without it" {
+  trimming = trimmed_with_checks(:heaviest, weighted([(1, 5, 5), (2, 4, 4), (2, 3, 3), (3, 4, 4)]))
+  expect names(trimming.essentials().intervals) == "ACD" and trimming.essentials().is_sure()
+}
+
+test "a loss by a tie is still cut, and needn't become a sure one" {
+  bare = lettered([(0, 3), (2, 4), (3, 5)])
+  expect trimmed(:shortest, bare).steps.is_empty()
+  expect trimmed(:shortest, lettered([(1, 4), (3, 5), (4, 6), (9, 10)])).essentials().intervals
+    == bare
+}
+
+test "a case that becomes a sure loss along the way stays one" {
+  // Taking A first is lucky. With A gone, B is all that stops E from being lucky too.
+  trimming = trimmed_with_checks(:heaviest, weighted([
+    (3, 6, 5), (1, 5, 5), (2, 4, 4), (2, 3, 3), (3, 4, 4),
+  ]))
+  expect not trimming.found.is_sure() and trimming.steps.all(step => step.left.is_sure())
+  expect trimming.steps[..2].map(step => names(step.left.intervals)) == ["BCDE", "BDE"]
+}
+
+test "a full board whose nine bystanders all tie is trimmed without trying each order" {
+  bystanders = List.filled_by(9, at => Interval { id: 3 + at, start: 6 + 2 * at, end: 7 + 2 * at })
+  bare = lettered([(0, 3), (2, 4), (3, 6)])
+  trimming = trimmed(:shortest, bare + bystanders)
+  expect trimming.essentials().intervals == bare
+  expect trimming.found.is_sure() and trimming.steps.all(step => step.left.is_sure())
+}
+
+// Whether these intervals defeat the rule, and do so under any ties if the case does.
+fn loses_as_surely(rule: Rule, case: [Interval], intervals: [Interval]) -> Bool {
+  loses(rule, intervals) and (loses_surely(rule, intervals) or not loses_surely(rule, case))
+}
+
+test "every step defeats the rule, and no part of the end does so as surely" (
   rule: Rule,
   sketches: List<Sketch>,
   has_weights: Bool,
@@ -57,7 +104,7 @@ test "every step defeats the rule, and no part of the end does" (
 
   kept = trimming.essentials().intervals
   expect kept.all(interval => names(found.intervals).contains(interval.name()))
-  expect subsets(kept).count(subset => accept(rule, subset) is not none) == 1
+  expect subsets(kept).count(subset => loses_as_surely(rule, kept, subset)) == 1
 }
 
 // Each board that's left when one hour is cut out of the day, unless an interval would vanish.
@@ -88,7 +135,7 @@ fn a_unit_lighter(intervals: [Interval]) -> List<List<Interval>> {
 }
 
 fn expect_cut(cut: Cut, rule: Rule, from: [Interval], to: [Interval]) {
-  expect to != from and loses(rule, to)
+  expect to != from and loses_as_surely(rule, from, to)
   if cut == :remove {
     expect to == from.filter(interval => to.has(interval))
     return
@@ -121,9 +168,10 @@ fn trimmed_with_checks(rule: Rule, intervals: [Interval]) -> Trimming {
   }
 
   expect trimming.essentials().intervals == kept
-  expect subsets(kept).filter(subset => loses(rule, subset)) == [kept]
+  expect subsets(kept).filter(subset => loses_as_surely(rule, kept, subset)) == [kept]
   for smaller in an_hour_shorter(kept) + a_unit_lighter(kept) {
-    expect not loses(rule, smaller) or ties_met(rule, smaller) > ties_met(rule, kept)
+    expect not loses_as_surely(rule, kept, smaller)
+      or ties_met(rule, smaller) > ties_met(rule, kept)
   }
 
   trimming
