@@ -49,6 +49,7 @@ pub fn trim(found: Counterexample) -> Trimming {
   claim rule.score(kept) < best_score(kept)
   claim needs_every_interval(result.essentials()) and has_no_subset_as_strong(result.essentials())
   claim needs_every_hour(result.essentials()) and needs_every_unit(result.essentials())
+  claim has_no_lighter_group(result.essentials())
 
   var steps = List<Step>(), left = copy found
   loop {
@@ -61,7 +62,8 @@ pub fn trim(found: Counterexample) -> Trimming {
 
     step = next_step(left) else return Trimming { found, steps }
 
-    // Hours and weights come off one at a time, but a run of them is shown as a single step.
+    // Hours and weights come off a unit at a time, but a run of such cuts is shown as a single
+    // step.
     if step.cut != :remove and steps.last()?.cut == step.cut {
       spec earlier = if steps.size == 1 { found } else { steps[steps.size - 2].left }
       proof two_cuts_make_one(step.cut, earlier, left, step.left)
@@ -81,12 +83,16 @@ fn next_step(case: Counterexample) -> Step? {
       and has_no_subset_as_strong(case)
       and needs_every_hour(case)
       and needs_every_unit(case)
+      and has_no_lighter_group(case)
   }
 
   if remove_one(case) is some(left) { return Step { cut: :remove, left } }
   if squeeze_an_hour(case) is some(left) { return Step { cut: :squeeze, left } }
   if lighten_one(case) is some(left) { return Step { cut: :lighten, left } }
-  Step { cut: :remove, left: try remove_several(case) }
+
+  // These two try every subset, so they're kept for last.
+  if remove_several(case) is some(left) { return Step { cut: :remove, left } }
+  Step { cut: :lighten, left: try lighten_several(case) }
 }
 
 pub spec fn needs_every_interval(case: Counterexample) -> Bool {
@@ -109,8 +115,16 @@ pub spec fn needs_every_hour(case: Counterexample) -> Bool {
 }
 
 pub spec fn needs_every_unit(case: Counterexample) -> Bool {
-  every at in 0..case.intervals.size {
-    if without_unit(case.intervals, at) is some(lighter) { spoils(case, lighter) }
+  every one in case.intervals {
+    if without_units(case.intervals, [one]) is some(lighter) { spoils(case, lighter) }
+  }
+}
+
+// Whichever letters are chosen, they can't each lose a unit of weight at once.
+pub spec fn has_no_lighter_group(case: Counterexample) -> Bool {
+  every ids: List<Id> {
+    group = case.intervals.filter(one => one.weight > 1).filter(one => ids.has(one.id))
+    if without_units(case.intervals, group) is some(lighter) { spoils(case, lighter) }
   }
 }
 
@@ -148,7 +162,7 @@ fn remove_one(case: Counterexample) -> Counterexample? {
   none
 }
 
-// Some intervals can only go together. This tries every subset, so it's kept for last.
+// Some intervals can only go together.
 fn remove_several(case: Counterexample) -> Counterexample? {
   claim if result is some(smaller) {
     Cut.remove.leads(case, smaller)
@@ -222,31 +236,47 @@ fn lighten_one(case: Counterexample) -> Counterexample? {
     needs_every_unit(case)
   }
 
-  for at in 0..case.intervals.size {
-    lighter = without_unit(case.intervals, at) else continue
+  for one in case.intervals {
+    lighter = without_units(case.intervals, [one]) else continue
     if accept_reshaped(case, lighter) is some(smaller) { return smaller }
   }
 
   none
 }
 
-// Takes one unit off an interval's weight, unless that's all it has.
-fn without_unit(intervals: [Interval], at: Int) -> List<Interval>? {
-  require 0 <= at < intervals.size
-  claim (result is none) == (intervals[at].weight == 1)
+// Some weights can only come down together.
+fn lighten_several(case: Counterexample) -> Counterexample? {
+  claim if result is some(smaller) {
+    Cut.lighten.leads(case, smaller)
+  } else {
+    has_no_lighter_group(case)
+  }
+
+  heavy = case.intervals.filter(one => one.weight > 1)
+  for mask in 0..2.pow(heavy.size) {
+    lighter = without_units(case.intervals, masked(heavy, mask)) else continue
+    if accept_reshaped(case, lighter) is some(smaller) { return smaller }
+  }
+
+  none
+}
+
+// Takes one unit off each weight in the group, unless it's empty or that's all that one of them
+// has.
+fn without_units(intervals: [Interval], group: [Interval]) -> List<Interval>? {
+  proved require every one in group { intervals.has(one) }
+  claim (result is none) == (group.is_empty() or any one in group { one.weight == 1 })
   claim if result is some(lighter) {
     lighter.size == intervals.size
-      and every row, was in intervals { lighter[row].weight == was.weight - Int(row == at) }
+      and every row, was in intervals { lighter[row].weight == was.weight - Int(group.has(was)) }
   }
 
   claim if result is some(lighter) {
     is_lightened(intervals, lighter) and bulk(lighter) < bulk(intervals)
   }
 
-  if intervals[at].weight == 1 { return none }
-  var lighter: List<Interval> = intervals
-  lighter[at].weight -= 1
-  lighter
+  if group.is_empty() or group.any(one => one.weight == 1) { return none }
+  intervals.map(one => Interval { ..one, weight: one.weight - Int(group.has(one)) })
 }
 
 // Students settle ties in their own ways, so a case that defeats them all has to go on doing so.

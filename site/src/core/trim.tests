@@ -28,10 +28,17 @@ test "weights come down as far as they can" {
   expect trimming.essentials().intervals == weighted([(0, 1, 1), (0, 2, 2)])
 }
 
-test "a weight stays if it can only come down by adding a tie" {
-  // B would tie with C at 6, and the rule would be right if A or C were any lighter.
-  trimming = trimmed(:heaviest, weighted([(0, 5, 5), (3, 11, 8), (9, 14, 6)]))
-  expect trimming.essentials().intervals == weighted([(0, 1, 2), (0, 2, 7), (1, 2, 6)])
+test "weights come down together, in one step, when none can come down alone" {
+  // Singly, they stop at 2, 7 and 6.
+  trimming = trimmed(:heaviest, coachs_board(:heaviest))
+  expect trimming.steps.map(step => step.cut) == [:remove, :remove, :squeeze, :lighten]
+  expect trimming.essentials().intervals == weighted([(0, 1, 2), (0, 2, 3), (1, 2, 2)])
+}
+
+test "weights stay if they can only come down by adding a tie" {
+  // At 1, 2 and 2, the rule would still lose, but B would tie with C.
+  expect loses(:heaviest, weighted([(0, 1, 1), (0, 2, 2), (1, 2, 2)]))
+  expect trimmed(:heaviest, weighted([(0, 1, 2), (0, 2, 3), (1, 2, 2)])).steps.is_empty()
 }
 
 test "two intervals go together when neither can go alone" {
@@ -60,6 +67,8 @@ test "the coach's sure loss for fewest overlaps keeps all 11 intervals" {
 test "an interval stays if the rule would only lose by a tie without it" {
   trimming = trimmed_with_checks(:heaviest, weighted([(1, 5, 5), (2, 4, 4), (2, 3, 3), (3, 4, 4)]))
   expect names(trimming.essentials().intervals) == "ACD" and trimming.essentials().is_sure()
+  expect trimming.essentials().intervals.map(one => (one.start, one.end, one.weight))
+    == [(0, 2, 3), (0, 1, 2), (1, 2, 2)]
 }
 
 test "a loss by a tie is still cut, and needn't become a sure one" {
@@ -124,9 +133,11 @@ fn an_hour_shorter(intervals: [Interval]) -> List<List<Interval>> {
   boards
 }
 
+// Each board that's left when a group of intervals each lose a unit of weight.
 fn a_unit_lighter(intervals: [Interval]) -> List<List<Interval>> {
-  intervals.filter(heavy => heavy.weight > 1).map(heavy => {
-    intervals.map(one => if one == heavy {
+  groups = subsets(intervals).filter(group => group.size > 0 and group.all(one => one.weight > 1))
+  groups.map(group => {
+    intervals.map(one => if group.has(one) {
       Interval { ..one, weight: one.weight - 1 }
     } else {
       one
