@@ -184,6 +184,27 @@ fn remove_several(case: Counterexample) -> Counterexample? {
   none
 }
 
+// Whether fewer of these intervals would defeat the rule at all, even if only by a tie.
+pub fn has_losing_subset(case: Counterexample) -> Bool {
+  claim result or every ids: List<Id> {
+    if any one in case.intervals { not ids.has(one.id) } {
+      accept(case.rule, case.intervals.filter(one => ids.has(one.id))) is none
+    }
+  }
+
+  claim if result {
+    any fewer: List<Interval> {
+      has_fewer(case.intervals, fewer) and accept(case.rule, fewer) is not none
+    }
+  }
+
+  for mask in 0..2.pow(case.intervals.size) - 1 {
+    if accept(case.rule, masked(case.intervals, mask)) is not none { return true }
+  }
+
+  false
+}
+
 fn squeeze_an_hour(case: Counterexample) -> Counterexample? {
   claim if result is some(smaller) {
     Cut.squeeze.leads(case, smaller)

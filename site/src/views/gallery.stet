@@ -47,6 +47,7 @@ view Exhibit(puzzle: Puzzle, on.open) {
         rows={in_row_order(case.intervals)}
         hours={last_end(case.intervals)}
       />
+      <p class="kind">{words.tell_kind(case)}</p>
       <p class="moral">{coach.moral(puzzle)}</p>
       <button class="small" on.click={copy_as_test(case.intervals)}>
         <Icon name={icons.clipboard}/>"Copy as test input"

@@ -4,11 +4,11 @@
 .bottom { flex-wrap: wrap; justify-content: end }
 .bottom input { flex: 1 1 14rem; margin-right: 1rem }
 h2 { font-size: 1.6rem }
-.caption { min-height: 5.2rem }
+.caption { min-height: 6.2rem }
 .moral { color: var(--red-pen); font: italic 1.2rem/1.35 var(--font-heading); margin-top: 0.3rem }
 
 @media (max-width: 40rem) {
   .trimmer :global(.note) { min-height: 2lh }
-  .caption { min-height: 7.5rem }
+  .caption { min-height: 9.7rem }
   .moral { font-size: 1.05rem }
 }

@@ -53,7 +53,8 @@ pub view Trimmer(puzzle: Puzzle, trimming: Trimming, on.close, on.next) {
     <div class="caption" role="status">
       <p>{words.tell_cut(trimming, @cuts)}</p>
       if @is_done {
-        <p class="moral">"No interval can be spared. {coach.moral(puzzle)}"</p>
+        <p class="kind">{words.tell_kind(trimming.essentials())}</p>
+        <p class="moral">"{words.tell_spare(trimming)} {coach.moral(puzzle)}"</p>
       }
     </div>
     <div class="bottom">

@@ -1,9 +1,9 @@
 import random { Rng }
-import test_tabs { BrowserTab, css, open_tab, wait }
-import ../core/interval { Interval, weighted }
-import ../core/model { play_slowly }
+import test_tabs { BrowserTab, css, in_row, open_tab, wait }
+import ../core/interval { Interval, lettered, weighted }
+import ../core/model { loses, loses_surely, play_slowly }
 import ../core/notebook { Notebook }
-import ../core/samples { losing_board, wrong_rules }
+import ../core/samples { losing_board, subsets, wrong_rules }
 import ../core/counterexample { accept }
 import ../core/trim { trim }
 import ./reader { bench_of, break_earliest_start, button, hours, open_rule, resume }
@@ -94,6 +94,68 @@ test "a case that hangs on a tie between equal finishes says how that's settled"
   expect tab.texts(css("dialog .lane-rule .bar")) == ["B 4"]
   expect tab.texts(css("dialog .note"))
     == ["Ties go to the earlier finish, then the greater weight, then the earlier letter."]
+}
+
+const sure_loss = "This is a sure loss: the rule falls short however its ties are settled."
+
+const loss_by_a_tie =
+  "This case loses by a tie. A program that settles ties in another order may pass it."
+
+test "the coach's case for fewest overlaps ends as a sure loss, with all 11 intervals" {
+  tab = open_tab("/")
+  open_rule(tab, "Fewest overlaps first")
+  for _ in 0..4 { tab.click(css("#shortcuts .hints button")) }
+  tab.click("Trim it to its essentials")
+  expect tab.count(css("dialog .kind")) == 0
+  wait(pause)
+  expect caption(tab) == "Squeeze out the spare hours, and the rule still loses, 3 to 4."
+  expect tab.count(css("dialog .kept")) == 11
+  expect tab.texts(css(".kind")) == [sure_loss, sure_loss]
+
+  // Without F, the rule still loses with this page's ties.
+  expect tab.has_text(
+    css("dialog .moral"),
+    "Fewer intervals can defeat the rule, but only by a tie.",
+  )
+  expect not tab.has_text(css("dialog"), "No interval can be spared")
+  tab.click("Close")
+  tab.click(in_row("Fewest overlaps first", "Copy as test input"))
+  expect (tab.copied() else "").starts_with("11\n")
+}
+
+test "the trimming and the gallery both warn of a loss by a tie, and give the order of ties" {
+  tab = start_trimming_of(:shortest, lettered([(0, 3), (2, 4), (3, 5)]))
+  expect caption(tab) == "Here are your 3 intervals. The rule loses, 1 to 2."
+  expect tab.has_text(css("dialog .moral"), "No interval can be spared.")
+  for place in ["dialog", ".leaf.exhibit"] {
+    expect tab.texts(css("{place} .kind")) == [loss_by_a_tie]
+    expect tab.texts(css("{place} .note"))
+      == ["Ties go to the earlier finish, then the earlier letter."]
+  }
+}
+
+test "a case is called what it has become, and not what it began as" {
+  // Taking A first would reach the optimum, but A is the first to go.
+  tab = start_trimming_of(:heaviest, weighted([
+    (3, 6, 5), (1, 5, 5), (2, 4, 4), (2, 3, 3), (3, 4, 4),
+  ]))
+  wait(20s)
+  expect tab.texts(css(".kind")) == [sure_loss, sure_loss]
+}
+
+test "what's said of a trimmed case is what the slow model finds" (seed: Int) {
+  var rng = random.new(seed)
+  for puzzle in wrong_rules {
+    trimming = trim(accept(puzzle.rule, losing_board(edit rng, puzzle)) else panic("it loses"))
+    kept = trimming.essentials().intervals
+    is_sure = loses_surely(puzzle.rule, kept)
+    expect words.tell_kind(trimming.essentials()) == if is_sure { sure_loss } else { loss_by_a_tie }
+    expect (words.tell_spare(trimming) == "No interval can be spared.")
+      == (subsets(kept).count(subset => loses(puzzle.rule, subset)) == 1)
+
+    // The figure gives the order of ties only if the rule meets one.
+    expect is_sure or play_slowly(puzzle.rule, kept).any(turn => not turn.ties.is_empty())
+  }
 }
 
 // What sets each of the rule's picks apart from those that it tied with.

@@ -1,8 +1,9 @@
 // The sentences that the page works out from its data.
+import ../core/counterexample { Counterexample }
 import ../core/greedy { Turn }
 import ../core/interval { Interval }
 import ../core/optimum { best_score }
-import ../core/trim { Trimming }
+import ../core/trim { Trimming, has_losing_subset }
 
 pub fn describe(interval: Interval, has_weights: Bool) -> Text {
   hours = "{interval.name()}, {interval.start} to {interval.end}"
@@ -25,6 +26,23 @@ pub fn tell_turn(turn: Turn) -> Text {
 pub fn tell_tie_rule(has_weights: Bool) -> Text {
   weight = if has_weights { " then the greater weight," } else { "" }
   "Ties go to the earlier finish,{weight} then the earlier letter."
+}
+
+// This goes below the case's figure, which gives the order of ties whenever there is one.
+pub fn tell_kind(case: Counterexample) -> Str {
+  if case.is_sure() {
+    "This is a sure loss: the rule falls short however its ties are settled."
+  } else {
+    "This case loses by a tie. A program that settles ties in another order may pass it."
+  }
+}
+
+pub fn tell_spare(trimming: Trimming) -> Str {
+  if has_losing_subset(trimming.essentials()) {
+    "Fewer intervals can defeat the rule, but only by a tie."
+  } else {
+    "No interval can be spared."
+  }
 }
 
 // Says what the latest of this many cuts did.
