@@ -4,7 +4,7 @@ import extra/undo { History }
 import ./core/board { Board }
 import ./core/counterexample { Counterexample }
 import ./core/interval { Id }
-import ./core/notebook { Notebook, Version }
+import ./core/notebook { Author, Notebook, Version }
 import ./core/puzzle { Puzzle }
 
 var histories = Puzzle.all.map(_ => History<Version>.new())
@@ -22,10 +22,10 @@ pub fn starter(puzzle: Puzzle) -> Board { @notebook.value.starter(puzzle) }
 
 pub fn counterexample(puzzle: Puzzle) -> Counterexample? { @notebook.value.counterexample(puzzle) }
 
-pub fn set_board(puzzle: Puzzle, next: Board) {
+pub fn set_board(puzzle: Puzzle, next: Board, author: Author) {
   if next == board(puzzle) { return }
   @histories[Int(puzzle)].record(@notebook.value.version(puzzle))
-  @notebook.change(it => it.write(puzzle, next))
+  @notebook.change(it => it.write(puzzle, next, author: author))
 }
 
 pub fn can_undo(puzzle: Puzzle) -> Bool { @histories[Int(puzzle)].can_undo() }

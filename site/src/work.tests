@@ -1,6 +1,6 @@
 import json
 import random { Rng }
-import test_tabs { BrowserTab, css, open_blank_tab, open_tab }
+import test_tabs { BrowserTab, css, in_row, open_blank_tab, open_tab, wait }
 import ./core/samples { crowded_board, losing_board }
 import ./views/reader {
   bench_of, break_earliest_start, button, hours, labeled, open_rule, pick, picked, piece, pull,
@@ -39,16 +39,89 @@ test "Undo brings back the picks that went with the board" {
   expect picked(tab) == "ADGJ"
 }
 
-test "Undo brings back the reader's counterexample after the coach's has replaced it" {
+test "the coach's board leaves the reader's counterexample, and Undo takes back an edit that doesn't" {
   tab = open_tab("/")
   for _ in 0..14 { tab.press_in(piece("E"), "left") }
   for _ in 0..3 { tab.press("shift+right") }
   expect tab.texts(css(".exhibit .kept")) == ["E", "A", "C"]
   tab.click(button("shortcuts", "Reset"))
   for _ in 0..3 { tab.click(css("#shortcuts .hints button")) }
+  expect hours(tab, "B") == "B, 0 to 9" and tab.texts(css(".exhibit .kept")) == ["E", "A", "C"]
+
+  // A key that can't move anything isn't an edit.
+  tab.press_in(piece("B"), "left")
+  expect tab.texts(css(".exhibit .kept")) == ["E", "A", "C"]
+  tab.press_in(piece("F"), "right")
   expect tab.texts(css(".exhibit .kept")) == ["B", "A", "C"]
   tab.click(button("shortcuts", "Undo"))
   expect tab.texts(css(".exhibit .kept")) == ["E", "A", "C"]
+}
+
+// What an earlier version of the page saved for a counterexample to shortest first.
+const saved_find = `[["shortest",[{"id":0,"start":0,"end":3,"weight":1},{"id":1,"start":2,"end":4,"weight":1},{"id":2,"start":3,"end":5,"weight":1}]]]`
+const own_test = "3\n0 3\n2 4\n3 5\n"
+
+fn resume_own_find() -> BrowserTab {
+  tab = open_blank_tab()
+  tab.store(
+    :local,
+    "greedy-notebook",
+    `{"boards":` + saved_find + `,"finds":` + saved_find + `,"picks":[]}`,
+  )
+  tab.visit("/")
+  open_rule(tab, "Shortest first")
+  tab
+}
+
+fn copied_test(tab: BrowserTab) -> Text? {
+  tab.click(in_row("Shortest first", "Copy as test input"))
+  tab.copied()
+}
+
+fn show_me_one(tab: BrowserTab) {
+  for _ in 0..3 { tab.click(css("#shortcuts .hints button")) }
+}
+
+test "only an edit by hand replaces a counterexample, through Undo, Redo and a reload" {
+  set_time_limit(120s)
+  tab = resume_own_find()
+  show_me_one(tab)
+  expect tab.count(css("#shortcuts .piece")) == 6 and copied_test(tab) == own_test
+  tab.click(button("shortcuts", "Undo"))
+  expect tab.count(css("#shortcuts .piece")) == 3 and copied_test(tab) == own_test
+  tab.click(button("shortcuts", "Redo"))
+  expect tab.count(css("#shortcuts .piece")) == 6 and copied_test(tab) == own_test
+  tab.click("Trim it to its essentials")
+  tab.click("Put it on my board")
+  expect copied_test(tab) == own_test
+  tab.reload()
+  open_rule(tab, "Shortest first")
+  expect ["D", "E", "F"].map(name => hours(tab, name)) == ["D, 0 to 3", "E, 2 to 4", "F, 3 to 6"]
+  expect copied_test(tab) == own_test and tab.has_text(css(".kind"), "loses by a tie")
+
+  tab.press_in(piece("F"), "shift+right")
+  expect copied_test(tab) == "3\n0 3\n2 4\n3 6\n" and tab.has_text(css(".kind"), "a sure loss")
+}
+
+test "a failing board is judged, but leaves the reader's counterexample" {
+  tab = resume_own_find()
+  kept = belongings(tab).finds
+  tab.click("Run 500 random tests")
+  wait(2s)
+  tab.click(css(".tally[aria-label='Shortest first'] button"))
+  expect tab.count(css("#shortcuts .piece")) == 12 and tab.is_visible("Counterexample!")
+  expect belongings(tab).finds == kept and copied_test(tab) == own_test
+}
+
+test "the coach's board leaves a counterexample that was found in another tab" {
+  (one, other) = (open_tab("/"), open_tab("/"))
+  for _ in 0..2 { other.click(css("#shortcuts .hints button")) }
+  for _ in 0..14 { one.press_in(piece("E"), "left") }
+  for _ in 0..3 { one.press("shift+right") }
+  other.click(button("shortcuts", "Show me one"))
+  for tab in [one, other] {
+    expect hours(tab, "B") == "B, 0 to 9" and tab.texts(css(".exhibit .kept")) == ["E", "A", "C"]
+  }
 }
 
 test "Undo leaves alone the picks that were made since, and a rule that has fallen" {

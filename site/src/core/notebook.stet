@@ -30,7 +30,7 @@ pub fn Notebook.starter(self, puzzle: Puzzle) -> Board {
   proved else puzzle.starter()
 }
 
-// The latest board that defeated the puzzle's rule.
+// The board that's kept for having defeated the puzzle's rule.
 pub fn Notebook.counterexample(self, puzzle: Puzzle) -> Counterexample? {
   claim if result is some(found) { found.rule == puzzle.rule }
 
@@ -43,9 +43,31 @@ pub fn Notebook.counterexample(self, puzzle: Puzzle) -> Counterexample? {
 // The reader's choice, on the board where they tried to break earliest finish first.
 pub fn Notebook.answer(self) -> Answer { Answer(@board(:earliest_finish).intervals, @picks) }
 
-pub fn Notebook.write(edit self, puzzle: Puzzle, board: Board) {
+// A board is either edited by hand, or put there by the page at the press of a button.
+pub type Author = reader | page
+
+pub fn Notebook.write(edit self, puzzle: Puzzle, board: Board, author: Author = :reader) {
+  spec is_defeated = accept(puzzle.rule, board.intervals) is not none
+  claim @boards.get(puzzle) == board.intervals
+  claim if is_defeated and (author is :reader or old @counterexample(puzzle) is none) {
+    @finds.get(puzzle) == board.intervals
+  } else {
+    @finds.get(puzzle) == old @finds.get(puzzle)
+  }
+
+  // Only the reader's own edit of a rule's board can take away its counterexample.
+  claim every other: Puzzle {
+    if old @counterexample(other) is some(kept) and (author is :page or other != puzzle) {
+      @counterexample(other) == kept
+    }
+  }
+
+  may_keep = author is :reader or @counterexample(puzzle) is none
   @boards[puzzle] = board.intervals
-  if accept(puzzle.rule, board.intervals) is some(found) { @finds[puzzle] = found.intervals }
+  if may_keep and accept(puzzle.rule, board.intervals) is some(found) {
+    @finds[puzzle] = found.intervals
+  }
+
   @picks = @answer().picks.map(pick => pick.id)
 }
 
@@ -62,7 +84,7 @@ pub fn Notebook.restore(edit self, puzzle: Puzzle, version: Version) {
   answer = @answer()
   has_repicked = answer.picks != Answer(answer.intervals, version.picks).picks
 
-  @write(puzzle, version.board)
+  @write(puzzle, version.board, author: :page)
   if version.found is some(found) { @finds[puzzle] = found.intervals }
   if puzzle is :earliest_finish and not has_repicked { @picks = version.picks }
 }

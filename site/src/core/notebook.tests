@@ -18,18 +18,25 @@ test "a forged counterexample isn't believed" {
   notebook.finds[:earliest_finish] = weighted([(0, 1, 1), (0, 2, 2)])
   expect notebook.counterexample(:shortest) is none
   expect notebook.counterexample(:earliest_finish) is none
+
+  // Nor does it stand in the way of the coach's.
+  found = lettered([(0, 3), (2, 4), (3, 6)])
+  notebook.write(:shortest, Board(found), author: :page)
+  expect notebook.counterexample(:shortest)?.intervals == found
 }
 
-type Change = draw(Puzzle) | ask_the_coach(Puzzle) | reload
+type Change = draw(Puzzle) | open_a_test(Puzzle) | ask_the_coach(Puzzle) | reload
 
-test "each puzzle keeps its latest board and its latest counterexample" (
+test "each puzzle keeps its latest board, and the reader's latest counterexample or else its first" (
   changes: List<Change>,
   seed: Int,
 ) {
   var notebook = Notebook(), rng = random.new(seed), written = List<(Puzzle, Board)>()
+  var drawn = List<(Puzzle, Board)>()
   for change in changes {
     (puzzle, board) = match change {
-      :draw(puzzle) => (puzzle, Board(crowded_board(edit rng, puzzle.has_weights)))
+      :draw(puzzle) | :open_a_test(puzzle) =>
+        (puzzle, Board(crowded_board(edit rng, puzzle.has_weights)))
       :ask_the_coach(puzzle) => (puzzle, puzzle.solution() else Board([]))
       :reload => {
         notebook = json.decode<Notebook>(json.encode(notebook))
@@ -37,8 +44,9 @@ test "each puzzle keeps its latest board and its latest counterexample" (
       }
     }
 
-    notebook.write(puzzle, board)
+    notebook.write(puzzle, board, author: if change is :draw(_) { :reader } else { :page })
     written.push((puzzle, board))
+    if change is :draw(_) { drawn.push((puzzle, board)) }
   }
 
   proved = written.last_where(entry => entry.0 == :earliest_finish).map(entry => entry.1)
@@ -51,7 +59,10 @@ test "each puzzle keeps its latest board and its latest counterexample" (
     }
 
     expect notebook.board(puzzle) == (boards.last() else untouched)
-    expect notebook.counterexample(puzzle)?.intervals
-      == boards.last_where(board => loses(puzzle.rule, board.intervals))?.intervals
+    own = drawn.filter(entry => entry.0 == puzzle and loses(puzzle.rule, entry.1.intervals))
+    expect notebook.counterexample(puzzle)?.intervals == match own.last() {
+      some(entry) => some(entry.1.intervals)
+      none => boards.first_where(board => loses(puzzle.rule, board.intervals))?.intervals
+    }
   }
 }

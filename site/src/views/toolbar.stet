@@ -25,14 +25,14 @@ pub view Toolbar(puzzle: Puzzle) {
       <button
         class="ghost small"
         disabled={@board == work.starter(puzzle)}
-        on.click={work.set_board(puzzle, work.starter(puzzle))}
+        on.click={work.set_board(puzzle, work.starter(puzzle), :page)}
       >
         <Icon name={icons.rotate_ccw}/>"Reset"
       </button>
       <button
         class="ghost small"
         disabled={@board.intervals.is_empty()}
-        on.click={work.set_board(puzzle, Board([]))}
+        on.click={work.set_board(puzzle, Board([]), :page)}
       >
         <Icon name={icons.eraser}/>"Clear"
       </button>

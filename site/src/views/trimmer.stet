@@ -38,7 +38,7 @@ pub view Trimmer(puzzle: Puzzle, trimming: Trimming, on.close, on.next) {
   }
 
   fn put_on_board() {
-    work.set_board(puzzle, Board(trimming.essentials().intervals))
+    work.set_board(puzzle, Board(trimming.essentials().intervals), :page)
     on.close()
   }
 

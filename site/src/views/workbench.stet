@@ -85,7 +85,7 @@ view Bench(puzzle: Puzzle, on.next) {
           picks={puzzle.rule.picks(@board.intervals)}
           has_weights={puzzle.has_weights}
           drag={edit @drag}
-          on.change={if @drag is none { work.set_board(puzzle, value) }}
+          on.change={if @drag is none { work.set_board(puzzle, value, :reader) }}
         />
       </Timeline>
       <Toolbar puzzle={puzzle}/>
