@@ -16,6 +16,10 @@ It's written in Stet, whose pages are experimental. It has only been tried in Ch
     stet test           # runs the tests, some of which need Chromium
     stet release        # writes the site to site/dist
 
+## Open question for the owner
+
+**Should "Put it on my board" letter the intervals from A?** It does now, because the ticket's case 5 expects A, B and C on the board, and the coach's case for shortest first trims to D, E and F. It used to keep the trimming's letters. If those in the ticket were a slip, drop `relettered` from site/src/views/trimmer.stet.
+
 ## The rules that it keeps
 
 - A counterexample is accepted only when the rule scores strictly below the exact optimum.
@@ -33,6 +37,7 @@ The brief left these open, so they were decided here.
 - Hours come off singly. Weights come off until no group of intervals can each lose one unit at once, so they needn't end as the least possible. A run of either kind of cut is shown as one step.
 - The end of a trimming, and each case in the gallery, says whether it's a sure loss or loses by a tie. If it loses by a tie, the page gives its order of ties, and warns that a program with other ties may pass it.
 - Any edit by hand that leaves a counterexample replaces the one that's kept for its rule, wherever the board came from. A board from "Show me one", "Open a failing board" or "Put it on my board" is kept only if the rule has none yet. That holds through Undo, Redo and a reload. A board that a drag only passes through isn't kept.
+- "Put it on my board" letters what's left from A, in the same order, so no tie changes.
 - A drag is abandoned if its board is replaced meanwhile, from the toolbar or from another tab.
 - A pick is dropped when its interval is removed, or comes to overlap a pick with an earlier letter.
 - Undo and Redo bring back a board with the counterexample that was kept at the time, and with its picks unless you've changed them since. They never make a broken rule stand again.

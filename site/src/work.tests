@@ -96,10 +96,10 @@ test "only an edit by hand replaces a counterexample, through Undo, Redo and a r
   expect copied_test(tab) == own_test
   tab.reload()
   open_rule(tab, "Shortest first")
-  expect ["D", "E", "F"].map(name => hours(tab, name)) == ["D, 0 to 3", "E, 2 to 4", "F, 3 to 6"]
+  expect ["A", "B", "C"].map(name => hours(tab, name)) == ["A, 0 to 3", "B, 2 to 4", "C, 3 to 6"]
   expect copied_test(tab) == own_test and tab.has_text(css(".kind"), "loses by a tie")
 
-  tab.press_in(piece("F"), "shift+right")
+  tab.press_in(piece("C"), "shift+right")
   expect copied_test(tab) == "3\n0 3\n2 4\n3 6\n" and tab.has_text(css(".kind"), "a sure loss")
 }
 

@@ -1,5 +1,5 @@
 import random
-import ./interval { lettered, weighted }
+import ./interval { lettered, relettered, weighted }
 import ./model { play_slowly }
 import ./samples { crowded_board, names }
 
@@ -42,6 +42,15 @@ test "every turn and every tie is the slow model's" (rule: Rule, has_weights: Bo
   expect rule.turns(intervals) == turns
   expect rule.picks(intervals) == turns.map(turn => turn.pick)
   expect rule.score(intervals) == turns.sum(turn => turn.pick.weight)
+}
+
+test "closing the gaps in a board's letters changes no pick" (rule: Rule, seed: Int) {
+  var rng = random.new(seed)
+  gapped = crowded_board(edit rng, true).filter(_ => rng.below(3) > 0)
+  closed = relettered(gapped)
+  expect names(closed) == "ABCDEFGHIJKL".first_bytes(gapped.size)
+  expect rule.picks(closed).map(pick => gapped[pick.id]) == rule.picks(gapped)
+  expect rule.score(closed) == rule.score(gapped)
 }
 
 // The counts show that these boards really do reach each way of settling a tie.

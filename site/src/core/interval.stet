@@ -71,3 +71,8 @@ pub fn weighted(spans: [(Hour, Hour, Weight)]) -> List<Interval> {
     Interval { id, start, end, weight }
   })
 }
+
+// Letters these from A again. They keep their order, so on a board each tie goes the same way.
+pub fn relettered(intervals: [Interval]) -> List<Interval> {
+  List.filled_by(intervals.size, id => Interval { ..intervals[id], id })
+}

@@ -2,7 +2,7 @@
 import icons { Icon }
 import widgets/dialog
 import ../core/board { Board }
-import ../core/interval { day_end, last_end }
+import ../core/interval { day_end, last_end, relettered }
 import ../core/puzzle { Puzzle }
 import ../core/trim { Trimming }
 import ../work
@@ -38,7 +38,7 @@ pub view Trimmer(puzzle: Puzzle, trimming: Trimming, on.close, on.next) {
   }
 
   fn put_on_board() {
-    work.set_board(puzzle, Board(trimming.essentials().intervals), :page)
+    work.set_board(puzzle, Board(relettered(trimming.essentials().intervals)), :page)
     on.close()
   }
 
