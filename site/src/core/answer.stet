@@ -1,4 +1,4 @@
-import ./greedy { is_free }
+import ./greedy { Rule, is_free }
 import ./interval {
   Id, Interval, day_end, has_distinct_letters, is_in_order, is_schedule, is_unweighted, score,
 }
@@ -42,9 +42,44 @@ pub fn Answer.toggled(self, clicked: Interval) -> List<Id> {
 
 pub fn Answer.is_best(self) -> Bool { score(@picks) == best_score(@intervals) }
 
-// A best answer for a reader who hasn't got one. It works back from the end of the day, so it tends
-// to differ from that of earliest finish first. It can still be the same when another would differ.
+// A best answer for a reader who hasn't got one. It differs from that of earliest finish first
+// whenever one can, so that the proof has something to swap.
 pub fn Answer.stand_in(self) -> Answer {
+  spec rules_own = Rule.earliest_finish.picks(@intervals)
+  claim result.intervals == @intervals and result.is_best()
+  claim if has_same_letters(result.picks, rules_own) {
+    every other: List<Interval> {
+      if is_schedule(other, @intervals) and score(other) == best_score(@intervals) {
+        has_same_letters(other, rules_own)
+      }
+    }
+  }
+
+  usual = @latest_start_first()
+  greedy = Rule.earliest_finish.picks(@intervals)
+  if greedy.any(pick => not usual.picks.has(pick)) { return usual }
+
+  // Any other best answer has to do without one of the rule's picks.
+  for banned in greedy {
+    picks = best_schedule(@intervals.filter(other => other != banned))
+    other = Answer { intervals: @intervals, picks }
+    if other.is_best() { return other }
+  }
+
+  usual
+}
+
+pub spec fn has_same_letters(picks: [Interval], others: [Interval]) -> Bool {
+  (every pick in picks {
+    any other in others { other.id == pick.id }
+  })
+    and every other in others {
+      any pick in picks { pick.id == other.id }
+    }
+}
+
+// This works back from the end of the day, so it tends to differ from the rule at many pieces.
+fn Answer.latest_start_first(self) -> Answer {
   claim result.intervals == @intervals and result.is_best()
 
   var picks = List<Interval>()
