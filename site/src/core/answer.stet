@@ -55,15 +55,28 @@ pub fn Answer.stand_in(self) -> Answer {
     }
   }
 
+  best = best_score(@intervals)
   usual = @latest_start_first()
   greedy = Rule.earliest_finish.picks(@intervals)
   if greedy.any(pick => not usual.picks.has(pick)) { return usual }
 
   // Any other best answer has to do without one of the rule's picks.
-  for banned in greedy {
-    picks = best_schedule(@intervals.filter(other => other != banned))
-    other = Answer { intervals: @intervals, picks }
-    if other.is_best() { return other }
+  for at, banned in greedy {
+    invariant every other: List<Interval> {
+      if is_schedule(other, @intervals) and score(other) == best {
+        every pick in greedy[..at] { other.has(pick) }
+      }
+    }
+
+    rest = @intervals.filter(other => other != banned)
+    picks = best_schedule(rest)
+    if score(picks) == best { return Answer { intervals: @intervals, picks } }
+    proof nothing_beats_the_best(picks, @intervals)
+    prove every other: List<Interval> {
+      if is_schedule(other, @intervals) and not other.has(banned) { score(other) < best }
+    } by {
+      nothing_beats_the_best(other, rest)
+    }
   }
 
   usual

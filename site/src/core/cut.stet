@@ -6,11 +6,14 @@ pub type Cut = remove | squeeze | lighten
 
 // `to` is smaller than `from`, loses as surely, and comes from it by this kind of cut and no other.
 pub spec fn Cut.leads(self, from: Counterexample, to: Counterexample) -> Bool {
-  to.rule == from.rule and bulk(to.intervals) < bulk(from.intervals) and is_as_sure(from, to) and match self {
-    :remove => has_fewer(from.intervals, to.intervals)
-    :squeeze => is_squeezed(from.intervals, to.intervals) and ties_in(to) <= ties_in(from)
-    :lighten => is_lightened(from.intervals, to.intervals) and ties_in(to) <= ties_in(from)
-  }
+  to.rule == from.rule
+    and bulk(to.intervals) < bulk(from.intervals)
+    and is_as_sure(from, to)
+    and match self {
+      :remove => has_fewer(from.intervals, to.intervals)
+      :squeeze => is_squeezed(from.intervals, to.intervals) and ties_in(to) <= ties_in(from)
+      :lighten => is_lightened(from.intervals, to.intervals) and ties_in(to) <= ties_in(from)
+    }
 }
 
 pub spec fn is_as_sure(from: Counterexample, to: Counterexample) -> Bool {

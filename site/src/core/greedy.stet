@@ -49,7 +49,7 @@ pub fn Rule.rank(self, interval: Interval, left: [Interval]) -> Int {
   }
 }
 
-proof fn rank_follows_the_name(rule: Rule, one: Interval, other: Interval, left: [Interval]) {
+pub proof fn rank_follows_the_name(rule: Rule, one: Interval, other: Interval, left: [Interval]) {
   claim (rule.rank(one, left) < rule.rank(other, left)) == rule.likes_more(one, other, left)
 
   rates_compare_exactly(one.weight, one.length(), other.weight, other.length())

@@ -1,5 +1,5 @@
 // What a rule could score if its ties were settled some other way, as in a student's own program.
-import ./greedy { Rule }
+import ./greedy { Rule, rank_follows_the_name }
 import ./interval { Interval, score }
 
 // The rule makes these picks, in this order, under some way of settling each tie.
@@ -42,7 +42,16 @@ fn search(
 
   if known.get(left) is some(picks) { return picks }
   var luckiest = List<Interval>()
-  for pick in tied_for_first(rule, left) {
+  tied = tied_for_first(rule, left)
+  for at, pick in tied {
+    invariant every board, picks in known { is_luckiest(rule, picks, board) }
+    invariant if at == 0 { luckiest.is_empty() } else { could_play(rule, luckiest, left) }
+    invariant every other: List<Interval> {
+      if other.size > 0 and tied[..at].has(other[0]) and could_play(rule, other, left) {
+        score(other) <= score(luckiest)
+      }
+    }
+
     rest = search(rule, left.filter(other => not pick.overlaps(other)), edit known)
     if pick.weight + score(rest) > score(luckiest) { luckiest = [pick] + rest }
   }
@@ -55,6 +64,15 @@ fn tied_for_first(rule: Rule, left: [Interval]) -> List<Interval> {
   claim every pick: Interval { result.has(pick) == could_take(rule, pick, left) }
   claim result.is_empty() == left.is_empty()
 
-  lowest = left.map(one => rule.rank(one, left)).min() else return []
+  favorite = left.min_by(one => rule.rank(one, left)) else return []
+  lowest = rule.rank(favorite, left)
+  prove every one in left {
+    every other in left {
+      (rule.rank(one, left) < rule.rank(other, left)) == rule.likes_more(one, other, left)
+    }
+  } by {
+    rank_follows_the_name(rule, one, other, left)
+  }
+
   left.filter(one => rule.rank(one, left) == lowest)
 }

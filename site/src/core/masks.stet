@@ -7,7 +7,9 @@ pub fn masked(intervals: [Interval], mask: Int) -> List<Interval> {
   proved require 0 <= mask < 2.pow(intervals.size)
   claim result == selected(intervals, mask)
   claim every one in result { intervals.has(one) }
-  claim if mask < 2.pow(intervals.size) - 1 { has_fewer(intervals, result) and bulk(result) < bulk(intervals) }
+  claim if mask < Int(2).power(intervals.size) - 1 {
+    has_fewer(intervals, result) and bulk(result) < bulk(intervals)
+  }
 
   var kept = List<Interval>(), bits = mask
   for at, interval in intervals {
@@ -15,7 +17,9 @@ pub fn masked(intervals: [Interval], mask: Int) -> List<Interval> {
     invariant every one: Interval { kept.count_of(one) <= intervals[..at].count_of(one) }
     invariant kept.size <= at and bulk(kept) + at - kept.size <= bulk(intervals[..at])
     invariant bits >= 0
-    invariant if mask < 2.pow(intervals.size) - 1 { kept.size < at or bits < 2.pow(intervals.size - at) - 1 }
+    invariant if mask < 2.pow(intervals.size) - 1 {
+      kept.size < at or bits < 2.pow(intervals.size - at) - 1
+    }
 
     if bits % 2 == 1 { kept.push(interval) }
     bits /= 2

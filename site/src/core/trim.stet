@@ -115,17 +115,18 @@ pub spec fn needs_every_hour(case: Counterexample) -> Bool {
 }
 
 pub spec fn needs_every_unit(case: Counterexample) -> Bool {
-  every one in case.intervals {
-    if without_units(case.intervals, [one]) is some(lighter) { spoils(case, lighter) }
-  }
+  every one in case.intervals { stays_heavy(case, [one]) }
 }
 
 // Whichever letters are chosen, they can't each lose a unit of weight at once.
 pub spec fn has_no_lighter_group(case: Counterexample) -> Bool {
   every ids: List<Id> {
-    group = case.intervals.filter(one => one.weight > 1).filter(one => ids.has(one.id))
-    if without_units(case.intervals, group) is some(lighter) { spoils(case, lighter) }
+    stays_heavy(case, case.intervals.filter(one => one.weight > 1).filter(one => ids.has(one.id)))
   }
+}
+
+spec fn stays_heavy(case: Counterexample, group: [Interval]) -> Bool {
+  if without_units(case.intervals, group) is some(lighter) { spoils(case, lighter) }
 }
 
 // On these intervals, either the rule would be right, or a sure loss would become one by a tie.
@@ -199,6 +200,13 @@ pub fn has_losing_subset(case: Counterexample) -> Bool {
   }
 
   for mask in 0..2.pow(case.intervals.size) - 1 {
+    prove every ids: List<Id> {
+      selected(case.intervals, mask_of(case.intervals, ids))
+        == case.intervals.filter(one => ids.has(one.id))
+    } by {
+      masks_reach_every_subset(case.intervals, ids)
+    }
+
     if accept(case.rule, masked(case.intervals, mask)) is not none { return true }
   }
 
@@ -274,7 +282,17 @@ fn lighten_several(case: Counterexample) -> Counterexample? {
   }
 
   heavy = case.intervals.filter(one => one.weight > 1)
+  prove every ids: List<Id> {
+    selected(heavy, mask_of(heavy, ids)) == heavy.filter(one => ids.has(one.id))
+  } by {
+    masks_reach_every_subset(heavy, ids)
+  }
+
   for mask in 0..2.pow(heavy.size) {
+    invariant every ids: List<Id> {
+      if mask_of(heavy, ids) < mask { stays_heavy(case, heavy.filter(one => ids.has(one.id))) }
+    }
+
     lighter = without_units(case.intervals, masked(heavy, mask)) else continue
     if accept_reshaped(case, lighter) is some(smaller) { return smaller }
   }
@@ -285,7 +303,6 @@ fn lighten_several(case: Counterexample) -> Counterexample? {
 // Takes one unit off each weight in the group, unless it's empty or that's all that one of them
 // has.
 fn without_units(intervals: [Interval], group: [Interval]) -> List<Interval>? {
-  proved require every one in group { intervals.has(one) }
   claim (result is none) == (group.is_empty() or any one in group { one.weight == 1 })
   claim if result is some(lighter) {
     lighter.size == intervals.size
@@ -293,7 +310,8 @@ fn without_units(intervals: [Interval], group: [Interval]) -> List<Interval>? {
   }
 
   claim if result is some(lighter) {
-    is_lightened(intervals, lighter) and bulk(lighter) < bulk(intervals)
+    is_lightened(intervals, lighter)
+      and if any one in group { intervals.has(one) } { bulk(lighter) < bulk(intervals) }
   }
 
   if group.is_empty() or group.any(one => one.weight == 1) { return none }
