@@ -62,6 +62,7 @@ proof fn rates_compare_exactly(weight: Int, hours: Int, other_weight: Int, other
   spec other_rate = other_weight * (rate_scale / other_hours)
   claim (rate > other_rate) == (weight * other_hours > other_weight * hours)
 
+  // Neither division leaves a remainder.
   divides_the_scale(hours)
   divides_the_scale(other_hours)
 

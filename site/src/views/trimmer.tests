@@ -134,6 +134,25 @@ test "the trimming and the gallery both warn of a loss by a tie, and give the or
   }
 }
 
+test "a full board of ties opens its trimming, and ends as a sure loss" {
+  bystanders = List.filled_by(9, at => Interval { id: 3 + at, start: 6 + 2 * at, end: 7 + 2 * at })
+  tab = start_trimming_of(:shortest, lettered([(0, 3), (2, 4), (3, 6)]) + bystanders)
+  expect caption(tab) == "Here are your 12 intervals. The rule loses, 10 to 11."
+  wait(20s)
+  expect tab.texts(css("dialog .kept")) == ["A", "B", "C"]
+  expect tab.texts(css("dialog .kind")) == [sure_loss]
+}
+
+test "the coach's weights for heaviest first come down to 2, 3 and 2" {
+  tab = open_tab("/")
+  open_rule(tab, "Heaviest first")
+  for _ in 0..3 { tab.click(css("#weights .hints button")) }
+  tab.click("Trim it to its essentials")
+  wait(20s)
+  expect caption(tab) == "Lower the weights, and the rule still loses, 3 to 4."
+  expect tab.texts(css("dialog .kept")) == ["A 2", "B 3", "C 2"]
+}
+
 test "a case is called what it has become, and not what it began as" {
   // Taking A first would reach the optimum, but A is the first to go.
   tab = start_trimming_of(:heaviest, weighted([
