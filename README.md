@@ -51,12 +51,14 @@ These hold for every board. The claims are in site/src/core, and most are about 
 - **The optimum is exact.** It's the score of a legal schedule, and no legal schedule scores more (optimum.stet).
 - **A board is accepted just when the rule scores below that optimum** (counterexample.stet).
 - **All six rules play as their names say,** at every turn, and settle ties as above. A rule's picks are a legal schedule, and it doesn't stop while anything fits. Each turn lists just the intervals that it rules out, and just those that tied (greedy.stet).
-- **Every step of a trimming defeats the same rule, and is smaller than the one before.** It only removes intervals, only squeezes hours or only lowers weights, whichever it's labeled with, and the last two never raise the count of ties (trim.stet, cut.stet). That the rule still loses, and that count, are checked as each cut is made, and what's proved is that no cut is kept without passing.
-- **Trimming ends, with nothing to spare.** No smaller subset of what's left defeats the rule. Cutting any one hour or unit of weight would erase an interval, let the rule be right, or raise the count of ties (trim.stet).
+- **A case counts as a sure loss just when the rule scores below the optimum under every way of settling ties,** at every turn (counterexample.stet, luck.stet).
+- **Every step of a trimming defeats the same rule, and is smaller than the one before. Once a case is a sure loss, every later step is one.** A step only removes intervals, only squeezes hours or only lowers weights, whichever it's labeled with, and the last two never raise the count of ties (trim.stet, cut.stet). That the rule still loses, that it loses as surely, and that count are checked as each cut is made, and what's proved is that no cut is kept without passing.
+- **Trimming ends, with nothing to spare.** No smaller subset of a sure loss is a sure loss, and no smaller subset of a loss by a tie defeats the rule. Cutting any one hour, or a unit of weight from each of any group of intervals, would erase an interval, let the rule be right, turn a sure loss into a loss by a tie, or raise the count of ties. The search behind "No interval can be spared" misses no subset that defeats the rule, even by a tie (trim.stet).
+- **A board that's saved as the page's never changes a kept counterexample.** One that defeats its rule is stored as the counterexample just when it's saved as the reader's, or the rule has none (notebook.stet). Which of the two each control saves it as, and reading it back, are only tested.
 - **Every swap leaves a legal schedule of the same size.** The swaps begin at your picks and end at the rule's (exchange.stet), and the scenes go through them one piece at a time. A scene only has a swap if the two pieces differ, and only skips it if they're the same (scenes.stet).
 - **No schedule has more intervals than earliest finish first takes,** so without weights nothing defeats it (exchange.stet).
 - **The proof can begin from just those answers that the picker calls best** (exchange.stet). That's because every weight is 1 on a board that shows no weights, whatever was saved (notebook.stet).
-- **The borrowed answer is a best one,** so the proof always has one to begin from. Saving an answer's letters, as "Pick for me" does, brings back the same picks (answer.stet, exchange.stet).
+- **The borrowed answer is a best one,** so the proof always has one to begin from. It has the rule's letters only if every best answer does. Saving an answer's letters, as "Pick for me" does, brings back the same picks (answer.stet, exchange.stet).
 - **Your picks never overlap,** even after their board has changed (answer.stet).
 
 The proofs stop at the values that the core hands to the views. None says what's drawn, how long a call takes, or that it can't panic. Hours, weights, letters and positions are checked at run time wherever they aren't proved to be in range, and saved work is checked as it's read.
@@ -64,15 +66,18 @@ The proofs stop at the values that the core hands to the views. None says what's
 ## What's only tested
 
 - That each tab plays the rule in its title.
-- That the captions put each cut, turn and tie into the right words.
-- That each rule keeps its latest board and its latest counterexample, and that the first weighted board follows the proof's.
+- That the captions put each cut, turn, tie and kind of loss into the right words, and that a loss by a tie comes with the order of ties.
+- That "Put it on my board" puts the trimmed case there, and that its new letters change no pick.
+- That working back from the end of the day is tried first for the borrowed answer, and that your own best answer is never replaced.
+- That a trimming is quick. The tests would only notice a search of every order of ties. Timed by hand as JavaScript, the slowest full boards that were found took about 30 ms.
+- That each rule shows its latest board and its kept counterexample, also after a reload, and that the first weighted board follows the proof's.
 - That the picker shows the board for earliest finish first, and what a click does to your picks.
 - That Undo and Redo bring back the board, its counterexample and its picks.
 - That the focus arrives where a button leads. The compiler checks only that such a button scrolls by way of `go_to`, which also moves the focus.
 - That fewest overlaps first passes over 99.8% of the random tests, which is measured on a sample of 10,000.
 - All that the page draws and says, and its dragging, keys, scrolling, undo and saving. Page tests read the figures back, and compare them with answers that were worked out by hand.
 
-A claim can be wrong too, so the rules and the trimming are also compared with a slow model that shares none of their code (model.tests). Those tests trim counterexamples to every wrong rule. They fail if their boards stop reaching each kind of tie, or intervals that can only be removed together.
+A claim can be wrong too, so the rules, the kinds of loss and the trimming are also compared with a slow model that shares none of their code (model.tests). Those tests trim counterexamples to every wrong rule. They fail if their boards stop reaching each kind of tie, or intervals that can only be removed together.
 
 ## The code
 
