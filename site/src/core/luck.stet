@@ -38,6 +38,7 @@ fn search(
   proved require every board, picks in known { is_luckiest(rule, picks, board) }
   claim every board, picks in known { is_luckiest(rule, picks, board) }
   claim is_luckiest(rule, result, left)
+  claim terminates
   decreases left.size
 
   if known.get(left) is some(picks) { return picks }
