@@ -16,19 +16,19 @@ It's written in Stet, whose pages are experimental. It has only been tried in Ch
     stet test           # runs the tests, some of which need Chromium
     stet release        # writes the site to site/dist
 
-## Open question for the owner
-
-**Should "Put it on my board" letter the intervals from A?** It does now, because the ticket's case 5 expects A, B and C on the board, and the coach's case for shortest first trims to D, E and F. It used to keep the trimming's letters. If those in the ticket were a slip, drop `relettered` from site/src/views/trimmer.stet.
-
 ## The rules that it keeps
 
 - A counterexample is accepted only when the rule scores strictly below the exact optimum.
 - Trimming always leaves a case that still defeats the rule, and no step turns a sure loss into a loss by a tie.
-- The page calls a case a *sure loss* just when no way of settling ties, at any turn, reaches the optimum. Any other counterexample *loses by a tie*. Intervals tie when the rule's own measure likes them equally.
+- The page calls a case a *sure loss* just when no way of settling ties, at any turn, reaches the optimum. Any other counterexample *loses by a tie*. Intervals tie when all the rule's preferences like them equally.
 - Every swap in the proof keeps the same number of intervals and creates no overlap.
 - The borrowed answer is a best one, and is the rule's own only when there's no other.
+- All of that holds for every rule that a reader can build: one to three preferences, each on a different measure, where a later one only settles the ties of those before it.
+- In "Try the swap", every swap also keeps the total, and the swaps reach the end only if the rule scores the optimum.
+- The coach calls a rule right only if no board defeats it, and has a sure loss for every other. Nothing gives the answer away before "Is it right?".
+- The notebook has room for six rules of your own. Only keeping or removing one changes them, and they never strike out the page's rules or count among them.
 
-The brief left these open, so they were decided here.
+The brief and the tickets left these open, so they were decided here.
 
 - Intervals that only touch don't overlap. A board has up to 12, on whole hours from 0 to 24, with weights from 1 to 9.
 - A rule's ties go to the earlier finish, then the greater weight, then the earlier letter. A counterexample may depend on that, and the page says when there's a tie. Fewest overlaps first counts again after each pick.
@@ -36,13 +36,23 @@ The brief left these open, so they were decided here.
 - Once a case is a sure loss, at the start or after any step, a cut has to leave a sure loss. So it may keep intervals without which the rule would still lose, but only by a tie, and the trimming then says so. Even a full board with many ties is trimmed with no wait to notice.
 - Hours come off singly. Weights come off until no group of intervals can each lose one unit at once, so they needn't end as the least possible. A run of either kind of cut is shown as one step.
 - The end of a trimming, and each case in the gallery, says whether it's a sure loss or loses by a tie. If it loses by a tie, the page gives its order of ties, and warns that a program with other ties may pass it.
-- Any edit by hand that leaves a counterexample replaces the one that's kept for its rule, wherever the board came from. A board from "Show me one", "Open a failing board" or "Put it on my board" is kept only if the rule has none yet. That holds through Undo, Redo and a reload. A board that a drag only passes through isn't kept.
+- For the page's own rules, any edit by hand that leaves a counterexample replaces the one that's kept, wherever the board came from. A board from "Show me one", "Open a failing board" or "Put it on my board" is kept only if the rule has none yet. That holds through Undo, Redo and a reload. A board that a drag only passes through isn't kept.
 - "Put it on my board" letters what's left from A, in the same order, so no tie changes.
 - A drag is abandoned if its board is replaced meanwhile, from the toolbar or from another tab.
 - A pick is dropped when its interval is removed, or comes to overlap a pick with an earlier letter.
 - Undo and Redo bring back a board with the counterexample that was kept at the time, and with its picks unless you've changed them since. They never make a broken rule stand again.
 - Until your picks are a best answer, the proof borrows one, and says so. "Pick for me" picks the same one. It's found by working back from the end of the day, and if that gives the rule's own letters, any other best answer is taken instead. Your own best answer is never replaced.
 - The first weighted board follows the proof's board until you change it. Undo and Reset don't make it follow again.
+- "How the rule plays" gives each pick's value on each preference, as it was at that turn. A rate has up to two decimals, and says "about" if it's rounded.
+- A trimming's buttons stay in view on a 375 by 700 phone. If the rest doesn't fit, it scrolls between them.
+
+For a rule of your own:
+
+- A preference can't be changed to a measure that another one has. Move or remove that one instead.
+- Changing the rule leaves the board and its Undo alone. Undo, Redo and Reset never change the rule.
+- The test results and the coach's answer last until the rule changes, the other tab is opened or the page is reloaded. Editing the board leaves them.
+- "Carry on" closes the trimming and stays in the chapter, where the counterexample can still be kept.
+- Two rules are the same if they have the same preferences in the same order, even where others would play alike. A replaced entry keeps its place in the gallery.
 
 ## What's proved
 
