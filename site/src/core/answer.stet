@@ -45,7 +45,7 @@ pub fn Answer.is_best(self) -> Bool { score(@picks) == best_score(@intervals) }
 // A best answer for a reader who hasn't got one. It differs from that of earliest finish first
 // whenever one can, so that the proof has something to swap.
 pub fn Answer.stand_in(self) -> Answer {
-  spec rules_own = Rule.earliest_finish.picks(@intervals)
+  spec rules_own = Rule(:earliest_finish).picks(@intervals)
   claim result.intervals == @intervals and result.is_best()
   claim if has_same_letters(result.picks, rules_own) {
     every other: List<Interval> {
@@ -57,7 +57,7 @@ pub fn Answer.stand_in(self) -> Answer {
 
   best = best_score(@intervals)
   usual = @latest_start_first()
-  greedy = Rule.earliest_finish.picks(@intervals)
+  greedy = Rule(:earliest_finish).picks(@intervals)
   if greedy.any(pick => not usual.picks.has(pick)) { return usual }
 
   // Any other best answer has to do without one of the rule's picks.

@@ -44,7 +44,7 @@ test "the stand-in is the rule's own only if a search of every subset finds no o
   var rng = random.new(1), kept = 0, replaced = 0, only = 0
   for _ in 0..300 {
     intervals = crowded_board(edit rng, false)
-    rules_own = letters(play_slowly(:earliest_finish, intervals).map(turn => turn.pick))
+    rules_own = letters(play_slowly(Rule(:earliest_finish), intervals).map(turn => turn.pick))
     best = subsets(intervals)
       .filter(subset => subset.size == rules_own.size and not books_an_hour_twice(subset))
       .map(subset => letters(subset))

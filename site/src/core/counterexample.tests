@@ -3,11 +3,11 @@ import ./interval { lettered, weighted }
 import ./model { loses_surely }
 import ./samples { Sketch, best_by_brute_force, board_of, losing_board, wrong_rules }
 
-expect accept(:shortest, []) is none
+expect accept(Rule(:shortest), []) is none
 
 test "a rule that finds a different answer of the same size isn't defeated" {
-  expect accept(:earliest_start, lettered([(0, 9), (1, 2)])) is none
-  expect accept(:earliest_start, lettered([(0, 9), (1, 2), (2, 3)])) is not none
+  expect accept(Rule(:earliest_start), lettered([(0, 9), (1, 2)])) is none
+  expect accept(Rule(:earliest_start), lettered([(0, 9), (1, 2), (2, 3)])) is not none
 }
 
 test "a board is accepted just when a search of every subset beats the rule" (
@@ -24,20 +24,20 @@ fn is_sure(rule: Rule, intervals: [Interval]) -> Bool {
 }
 
 test "a loss is sure unless some way of settling ties reaches the optimum" {
-  expect is_sure(:shortest, lettered([(0, 3), (2, 4), (3, 6)]))
-  expect not is_sure(:shortest, lettered([(0, 3), (2, 4), (3, 5)]))
+  expect is_sure(Rule(:shortest), lettered([(0, 3), (2, 4), (3, 6)]))
+  expect not is_sure(Rule(:shortest), lettered([(0, 3), (2, 4), (3, 5)]))
 
   // B and D tie, but either of them blocks both A and C.
-  expect is_sure(:shortest, lettered([(0, 3), (2, 4), (3, 6), (2, 4)]))
+  expect is_sure(Rule(:shortest), lettered([(0, 3), (2, 4), (3, 6), (2, 4)]))
 
   // The lucky tie comes only at the second turn.
-  expect not is_sure(:shortest, lettered([(0, 3), (2, 4), (3, 5), (9, 10)]))
+  expect not is_sure(Rule(:shortest), lettered([(0, 3), (2, 4), (3, 5), (9, 10)]))
 
   // A lucky tie wins back one of two lost intervals, which isn't enough.
-  expect is_sure(:shortest, lettered([(0, 3), (2, 4), (3, 5), (10, 13), (12, 14), (13, 16)]))
+  expect is_sure(Rule(:shortest), lettered([(0, 3), (2, 4), (3, 5), (10, 13), (12, 14), (13, 16)]))
 
   // Equal rates tie, whatever their weights and lengths.
-  expect not is_sure(:best_rate, weighted([(0, 1, 2), (0, 3, 6)]))
+  expect not is_sure(Rule(:best_rate), weighted([(0, 1, 2), (0, 3, 6)]))
 }
 
 // The counts show that these boards reach both kinds.
@@ -55,5 +55,5 @@ test "for every wrong rule, a loss is sure just when the slow model says so" {
   expect sure >= 3
 
   // Intervals that finish together leave the same board, so the heaviest is the luckiest.
-  expect if puzzle.rule == :earliest_finish { by_a_tie == 0 } else { by_a_tie >= 2 }
+  expect if puzzle.rule == Rule(:earliest_finish) { by_a_tie == 0 } else { by_a_tie >= 2 }
 }

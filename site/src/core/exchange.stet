@@ -15,7 +15,7 @@ pub type Exchange {
 
 // Returns none if the answer has fewer intervals than the greedy one.
 pub fn begin(answer: Answer) -> Exchange? {
-  spec picks = Rule.earliest_finish.picks(answer.intervals)
+  spec picks = Rule(:earliest_finish).picks(answer.intervals)
   claim (result is none) == (answer.picks.size < picks.size)
 
   // The proof starts from just those answers that the picker calls best.
@@ -26,7 +26,7 @@ pub fn begin(answer: Answer) -> Exchange? {
       and is_permutation(exchange.yours, answer.picks)
   }
 
-  greedy = Rule.earliest_finish.picks(answer.intervals)
+  greedy = Rule(:earliest_finish).picks(answer.intervals)
   yours = in_time_order(answer.picks)
   proof earliest_finish_is_best(answer.intervals)
   proof earliest_finish_takes_the_most(answer.picks, answer.intervals)
@@ -65,17 +65,17 @@ pub spec fn stays_ahead(greedy: [Interval], other: [Interval]) -> Bool {
 // The theorem that the page argues for: no schedule has more intervals than the greedy one.
 pub proof fn earliest_finish_takes_the_most(picks: [Interval], intervals: [Interval]) {
   require is_schedule(picks, intervals)
-  claim picks.size <= Rule.earliest_finish.picks(intervals).size
+  claim picks.size <= Rule(:earliest_finish).picks(intervals).size
 
   sorted = in_time_order(picks)
-  greedy_stays_ahead(Rule.earliest_finish.picks(intervals), sorted, intervals)
+  greedy_stays_ahead(Rule(:earliest_finish).picks(intervals), sorted, intervals)
 }
 
 // So without weights, no board is a counterexample to it.
 pub proof fn earliest_finish_is_best(intervals: [Interval]) {
   require is_unweighted(intervals)
 
-  spec greedy = Rule.earliest_finish.picks(intervals)
+  spec greedy = Rule(:earliest_finish).picks(intervals)
   claim greedy.size == best_score(intervals) and score(greedy) == best_score(intervals)
 
   best = best_schedule(intervals)

@@ -22,5 +22,5 @@ test "no swap loses an interval or books an hour twice" (sketches: List<Sketch>)
 }
 
 test "without weights, nothing defeats earliest finish first" (sketches: List<Sketch>) {
-  expect accept(:earliest_finish, board_of(sketches, has_weights: false)) is none
+  expect accept(Rule(:earliest_finish), board_of(sketches, has_weights: false)) is none
 }

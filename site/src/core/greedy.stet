@@ -1,23 +1,27 @@
 // The greedy rules. Each takes its favorite interval, discards those that overlap it, and repeats.
-import ./interval { Interval, day_end, is_schedule, score }
+import ./interval { Interval, is_schedule, score }
+import ./preference { Preference, rank_follows_the_label }
 
-pub type Rule = earliest_start | shortest | fewest_overlaps | earliest_finish | heaviest | best_rate
+pub const max_preferences = 3
 
-// What each rule's name means, among the intervals that are left. This doesn't use `rank`, which
-// it's there to check.
-pub spec fn Rule.likes_more(self, one: Interval, other: Interval, left: [Interval]) -> Bool {
-  match self {
-    :earliest_start => one.start < other.start
-    :shortest => one.end - one.start < other.end - other.start
-    :fewest_overlaps => count_overlaps(one, left) < count_overlaps(other, left)
-    :earliest_finish => one.end < other.end
-    :heaviest => one.weight > other.weight
-    :best_rate => one.weight * (other.end - other.start) > other.weight * (one.end - one.start)
-  }
+pub type Preferences = List<Preference>
+  where 1 <= it.size <= max_preferences and has_distinct_measures(it)
+
+fn has_distinct_measures(preferences: [Preference]) -> Bool {
+  preferences.all(one => preferences.count(other => other.measure == one.measure) == 1)
 }
 
-spec fn count_overlaps(interval: Interval, left: [Interval]) -> Int {
-  left.count(other => other != interval and other.overlaps(interval))
+pub data Rule { preferences: Preferences }
+
+// The rule that has just this preference.
+pub fn Rule.new(only: Preference) -> Rule { Rule { preferences: [only] } }
+
+// A later preference only settles the ties of those before it.
+pub spec fn Rule.likes_more(self, one: Interval, other: Interval, left: [Interval]) -> Bool {
+  any at in 0..@preferences.size {
+    @preferences[at].likes_more(one, other, left)
+      and every earlier in 0..at { not @preferences[earlier].likes_more(other, one, left) }
+  }
 }
 
 // A tie goes to the earlier finish, then to the greater weight, and then to the earlier letter.
@@ -34,61 +38,26 @@ pub spec fn Rule.is_favorite(self, pick: Interval, left: [Interval]) -> Bool {
   }
 }
 
-// Every length from 1 to 24 divides this, so rates compare exactly.
-const rate_scale = 5_354_228_880
-
 // A rule prefers the interval with the lowest rank among those that are left.
-pub fn Rule.rank(self, interval: Interval, left: [Interval]) -> Int {
-  match self {
-    :earliest_start => interval.start
-    :shortest => interval.length()
-    :fewest_overlaps => left.count(other => other != interval and other.overlaps(interval))
-    :earliest_finish => interval.end
-    :heaviest => -interval.weight
-    :best_rate => -interval.weight * (rate_scale / interval.length())
-  }
+pub fn Rule.rank(self, interval: Interval, left: [Interval]) -> (Int, Int, Int) {
+  (@rank_on(0, interval, left), @rank_on(1, interval, left), @rank_on(2, interval, left))
+}
+
+// Where a rule has no preference, it likes all intervals equally.
+fn Rule.rank_on(self, at: Size, interval: Interval, left: [Interval]) -> Int {
+  if at < @preferences.size { @preferences[at].rank(interval, left) } else { 0 }
 }
 
 pub proof fn rank_follows_the_name(rule: Rule, one: Interval, other: Interval, left: [Interval]) {
   claim (rule.rank(one, left) < rule.rank(other, left)) == rule.likes_more(one, other, left)
-
-  rates_compare_exactly(one.weight, one.length(), other.weight, other.length())
-}
-
-proof fn rates_compare_exactly(weight: Int, hours: Int, other_weight: Int, other_hours: Int) {
-  require 1 <= hours <= day_end and 1 <= other_hours <= day_end
-
-  spec rate = weight * (rate_scale / hours)
-  spec other_rate = other_weight * (rate_scale / other_hours)
-  claim (rate > other_rate) == (weight * other_hours > other_weight * hours)
-
-  // Neither division leaves a remainder.
-  divides_the_scale(hours)
-  divides_the_scale(other_hours)
-
-  // Multiplying by both lengths clears the fractions.
-  prove rate * (hours * other_hours) == weight * other_hours * rate_scale
-    and other_rate * (hours * other_hours) == other_weight * hours * rate_scale
-}
-
-proof fn divides_the_scale(hours: Int) {
-  require 1 <= hours <= day_end
-  claim rate_scale / hours * hours == rate_scale
-}
-
-fn Rule.prefers(self, one: Interval, other: Interval, left: [Interval]) -> Bool {
-  (@rank(one, left), one.end, -one.weight, one.id)
-    < (@rank(other, left), other.end, -other.weight, other.id)
 }
 
 fn Rule.favorite(self, left: [Interval]) -> Interval {
   require left.size > 0
   claim @is_favorite(result, left)
 
-  var favorite = left[0]
-  for other in left {
-    if @prefers(other, favorite, left) { favorite = other }
-  }
+  favorite = left.min_by(one => (@rank(one, left), one.end, -one.weight, one.id))
+    else panic("something is left")
 
   prove every other in left {
     not @likes_more(other, favorite, left)
@@ -131,7 +100,7 @@ pub fn Rule.picks(self, intervals: [Interval]) -> List<Interval> {
 
   // A rule never loses by stopping while something still fits.
   claim every interval in intervals { not is_free(interval, result) }
-  claim if self is :earliest_finish { always_finishes_first(result, intervals) }
+  claim if @preferences[0] is :earliest_finish { always_finishes_first(result, intervals) }
 
   var picks = List<Interval>(), left: List<Interval> = intervals
   while not left.is_empty() {

@@ -1,24 +1,40 @@
 // The rules as README.md words them, played slowly. This calls none of the page's own functions.
 import ./greedy { Rule, Turn }
 import ./interval { Interval }
+import ./preference { Preference }
 
 fn rivals(one: Interval, left: [Interval]) -> List<Interval> {
   left.filter(other => other.id != one.id and max(one.start, other.start) < min(one.end, other.end))
 }
 
-fn beats(rule: Rule, one: Interval, other: Interval, left: [Interval]) -> Bool {
-  match rule {
+fn beats(preference: Preference, one: Interval, other: Interval, left: [Interval]) -> Bool {
+  match preference {
     :earliest_start => one.start < other.start
-    :shortest => one.end - one.start < other.end - other.start
-    :fewest_overlaps => rivals(one, left).size < rivals(other, left).size
+    :latest_start => other.start < one.start
     :earliest_finish => one.end < other.end
+    :latest_finish => other.end < one.end
+    :shortest => one.end - one.start < other.end - other.start
+    :longest => other.end - other.start < one.end - one.start
+    :fewest_overlaps => rivals(one, left).size < rivals(other, left).size
+    :most_overlaps => rivals(other, left).size < rivals(one, left).size
     :heaviest => one.weight > other.weight
+    :lightest => other.weight > one.weight
     :best_rate => one.weight * (other.end - other.start) > other.weight * (one.end - one.start)
   }
 }
 
+// Each preference chooses among those that the one before it left tied.
+fn best_liked(rule: Rule, left: [Interval]) -> List<Interval> {
+  var tied: List<Interval> = left
+  for preference in rule.preferences {
+    tied = tied.filter(one => not tied.any(other => beats(preference, other, one, left)))
+  }
+
+  tied
+}
+
 pub fn play_slowly(rule: Rule, left: [Interval]) -> List<Turn> {
-  tied = left.filter(one => not left.any(other => beats(rule, other, one, left)))
+  tied = best_liked(rule, left)
   soonest = tied.filter(one => tied.all(other => one.end <= other.end))
   heaviest = soonest.filter(one => soonest.all(other => one.weight >= other.weight))
   pick = heaviest.min_by(one => one.id) else return []
@@ -45,10 +61,9 @@ pub fn ties_met(rule: Rule, intervals: [Interval]) -> Int {
 fn can_score(rule: Rule, left: [Interval], target: Int) -> Bool {
   if target <= 0 { return true }
   if best_slowly(left) < target { return false }
-  left.any(pick => {
+  best_liked(rule, left).any(pick => {
     rest = left.filter(other => other != pick and not rivals(pick, left).has(other))
-    not left.any(other => beats(rule, other, pick, left))
-      and can_score(rule, rest, target - pick.weight)
+    can_score(rule, rest, target - pick.weight)
   })
 }
 

@@ -3,14 +3,14 @@ import ./board { Board }
 import ./greedy { Rule }
 import ./interval { is_unweighted, lettered, weighted }
 
-pub table Puzzle  | rule: Rule       | has_weights: Bool | title: Str {
-  earliest_start  | :earliest_start  | false             | "Earliest start first"
-  shortest        | :shortest        | false             | "Shortest first"
-  fewest_overlaps | :fewest_overlaps | false             | "Fewest overlaps first"
-  earliest_finish | :earliest_finish | false             | "Earliest finish first"
-  weighted_finish | :earliest_finish | true              | "Earliest finish, with weights"
-  heaviest        | :heaviest        | true              | "Heaviest first"
-  best_rate       | :best_rate       | true              | "Most per hour first"
+pub table Puzzle  | rule: Rule             | has_weights: Bool | title: Str {
+  earliest_start  | Rule(:earliest_start)  | false             | "Earliest start first"
+  shortest        | Rule(:shortest)        | false             | "Shortest first"
+  fewest_overlaps | Rule(:fewest_overlaps) | false             | "Fewest overlaps first"
+  earliest_finish | Rule(:earliest_finish) | false             | "Earliest finish first"
+  weighted_finish | Rule(:earliest_finish) | true              | "Earliest finish, with weights"
+  heaviest        | Rule(:heaviest)        | true              | "Heaviest first"
+  best_rate       | Rule(:best_rate)       | true              | "Most per hour first"
 }
 
 pub const unweighted_puzzles = Puzzle.all.filter(puzzle => not puzzle.has_weights)

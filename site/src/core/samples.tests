@@ -1,8 +1,10 @@
 // Generated boards, and slow, obvious answers to compare the real ones with.
 import random { Rng }
 import ./gesture { new_interval, shifted, stretched }
+import ./greedy { Preferences, Rule }
 import ./interval { Interval, Weight, day_end, max_intervals, max_weight }
 import ./model { loses }
+import ./preference { Preference }
 import ./puzzle { Puzzle }
 
 pub type Start = Int where 0 <= it < day_end
@@ -32,6 +34,24 @@ pub fn crowded_board(edit rng: Rng, has_weights: Bool) -> List<Interval> {
     start = rng.between(0, hours - length)
     Interval { id, start, end: start + length, weight: rng.between(1, heaviest) }
   })
+}
+
+pub fn rule_of(preferences: List<Preference>) -> Rule {
+  Rule { preferences: Preferences.of(preferences) else panic("the test's rule should be legal") }
+}
+
+// There are 11 with one preference, 100 with two and 720 with three.
+pub fn every_rule() -> List<Rule> {
+  var lists = List<List<Preference>>()
+  for first in Preference.all {
+    lists.push([first])
+    for second in Preference.all {
+      lists.push([first, second])
+      for third in Preference.all { lists.push([first, second, third]) }
+    }
+  }
+
+  lists.filter_map(list => Preferences.of(list)).map(preferences => Rule { preferences })
 }
 
 pub const wrong_rules = Puzzle.all.filter(puzzle => puzzle.can_be_broken())

@@ -4,7 +4,8 @@ import ./interval { day_end, lettered, weighted }
 import ./model { loses, loses_surely, ties_met }
 import ./puzzle { Puzzle }
 import ./samples {
-  Sketch, best_by_brute_force, board_of, losing_board, names, subsets, wrong_rules,
+  Sketch, best_by_brute_force, board_of, crowded_board, every_rule, losing_board, names, rule_of,
+  subsets, wrong_rules,
 }
 import ./stress { random_board }
 
@@ -13,43 +14,48 @@ fn trimmed(rule: Rule, intervals: [Interval]) -> Trimming {
 }
 
 test "bystanders go one at a time, and then the spare hours" {
-  trimming = trimmed(:earliest_start, lettered([(2, 16), (4, 7), (9, 13), (18, 20), (21, 24)]))
+  trimming =
+    trimmed(Rule(:earliest_start), lettered([(2, 16), (4, 7), (9, 13), (18, 20), (21, 24)]))
   expect trimming.steps.map(step => step.cut) == [:remove, :remove, :squeeze]
   expect trimming.essentials().intervals == lettered([(0, 3), (1, 2), (2, 3)])
 }
 
 test "the shortest interval stays strictly the shortest" {
-  trimming = trimmed(:shortest, lettered([(1, 11), (9, 14), (12, 23)]))
+  trimming = trimmed(Rule(:shortest), lettered([(1, 11), (9, 14), (12, 23)]))
   expect trimming.essentials().intervals == lettered([(0, 3), (2, 4), (3, 6)])
 }
 
 test "weights come down as far as they can" {
-  trimming = trimmed(:earliest_finish, weighted([(3, 8, 4), (5, 20, 9)]))
+  trimming = trimmed(Rule(:earliest_finish), weighted([(3, 8, 4), (5, 20, 9)]))
   expect trimming.essentials().intervals == weighted([(0, 1, 1), (0, 2, 2)])
 }
 
 test "weights come down together, in one step, when none can come down alone" {
   // Singly, they stop at 2, 7 and 6.
-  trimming = trimmed(:heaviest, coachs_board(:heaviest))
+  trimming = trimmed(Rule(:heaviest), coachs_board(:heaviest))
   expect trimming.steps.map(step => step.cut) == [:remove, :remove, :squeeze, :lighten]
   expect trimming.essentials().intervals == weighted([(0, 1, 2), (0, 2, 3), (1, 2, 2)])
 }
 
 test "weights stay if they can only come down by adding a tie" {
   // At 1, 2 and 2, the rule would still lose, but B would tie with C.
-  expect loses(:heaviest, weighted([(0, 1, 1), (0, 2, 2), (1, 2, 2)]))
-  expect trimmed(:heaviest, weighted([(0, 1, 2), (0, 2, 3), (1, 2, 2)])).steps.is_empty()
+  expect loses(Rule(:heaviest), weighted([(0, 1, 1), (0, 2, 2), (1, 2, 2)]))
+  expect trimmed(Rule(:heaviest), weighted([(0, 1, 2), (0, 2, 3), (1, 2, 2)])).steps.is_empty()
 }
 
 test "two intervals go together when neither can go alone" {
-  trimming = trimmed(:fewest_overlaps, lettered([
-    (0, 1), (0, 1), (0, 2), (0, 2), (1, 3), (2, 4), (3, 5), (4, 6), (5, 6), (5, 7), (6, 7), (6, 7),
-  ]))
+  trimming = trimmed(
+    Rule(:fewest_overlaps),
+    lettered([
+      (0, 1), (0, 1), (0, 2), (0, 2), (1, 3), (2, 4), (3, 5), (4, 6), (5, 6), (5, 7), (6, 7),
+      (6, 7),
+    ]),
+  )
   expect trimming.after(1).intervals.size == 10
 }
 
 test "a case that's already bare takes no steps" {
-  expect trimmed(:shortest, lettered([(0, 3), (2, 4), (3, 6)])).steps.is_empty()
+  expect trimmed(Rule(:shortest), lettered([(0, 3), (2, 4), (3, 6)])).steps.is_empty()
 }
 
 fn coachs_board(puzzle: Puzzle) -> List<Interval> {
@@ -57,15 +63,16 @@ fn coachs_board(puzzle: Puzzle) -> List<Interval> {
 }
 
 test "the coach's sure loss for fewest overlaps keeps all 11 intervals" {
-  trimming = trimmed_with_checks(:fewest_overlaps, coachs_board(:fewest_overlaps))
+  trimming = trimmed_with_checks(Rule(:fewest_overlaps), coachs_board(:fewest_overlaps))
   kept = trimming.essentials().intervals
   expect trimming.steps.map(step => step.cut) == [:squeeze]
   expect kept.size == 11 and trimming.essentials().is_sure()
-  expect Rule.fewest_overlaps.score(kept) == 3 and best_score(kept) == 4
+  expect Rule(:fewest_overlaps).score(kept) == 3 and best_score(kept) == 4
 }
 
 test "an interval stays if the rule would only lose by a tie without it" {
-  trimming = trimmed_with_checks(:heaviest, weighted([(1, 5, 5), (2, 4, 4), (2, 3, 3), (3, 4, 4)]))
+  trimming =
+    trimmed_with_checks(Rule(:heaviest), weighted([(1, 5, 5), (2, 4, 4), (2, 3, 3), (3, 4, 4)]))
   expect names(trimming.essentials().intervals) == "ACD" and trimming.essentials().is_sure()
   expect trimming.essentials().intervals.map(one => (one.start, one.end, one.weight))
     == [(0, 2, 3), (0, 1, 2), (1, 2, 2)]
@@ -73,16 +80,18 @@ test "an interval stays if the rule would only lose by a tie without it" {
 
 test "a loss by a tie is still cut, and needn't become a sure one" {
   bare = lettered([(0, 3), (2, 4), (3, 5)])
-  expect trimmed(:shortest, bare).steps.is_empty()
-  expect trimmed(:shortest, lettered([(1, 4), (3, 5), (4, 6), (9, 10)])).essentials().intervals
+  expect trimmed(Rule(:shortest), bare).steps.is_empty()
+  expect trimmed(Rule(:shortest), lettered([(1, 4), (3, 5), (4, 6), (9, 10)]))
+      .essentials().intervals
     == bare
 }
 
 test "a case that becomes a sure loss along the way stays one" {
   // Taking A first is lucky. With A gone, B is all that stops E from being lucky too.
-  trimming = trimmed_with_checks(:heaviest, weighted([
-    (3, 6, 5), (1, 5, 5), (2, 4, 4), (2, 3, 3), (3, 4, 4),
-  ]))
+  trimming = trimmed_with_checks(
+    Rule(:heaviest),
+    weighted([(3, 6, 5), (1, 5, 5), (2, 4, 4), (2, 3, 3), (3, 4, 4)]),
+  )
   expect not trimming.found.is_sure() and trimming.steps.all(step => step.left.is_sure())
   expect trimming.steps[..2].map(step => names(step.left.intervals)) == ["BCDE", "BDE"]
 }
@@ -90,7 +99,7 @@ test "a case that becomes a sure loss along the way stays one" {
 test "a full board whose nine bystanders all tie is trimmed without trying each order" {
   bystanders = List.filled_by(9, at => Interval { id: 3 + at, start: 6 + 2 * at, end: 7 + 2 * at })
   bare = lettered([(0, 3), (2, 4), (3, 6)])
-  trimming = trimmed(:shortest, bare + bystanders)
+  trimming = trimmed(Rule(:shortest), bare + bystanders)
   expect trimming.essentials().intervals == bare
   expect trimming.found.is_sure() and trimming.steps.all(step => step.left.is_sure())
 }
@@ -202,8 +211,8 @@ test "the random tests that defeat fewest overlaps are trimmed, some by several 
   var rng = random.new(1), cases = 0, joint_removals = 0
   for _ in 0..150_000 {
     intervals = random_board(edit rng)
-    if accept(:fewest_overlaps, intervals) is none { continue }
-    trimming = trimmed_with_checks(:fewest_overlaps, intervals)
+    if accept(Rule(:fewest_overlaps), intervals) is none { continue }
+    trimming = trimmed_with_checks(Rule(:fewest_overlaps), intervals)
     cases += 1
     for at, step in trimming.steps {
       if step.left.intervals.size < trimming.after(at).intervals.size - 1 { joint_removals += 1 }
@@ -213,4 +222,42 @@ test "the random tests that defeat fewest overlaps are trimmed, some by several 
   // Without these, the test could pass and have tried nothing.
   expect cases >= 40
   expect joint_removals >= 2
+}
+
+test "longest first trims to a sure loss of three intervals" {
+  trimming = trimmed_with_checks(Rule(:longest), lettered([(0, 4), (2, 10), (8, 12), (14, 16)]))
+  expect trimming.essentials().intervals == lettered([(0, 1), (0, 2), (1, 2)])
+  expect trimming.essentials().is_sure()
+}
+
+test "a second preference can make a loss sure, and leave nothing to cut" {
+  bare = lettered([(0, 3), (2, 4), (3, 5)])
+  expect accept(rule_of([:shortest, :latest_start]), bare) is none
+  trimming = trimmed_with_checks(rule_of([:shortest, :earliest_start]), bare)
+  expect trimming.found.is_sure() and trimming.steps.is_empty()
+}
+
+test "latest start first, with weights, trims to a sure loss of two intervals" {
+  trimming = trimmed_with_checks(Rule(:latest_start), weighted([(0, 2, 5), (1, 3, 2), (4, 6, 1)]))
+  expect trimming.essentials().intervals == weighted([(0, 2, 2), (1, 2, 1)])
+  expect trimming.essentials().is_sure()
+}
+
+// Each rule gets a loss of each kind, if its boards have one. The counts show that many do.
+test "every rule that can be built is judged and trimmed as the slow model says" {
+  set_time_limit(120s)
+  has_weights = each(false, true)
+  var rng = random.new(1), sure = 0, by_a_tie = 0
+  for rule in every_rule() {
+    boards = List.filled_by(100, _ => crowded_board(edit rng, has_weights))
+    lost = boards.filter(board => loses(rule, board))
+    expect boards.filter(board => accept(rule, board) is not none) == lost
+    for is_sure in [false, true] {
+      board = lost.first_where(board => loses_surely(rule, board) == is_sure) else continue
+      expect trimmed_with_checks(rule, board).found.is_sure() == is_sure
+      if is_sure { sure += 1 } else { by_a_tie += 1 }
+    }
+  }
+
+  expect sure >= 400 and by_a_tie >= 30
 }

@@ -65,7 +65,7 @@ fn appraisal(answer: Answer) -> Text {
     "Click intervals to pick them. There's room for {best}."
   } else if not answer.is_best() {
     "You have {answer.picks.size}, and there's a way to fit {best}."
-  } else if in_time_order(answer.picks) == Rule.earliest_finish.picks(answer.intervals) {
+  } else if in_time_order(answer.picks) == Rule(:earliest_finish).picks(answer.intervals) {
     "That's a best answer, but it's the rule's own, so there'll be nothing to swap. Is there another?"
   } else {
     "You have {best}, and nobody can do better. It isn't what the rule would take, though."
