@@ -11,8 +11,10 @@ test "the coach gives hints one at a time, and then an answer" with test_tabs {
   }
 
   expect tab.texts(css("#shortcuts .score")) == ["3", "4"]
-  expect tab.texts(css("#shortcuts .turns li"))[..2]
-    == ["Takes D, which rules out C and E.", "Takes A on a tie, which rules out B, H and I."]
+  expect tab.texts(css("#shortcuts .turns li"))[..2] == [
+    "Takes D (2 overlaps), which rules out C and E.",
+    "Takes A (3 overlaps) on a tie, which rules out B, H and I.",
+  ]
 
   open_rule(tab, "Shortest first")
   expect tab.count(css("#shortcuts .hints p")) == 0

@@ -46,7 +46,7 @@ pub view Turns(puzzle: Puzzle, intervals: [Interval]) {
   <details class="turns" open>
     <summary>"How the rule plays"</summary>
     <ol>
-      for at, turn in puzzle.rule.turns(intervals) key at { <li>{words.tell_turn(turn)}</li> }
+      for at, turn in puzzle.rule.turns(intervals) key at { <li>{words.tell_turn(puzzle.rule, turn)}</li> }
     </ol>
     <p class="note">"Intervals may touch. {words.tell_tie_rule(puzzle.has_weights)}"</p>
   </details>

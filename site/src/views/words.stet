@@ -1,8 +1,9 @@
 // The sentences that the page works out from its data.
 import ../core/counterexample { Counterexample }
-import ../core/greedy { Turn }
+import ../core/greedy { Rule, Turn }
 import ../core/interval { Interval }
 import ../core/optimum { best_score }
+import ../core/preference { Measure }
 import ../core/trim { Trimming, has_losing_subset }
 
 pub fn describe(interval: Interval, has_weights: Bool) -> Text {
@@ -17,10 +18,27 @@ pub fn listed(intervals: [Interval]) -> Text {
   if names.is_empty() { last } else { "{names.join(", ")} and {last}" }
 }
 
-pub fn tell_turn(turn: Turn) -> Text {
+pub fn tell_turn(rule: Rule, turn: Turn) -> Text {
+  values = rule.preferences.map(preference => tell_value(preference.measure, turn))
   tie = if turn.ties.is_empty() { "" } else { " on a tie" }
   cost = if turn.discarded.is_empty() { "" } else { ", which rules out {listed(turn.discarded)}" }
-  "Takes {turn.pick.name()}{tie}{cost}."
+  "Takes {turn.pick.name()} ({values.join(", ")}){tie}{cost}."
+}
+
+fn tell_value(measure: Measure, turn: Turn) -> Text {
+  pick = turn.pick
+  match measure {
+    :start => "starts at {pick.start}"
+    :finish => "ends at {pick.end}"
+    :length => pick.length().with_noun("hour", "hours")
+    :overlaps => turn.discarded.size.with_noun("overlap", "overlaps")
+    :weight => "weight {pick.weight}"
+    :rate => {
+      hundredths = F64(100 * pick.weight) / F64(pick.length())
+      about = if hundredths.round() == hundredths { "" } else { "about " }
+      "{about}{hundredths.round() / 100.0} per hour"
+    }
+  }
 }
 
 pub fn tell_tie_rule(has_weights: Bool) -> Text {

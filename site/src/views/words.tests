@@ -1,6 +1,7 @@
 import ../core/counterexample { accept }
 import ../core/greedy { Rule }
 import ../core/interval { lettered, weighted }
+import ../core/samples { rule_of }
 import ../core/trim { trim }
 
 fn captions(rule: Rule, intervals: [Interval]) -> List<Text> {
@@ -18,17 +19,45 @@ test "each kind of cut has its own caption, with the scores that it leaves" {
 }
 
 test "intervals that go together are named together" {
-  told = captions(
+  said = captions(
     Rule(:fewest_overlaps),
     lettered([
       (6, 8), (7, 8), (0, 1), (2, 4), (0, 2), (0, 1), (5, 8), (1, 3), (3, 5), (5, 7), (4, 6),
       (0, 2),
     ]),
   )
-  expect told[1] == "Take away A and B, and the rule still loses, 3 to 4."
+  expect said[1] == "Take away A and B, and the rule still loses, 3 to 4."
+}
+
+fn told(rule: Rule, intervals: [Interval]) -> List<Text> {
+  rule.turns(intervals).map(turn => tell_turn(rule, turn))
 }
 
 test "only a turn that had a tie says so" {
-  turns = Rule(:shortest).turns(lettered([(0, 2), (1, 3), (5, 8)]))
-  expect turns.map(turn => tell_turn(turn)) == ["Takes A on a tie, which rules out B.", "Takes C."]
+  expect told(Rule(:shortest), lettered([(0, 2), (1, 3), (5, 8)]))
+    == ["Takes A (2 hours) on a tie, which rules out B.", "Takes C (3 hours)."]
+}
+
+test "a turn gives its pick's value on each preference, in the rule's order" {
+  intervals = lettered([(0, 2), (1, 4), (3, 5), (6, 9), (7, 8)])
+  expect told(rule_of([:most_overlaps, :shortest]), intervals) == [
+    "Takes B (2 overlaps, 3 hours), which rules out A and C.",
+    "Takes E (1 overlap, 1 hour), which rules out D.",
+  ]
+  expect told(rule_of([:lightest, :latest_finish, :earliest_start]), weighted([(2, 7, 4)]))
+    == ["Takes A (weight 4, ends at 7, starts at 2)."]
+}
+
+test "overlaps are given as they were at that turn" {
+  expect told(Rule(:fewest_overlaps), lettered([(0, 2), (1, 4), (3, 5)]))[1]
+    == "Takes C (0 overlaps)."
+}
+
+test "a rate says so when it's rounded" {
+  expect told(Rule(:best_rate), weighted([(0, 1, 2), (1, 3, 3), (3, 6, 2), (6, 14, 1)])) == [
+    "Takes A (2 per hour).",
+    "Takes B (1.5 per hour).",
+    "Takes C (about 0.67 per hour).",
+    "Takes D (about 0.13 per hour).",
+  ]
 }

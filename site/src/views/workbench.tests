@@ -9,8 +9,11 @@ test "each rule shows its picks, its score and its reasons" {
   expect tab.texts(css("#shortcuts .score")) == ["4", "4"]
   open_rule(tab, "Shortest first")
   expect tab.texts(css("#shortcuts .lane-rule .bar")) == ["B", "C", "E"]
-  expect tab.texts(css("#shortcuts .turns li"))
-    == ["Takes B, which rules out A.", "Takes E, which rules out D and F.", "Takes C."]
+  expect tab.texts(css("#shortcuts .turns li")) == [
+    "Takes B (3 hours), which rules out A.",
+    "Takes E (4 hours), which rules out D and F.",
+    "Takes C (6 hours).",
+  ]
   expect tab.has_text(css("#shortcuts .verdict"), "It scores 3, and nothing scores more.")
 }
 
