@@ -53,6 +53,15 @@ pub fn break_earliest_start(tab: BrowserTab) {
   for _ in 0..3 { tab.press_in(piece("B"), "left") }
 }
 
+// Whether all of the open dialog's controls can be seen, with no scrolling, in a window this tall.
+pub fn shows_every_control(tab: BrowserTab, height: F64) -> Bool {
+  frame = tab.bounding_box(css("dialog"))
+  controls = tab.bounding_boxes(css("dialog button, dialog input"))
+  controls.size >= 3 and not tab.overflows_horizontally(css("dialog")) and controls.all(box => {
+    box.y >= max(frame.y, 0.0) and box.y + box.height <= min(frame.y + frame.height, height)
+  })
+}
+
 pub fn pick(tab: BrowserTab, names: Str) {
   for name in names.chars { tab.click(css(".choice[aria-label^='Pick {name}']")) }
 }

@@ -49,13 +49,15 @@ pub view Trimmer(puzzle: Puzzle, trimming: Trimming, on.close, on.next) {
         <Icon name={icons.x}/>
       </button>
     </div>
-    <CaseFigure puzzle={puzzle} case={@case} rows={@rows} hours={@hours}/>
-    <div class="caption" role="status">
-      <p>{words.tell_cut(trimming, @cuts)}</p>
-      if @is_done {
-        <p class="kind">{words.tell_kind(trimming.essentials())}</p>
-        <p class="moral">"{words.tell_spare(trimming)} {coach.moral(puzzle)}"</p>
-      }
+    <div class="story">
+      <CaseFigure puzzle={puzzle} case={@case} rows={@rows} hours={@hours}/>
+      <div class="caption" role="status">
+        <p>{words.tell_cut(trimming, @cuts)}</p>
+        if @is_done {
+          <p class="kind">{words.tell_kind(trimming.essentials())}</p>
+          <p class="moral">"{words.tell_spare(trimming)} {coach.moral(puzzle)}"</p>
+        }
+      </div>
     </div>
     <div class="bottom">
       if not trimming.steps.is_empty() {

@@ -6,7 +6,9 @@ import ../core/notebook { Notebook }
 import ../core/samples { losing_board, subsets, wrong_rules }
 import ../core/counterexample { accept }
 import ../core/trim { trim }
-import ./reader { bench_of, break_earliest_start, button, hours, open_rule, resume }
+import ./reader {
+  bench_of, break_earliest_start, button, hours, open_rule, resume, shows_every_control,
+}
 
 with test_tabs
 
@@ -245,4 +247,21 @@ test "at every cut, each interval is drawn as the trimming last had it" {
 
     tab.close()
   }
+}
+
+test "on a phone, a full board's trimming keeps its buttons in view at every cut" {
+  set_time_limit(120s)
+  (width, height) = each((375, 700), (700, 375))
+  coachs = Puzzle.fewest_overlaps.solution() else panic("it's a wrong rule")
+  all_day = Interval { id: 11, start: 0, end: day_end }
+  tab = start_trimming_of(:fewest_overlaps, coachs.placing(all_day).intervals)
+  tab.resize(width, height)
+  expect tab.count(css("dialog .kept")) == 12
+  while tab.count(css("dialog .kind")) == 0 {
+    expect shows_every_control(tab, F64(height))
+    wait(pause)
+  }
+
+  tab.scroll_by(css("dialog .story"), 0.0, 500.0)
+  expect shows_every_control(tab, F64(height))
 }
