@@ -1,4 +1,6 @@
 import widgets/toasts
+import ./core/exercise { Exercise }
+import ./core/own_rule { Goal }
 import ./core/puzzle { Puzzle, unweighted_puzzles, weighted_puzzles }
 import ./views/gallery { Gallery }
 import ./views/judge { Judge }
@@ -12,11 +14,12 @@ import ./work
 // No button scrolls away and leaves the keyboard behind.
 claim never uses Window.scroll_to except [go_to, show_scene]
 
-var shortcut = Puzzle.earliest_start
-var weighted = Puzzle.weighted_finish
+var shortcut = Exercise.given(:earliest_start)
+var weighted = Exercise.given(:weighted_finish)
+var own = Exercise.own(:count)
 
 fn open_puzzle(puzzle: Puzzle) {
-  if puzzle.has_weights { @weighted = puzzle } else { @shortcut = puzzle }
+  if puzzle.has_weights { @weighted = :given(puzzle) } else { @shortcut = :given(puzzle) }
   go_to(if puzzle.has_weights { "weights" } else { "shortcuts" })
 }
 
@@ -26,7 +29,7 @@ view Page() {
     <Workbench
       id="shortcuts"
       label="Rules"
-      puzzles={unweighted_puzzles}
+      exercises={unweighted_puzzles.map(puzzle => Exercise.given(puzzle))}
       open={edit @shortcut}
       on.finish={go_to("testing")}
     />
@@ -35,6 +38,7 @@ view Page() {
     <Chapter id="proof" kicker="The proof" title="Swap it, piece by piece"><Proof/></Chapter>
     <Weights/>
     <Remedy/>
+    <Building/>
     <Chapter id="notebook" kicker="To take away" title="Your notebook">
       <Gallery on.open={open_puzzle(value)}/>
     </Chapter>
@@ -95,7 +99,7 @@ view Weights() {
     <Workbench
       id="weights"
       label="Rules for weights"
-      puzzles={weighted_puzzles}
+      exercises={weighted_puzzles.map(puzzle => Exercise.given(puzzle))}
       open={edit @weighted}
       on.finish={go_to("remedy")}
     />
@@ -108,5 +112,19 @@ view Remedy() {
       "Let best(t) be the most that you can score by hour t. Either you wait through the last hour, or some interval ends at t and adds its weight to the best from before it started. Take whichever is greatest. That's dynamic programming, and it's how this page has known the optimum all along. Slide through the hours of the board above."
     </p>
     <Staircase key={@weighted} intervals={work.board(@weighted).intervals}/>
+  </Chapter>
+}
+
+view Building() {
+  <Chapter id="building" kicker="In a contest" title="A rule of your own">
+    <p class="prose">
+      "The most tempting rule is the one that you thought of yourself. Build it here, and then treat it as you did the others: attack it, test it, and try the proof on it."
+    </p>
+    <Workbench
+      id="own"
+      label="Your own rules"
+      exercises={Goal.all.map(goal => Exercise.own(goal))}
+      open={edit @own}
+    />
   </Chapter>
 }

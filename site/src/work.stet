@@ -3,46 +3,112 @@ import storage
 import extra/undo { History }
 import ./core/board { Board }
 import ./core/counterexample { Counterexample }
+import ./core/exercise { Exercise }
+import ./core/greedy { Rule }
 import ./core/interval { Id }
 import ./core/notebook { Author, Notebook, Version }
+import ./core/own_rule { Goal }
 import ./core/puzzle { Puzzle }
+import ./core/workshop { Workshop }
 
 var histories = Puzzle.all.map(_ => History<Version>.new())
+var own_histories = Goal.all.map(_ => History<Board>.new())
 
 // When another tab saves, the histories are dropped, so that Undo can't erase its work.
 live notebook = storage.slot("greedy-notebook", Notebook(), on.outside_change: forget_histories())
+
+// This has a slot to itself, so that a tab with an older version of the page can't save over it.
+live workshop =
+  storage.slot("greedy-workshop", Workshop(), on.outside_change: forget_own_histories())
 
 pub live answer = @notebook.value.answer()
 
 pub fn set_picks(ids: [Id]) { @notebook.change(it => it.picks = ids) }
 
-pub fn board(puzzle: Puzzle) -> Board { @notebook.value.board(puzzle) }
+pub fn rule(exercise: Exercise) -> Rule {
+  match exercise {
+    :given(puzzle) => puzzle.rule
+    :own(goal) => @workshop.value.rule(goal).rule
+  }
+}
 
-pub fn starter(puzzle: Puzzle) -> Board { @notebook.value.starter(puzzle) }
+pub fn board(exercise: Exercise) -> Board {
+  match exercise {
+    :given(puzzle) => @notebook.value.board(puzzle)
+    :own(goal) => @workshop.value.board(goal)
+  }
+}
+
+pub fn starter(exercise: Exercise) -> Board {
+  match exercise {
+    :given(puzzle) => @notebook.value.starter(puzzle)
+    :own(goal) => goal.starter()
+  }
+}
 
 pub fn counterexample(puzzle: Puzzle) -> Counterexample? { @notebook.value.counterexample(puzzle) }
 
-pub fn set_board(puzzle: Puzzle, next: Board, author: Author) {
-  if next == board(puzzle) { return }
-  @histories[Int(puzzle)].record(@notebook.value.version(puzzle))
-  @notebook.change(it => it.write(puzzle, next, author: author))
+pub fn set_board(exercise: Exercise, next: Board, author: Author) {
+  if next == board(exercise) { return }
+  match exercise {
+    :given(puzzle) => {
+      @histories[Int(puzzle)].record(@notebook.value.version(puzzle))
+      @notebook.change(it => it.write(puzzle, next, author: author))
+    }
+    :own(goal) => {
+      @own_histories[Int(goal)].record(board(exercise))
+      @workshop.change(it => it.set_board(goal, next))
+    }
+  }
 }
 
-pub fn can_undo(puzzle: Puzzle) -> Bool { @histories[Int(puzzle)].can_undo() }
-pub fn can_redo(puzzle: Puzzle) -> Bool { @histories[Int(puzzle)].can_redo() }
-
-pub fn undo_change(puzzle: Puzzle) {
-  var version = @notebook.value.version(puzzle)
-  if @histories[Int(puzzle)].undo(edit version) { restore(puzzle, version) }
+pub fn can_undo(exercise: Exercise) -> Bool {
+  match exercise {
+    :given(puzzle) => @histories[Int(puzzle)].can_undo()
+    :own(goal) => @own_histories[Int(goal)].can_undo()
+  }
 }
 
-pub fn redo_change(puzzle: Puzzle) {
-  var version = @notebook.value.version(puzzle)
-  if @histories[Int(puzzle)].redo(edit version) { restore(puzzle, version) }
+pub fn can_redo(exercise: Exercise) -> Bool {
+  match exercise {
+    :given(puzzle) => @histories[Int(puzzle)].can_redo()
+    :own(goal) => @own_histories[Int(goal)].can_redo()
+  }
 }
 
-fn restore(puzzle: Puzzle, version: Version) { @notebook.change(it => it.restore(puzzle, version)) }
+pub fn undo_change(exercise: Exercise) { retrace(exercise, :back) }
+pub fn redo_change(exercise: Exercise) { retrace(exercise, :forward) }
+
+type Direction = back | forward
+
+fn retrace(exercise: Exercise, direction: Direction) {
+  match exercise {
+    :given(puzzle) => {
+      var version = @notebook.value.version(puzzle)
+      if step(edit @histories[Int(puzzle)], edit version, direction) {
+        @notebook.change(it => it.restore(puzzle, version))
+      }
+    }
+    :own(goal) => {
+      var version = board(exercise)
+      if step(edit @own_histories[Int(goal)], edit version, direction) {
+        @workshop.change(it => it.set_board(goal, version))
+      }
+    }
+  }
+}
+
+fn step<T>(edit history: History<T>, edit version: T, direction: Direction) -> Bool {
+  match direction {
+    :back => history.undo(edit version)
+    :forward => history.redo(edit version)
+  }
+}
 
 fn forget_histories() {
   for edit history in @histories { history.clear() }
+}
+
+fn forget_own_histories() {
+  for edit history in @own_histories { history.clear() }
 }

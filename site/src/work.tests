@@ -244,3 +244,12 @@ test "the page still works when nothing can be saved" {
   break_earliest_start(tab)
   expect hours(tab, "B") == "B, 0 to 9" and tab.texts(css(standing)) == ["Broken"]
 }
+
+test "Undo can't erase what another tab has done to a board of your own" {
+  (one, other) = (open_tab("/"), open_tab("/"))
+  one.press_in(piece("A", "own"), "right")
+  expect one.is_enabled(button("own", "Undo"))
+  other.press_in(piece("B", "own"), "right")
+  expect hours(one, "B", "own") == "B, 6 to 10" and hours(other, "A", "own") == "A, 1 to 8"
+  expect one.is_disabled(button("own", "Undo"))
+}

@@ -42,10 +42,10 @@ view Exhibit(puzzle: Puzzle, on.open) {
     <article class="leaf exhibit">
       <h3><s>{puzzle.title}</s></h3>
       <CaseFigure
-        puzzle={puzzle}
         case={case}
         rows={in_row_order(case.intervals)}
         hours={last_end(case.intervals)}
+        has_weights={puzzle.has_weights}
       />
       <p class="kind">{words.tell_kind(case)}</p>
       <p class="moral">{coach.moral(puzzle)}</p>

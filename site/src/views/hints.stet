@@ -22,7 +22,7 @@ pub view Hints(puzzle: Puzzle, on.next) {
     if @given < @hints.size {
       @given += 1
     } else if puzzle.solution() is some(board) {
-      work.set_board(puzzle, board, :page)
+      work.set_board(:given(puzzle), board, :page)
     } else {
       on.next()
     }

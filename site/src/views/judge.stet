@@ -25,7 +25,7 @@ pub view Judge(on.open: Puzzle) {
 
   fn open_failure(tally: Tally) {
     found = tally.last_failure else return
-    work.set_board(tally.puzzle, Board(found.intervals), :page)
+    work.set_board(:given(tally.puzzle), Board(found.intervals), :page)
     on.open(tally.puzzle)
   }
 

@@ -1,8 +1,12 @@
 // The things that a reader does and sees, for the page tests.
 import json
 import test_tabs { BrowserTab, css, open_blank_tab }
+import ../core/board { Board }
+import ../core/interval { Interval }
 import ../core/notebook { Notebook }
+import ../core/own_rule { Goal }
 import ../core/puzzle { Puzzle }
+import ../core/workshop { Workshop }
 
 // Comes back to saved work, and opens this puzzle.
 pub fn resume(notebook: Notebook, puzzle: Puzzle) -> BrowserTab {
@@ -11,6 +15,21 @@ pub fn resume(notebook: Notebook, puzzle: Puzzle) -> BrowserTab {
   tab.visit("/")
   open_rule(tab, puzzle.title)
   tab
+}
+
+// Comes back to a saved board in one of the tabs for a rule of one's own, and opens that tab.
+pub fn resume_own(goal: Goal, intervals: [Interval]) -> BrowserTab {
+  var workshop = Workshop()
+  workshop.set_board(goal, Board(intervals))
+  tab = open_blank_tab()
+  tab.store(:local, "greedy-workshop", json.encode(workshop))
+  tab.visit("/")
+  open_rule(tab, goal.title)
+  tab
+}
+
+pub fn own_board(tab: BrowserTab) -> List<Text> {
+  tab.texts(css("#own .editor .bar b")).map(name => hours(tab, name, "own"))
 }
 
 pub fn bench_of(puzzle: Puzzle) -> Str {

@@ -2,8 +2,8 @@
 import icons { Icon }
 import widgets/dialog
 import ../core/board { Board }
+import ../core/exercise { Exercise }
 import ../core/interval { day_end, last_end, relettered }
-import ../core/puzzle { Puzzle }
 import ../core/trim { Trimming }
 import ../work
 import ./case_figure { CaseFigure, in_row_order }
@@ -12,12 +12,17 @@ import ./words
 
 const pause = 1300ms
 
-pub view Trimmer(puzzle: Puzzle, trimming: Trimming, on.close, on.next) {
+pub view Trimmer(exercise: Exercise, trimming: Trimming, on.close, on.next) {
   var cuts = 0
   var is_playing = true
   live case = trimming.after(@cuts)
   live rows = in_row_order(trimming.found.intervals).map(first => trimming.last_seen(first, @cuts))
   live is_done = @cuts == trimming.steps.size
+
+  live moral = match exercise {
+    :given(puzzle) => coach.moral(puzzle)
+    :own(_) => "One board is enough to sink a rule."
+  }
 
   // The figure zooms in once the spare hours have gone.
   live is_squeezed = trimming.steps[..@cuts].any(step => step.cut == :squeeze)
@@ -38,24 +43,24 @@ pub view Trimmer(puzzle: Puzzle, trimming: Trimming, on.close, on.next) {
   }
 
   fn put_on_board() {
-    work.set_board(puzzle, Board(relettered(trimming.essentials().intervals)), :page)
+    work.set_board(exercise, Board(relettered(trimming.essentials().intervals)), :page)
     on.close()
   }
 
   <dialog.Dialog class="trimmer" aria-label="Trimming your counterexample" on.close={on.close()}>
     <div class="top">
-      <h2><s>{puzzle.title}</s></h2>
+      <h2><s>{exercise.title(trimming.found.rule)}</s></h2>
       <button class="ghost icon" aria-label="Close" on.click={on.close()}>
         <Icon name={icons.x}/>
       </button>
     </div>
     <div class="story">
-      <CaseFigure puzzle={puzzle} case={@case} rows={@rows} hours={@hours}/>
+      <CaseFigure case={@case} rows={@rows} hours={@hours} has_weights={exercise.has_weights()}/>
       <div class="caption" role="status">
         <p>{words.tell_cut(trimming, @cuts)}</p>
         if @is_done {
           <p class="kind">{words.tell_kind(trimming.essentials())}</p>
-          <p class="moral">"{words.tell_spare(trimming)} {coach.moral(puzzle)}"</p>
+          <p class="moral">"{words.tell_spare(trimming)} {@moral}"</p>
         }
       </div>
     </div>

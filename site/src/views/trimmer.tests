@@ -3,6 +3,7 @@ import test_tabs { BrowserTab, css, in_row, open_tab, wait }
 import ../core/interval { Interval, lettered, weighted }
 import ../core/model { loses, loses_surely, play_slowly }
 import ../core/notebook { Notebook }
+import ../core/puzzle { Puzzle }
 import ../core/samples { losing_board, subsets, wrong_rules }
 import ../core/counterexample { accept }
 import ../core/trim { trim }

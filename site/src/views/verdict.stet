@@ -1,17 +1,18 @@
 import icons { Icon }
 import ../core/counterexample { accept }
+import ../core/exercise { Exercise }
+import ../core/greedy { Rule }
 import ../core/interval { Interval }
 import ../core/optimum { best_score }
-import ../core/puzzle { Puzzle }
 import ../core/trim { Trimming, trim }
 import ./trimmer { Trimmer }
 import ./words
 
-pub view Verdict(puzzle: Puzzle, intervals: [Interval], on.next) {
+pub view Verdict(exercise: Exercise, rule: Rule, intervals: [Interval], on.next) {
   var trimming: Trimming? = none
-  live found = accept(puzzle.rule, intervals)
+  live found = accept(rule, intervals)
   live is_broken = @found is not none
-  live scored = puzzle.rule.score(intervals)
+  live scored = rule.score(intervals)
 
   fn carry_on() {
     @trimming = none
@@ -38,16 +39,21 @@ pub view Verdict(puzzle: Puzzle, intervals: [Interval], on.next) {
     }
   </div>
   if @trimming is some(trimming) {
-    <Trimmer puzzle={puzzle} trimming={trimming} on.close={@trimming = none} on.next={carry_on()}/>
+    <Trimmer
+      exercise={exercise}
+      trimming={trimming}
+      on.close={@trimming = none}
+      on.next={carry_on()}
+    />
   }
 }
 
-pub view Turns(puzzle: Puzzle, intervals: [Interval]) {
+pub view Turns(rule: Rule, intervals: [Interval], has_weights: Bool) {
   <details class="turns" open>
     <summary>"How the rule plays"</summary>
     <ol>
-      for at, turn in puzzle.rule.turns(intervals) key at { <li>{words.tell_turn(puzzle.rule, turn)}</li> }
+      for at, turn in rule.turns(intervals) key at { <li>{words.tell_turn(rule, turn)}</li> }
     </ol>
-    <p class="note">"Intervals may touch. {words.tell_tie_rule(puzzle.has_weights)}"</p>
+    <p class="note">"Intervals may touch. {words.tell_tie_rule(has_weights)}"</p>
   </details>
 }

@@ -1,7 +1,8 @@
 // A row of rules, and a board on which to break the one that's open.
 import widgets/tabs
-import ../core/puzzle { Puzzle }
+import ../core/exercise { Exercise }
 import ../core/gesture { Drag }
+import ../core/puzzle { Puzzle }
 import ../work
 import ./case_figure { Scores }
 import ./coach
@@ -13,9 +14,18 @@ import ./travel { go_to }
 import ./verdict { Turns, Verdict }
 
 // on.finish hears that the reader wants to carry on from the last rule.
-pub view Workbench(id: HtmlName, label: Str, puzzles: [Puzzle], edit open: Puzzle, on.finish) {
+pub view Workbench(
+  id: HtmlName,
+  label: Str,
+  exercises: [Exercise],
+  edit open: Exercise,
+  on.finish,
+) {
   fn open_next() {
-    next = puzzles.first_where(puzzle => Int(puzzle) > Int(@open)) else return on.finish()
+    // A rule of the reader's own can still be kept, tested and put to the coach.
+    if @open is :own(_) { return }
+    at = exercises.find(@open) else panic("the open tab is one of the row")
+    next = exercises.get(at + 1) else return on.finish()
     @open = next
     go_to(id)
   }
@@ -31,14 +41,19 @@ pub view Workbench(id: HtmlName, label: Str, puzzles: [Puzzle], edit open: Puzzl
     <tabs.Tabs
       id="{id}-tabs"
       aria-label={label}
-      items={puzzles}
+      items={exercises}
       selected={@open}
       on.select={@open = value}
     >
-      view label(puzzle) { <Standing puzzle={puzzle}/> }
+      view label(exercise) {
+        match exercise {
+          :given(puzzle) => <Standing puzzle={puzzle}/>
+          :own(goal) => "{goal.title}"
+        }
+      }
     </tabs.Tabs>
     <tabs.Panel id="{id}-tabs">
-      <Bench key={@open} puzzle={@open} on.next={open_next()}/>
+      <Bench key={@open} exercise={@open} on.next={open_next()}/>
     </tabs.Panel>
   </section>
 }
@@ -53,9 +68,11 @@ view Standing(puzzle: Puzzle) {
   }
 }
 
-view Bench(puzzle: Puzzle, on.next) {
+view Bench(exercise: Exercise, on.next) {
   var drag: Drag? = none
-  live saved = work.board(puzzle)
+  live rule = work.rule(exercise)
+  live has_weights = exercise.has_weights()
+  live saved = work.board(exercise)
   live board = match @drag {
     some(moving) if moving.has_moved() => @saved.placing(moving.outcome())
     else => @saved
@@ -74,27 +91,27 @@ view Bench(puzzle: Puzzle, on.next) {
     if event.key == "Escape" { @drag = none }
   }
 
-  <div class="leaf spread" class.weighted={puzzle.has_weights} on.keydown={press(event)}>
+  <div class="leaf spread" class.weighted={@has_weights} on.keydown={press(event)}>
     <div>
       <Timeline>
-        <Scores puzzle={puzzle} intervals={@board.intervals}/>
+        <Scores rule={@rule} intervals={@board.intervals} has_weights={@has_weights}/>
         <Axis/>
         // A key or a second finger mustn't save a drag that's only half done.
         <Editor
           board={@board}
-          picks={puzzle.rule.picks(@board.intervals)}
-          has_weights={puzzle.has_weights}
+          picks={@rule.picks(@board.intervals)}
+          has_weights={@has_weights}
           drag={edit @drag}
-          on.change={if @drag is none { work.set_board(puzzle, value, :reader) }}
+          on.change={if @drag is none { work.set_board(exercise, value, :reader) }}
         />
       </Timeline>
-      <Toolbar puzzle={puzzle}/>
+      <Toolbar exercise={exercise}/>
     </div>
     <div class="commentary">
-      <p class="pitch">"“{coach.pitch(puzzle)}”"</p>
-      <Verdict puzzle={puzzle} intervals={@board.intervals} on.next={on.next()}/>
-      <Hints puzzle={puzzle} on.next={on.next()}/>
-      <Turns puzzle={puzzle} intervals={@board.intervals}/>
+      if exercise is :given(puzzle) { <p class="pitch">"“{coach.pitch(puzzle)}”"</p> }
+      <Verdict exercise={exercise} rule={@rule} intervals={@board.intervals} on.next={on.next()}/>
+      if exercise is :given(puzzle) { <Hints puzzle={puzzle} on.next={on.next()}/> }
+      <Turns rule={@rule} intervals={@board.intervals} has_weights={@has_weights}/>
     </div>
   </div>
 }
