@@ -7,7 +7,7 @@ import ./core/exercise { Exercise }
 import ./core/greedy { Rule }
 import ./core/interval { Id }
 import ./core/notebook { Author, Notebook, Version }
-import ./core/own_rule { Goal }
+import ./core/own_rule { Goal, OwnRule }
 import ./core/puzzle { Puzzle }
 import ./core/workshop { Workshop }
 
@@ -25,10 +25,14 @@ pub live answer = @notebook.value.answer()
 
 pub fn set_picks(ids: [Id]) { @notebook.change(it => it.picks = ids) }
 
+pub fn own_rule(goal: Goal) -> OwnRule { @workshop.value.rule(goal) }
+
+pub fn set_rule(own: OwnRule) { @workshop.change(it => it.set_rule(own)) }
+
 pub fn rule(exercise: Exercise) -> Rule {
   match exercise {
     :given(puzzle) => puzzle.rule
-    :own(goal) => @workshop.value.rule(goal).rule
+    :own(goal) => own_rule(goal).rule
   }
 }
 

@@ -31,6 +31,19 @@ pub fn build(goal: Goal, preferences: List<Preference>) -> OwnRule? {
   OwnRule { goal, rule: Rule { preferences: try Preferences.of(preferences) } }
 }
 
+// The rule with this preference at that position, which may be just past its last.
+pub fn OwnRule.choosing(self, at: Size, preference: Preference) -> OwnRule? {
+  require at <= @rule.preferences.size
+
+  var preferences: List<Preference> = @rule.preferences
+  if at == preferences.size { preferences.push(preference) } else { preferences[at] = preference }
+  build(@goal, preferences)
+}
+
+pub fn OwnRule.choices(self, at: Size) -> List<Preference> {
+  Preference.all.filter(preference => @choosing(at, preference) is not none)
+}
+
 // As in "Count intervals: most overlaps first, then shortest".
 pub fn title_of(goal: Goal, rule: Rule) -> Text {
   later = rule.preferences[1..].map(preference => ", then {preference.label}")

@@ -17,3 +17,12 @@ test "a rule's name gives its tab and all its preferences" {
   expect title_of(:weight, rule_of([:best_rate, :latest_start, :fewest_overlaps]))
     == "Add up weights: most per hour first, then latest start, then fewest overlaps"
 }
+
+test "a position offers just the measures that no other has, and there's no fourth" {
+  own = OwnRule { goal: :count, rule: rule_of([:most_overlaps, :shortest]) }
+  times: List<Preference> = [:earliest_start, :latest_start, :earliest_finish, :latest_finish]
+  expect own.choices(1) == times + [:shortest, :longest]
+  expect own.choices(2) == times
+  expect OwnRule { ..own, goal: :weight }.choices(2) == times + [:heaviest, :lightest, :best_rate]
+  expect own.choosing(2, :latest_start)?.choices(3) == some([])
+}

@@ -30,6 +30,14 @@ pub fn Workshop.board(self, goal: Goal) -> Board {
   goal.starter()
 }
 
+pub fn Workshop.set_rule(edit self, own: OwnRule) {
+  claim @rule(own.goal) == own
+  claim every goal: Goal { goal == own.goal or @rule(goal) == old @rule(goal) }
+  claim identical(self, Workshop { ..old self, rules: @rules })
+
+  @rules[own.goal] = own.rule.preferences
+}
+
 pub fn Workshop.set_board(edit self, goal: Goal, board: Board) {
   claim @boards.get(goal) == board.intervals
   claim identical(self, Workshop { ..old self, boards: @boards })

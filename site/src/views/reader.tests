@@ -4,7 +4,8 @@ import test_tabs { BrowserTab, css, open_blank_tab }
 import ../core/board { Board }
 import ../core/interval { Interval }
 import ../core/notebook { Notebook }
-import ../core/own_rule { Goal }
+import ../core/own_rule { Goal, build }
+import ../core/preference { Preference }
 import ../core/puzzle { Puzzle }
 import ../core/workshop { Workshop }
 
@@ -17,15 +18,25 @@ pub fn resume(notebook: Notebook, puzzle: Puzzle) -> BrowserTab {
   tab
 }
 
-// Comes back to a saved board in one of the tabs for a rule of one's own, and opens that tab.
-pub fn resume_own(goal: Goal, intervals: [Interval]) -> BrowserTab {
+// Comes back to a saved rule and board in one of the tabs for a rule of one's own, and opens that tab.
+pub fn resume_own(goal: Goal, intervals: [Interval], preferences: List<Preference> = [:longest]) -> BrowserTab {
   var workshop = Workshop()
+  workshop.set_rule(build(goal, preferences) else panic("the test's rule should be legal"))
   workshop.set_board(goal, Board(intervals))
   tab = open_blank_tab()
   tab.store(:local, "greedy-workshop", json.encode(workshop))
   tab.visit("/")
   open_rule(tab, goal.title)
   tab
+}
+
+pub fn own_preferences(tab: BrowserTab) -> List<Text> {
+  List.filled_by(tab.count(css("#own select")), at => tab.value(css("#preference-{at}")))
+}
+
+pub fn add_preference(tab: BrowserTab, label: Str) {
+  tab.click("Add a preference")
+  tab.click(css("[role=menuitem]", text: label))
 }
 
 pub fn own_board(tab: BrowserTab) -> List<Text> {

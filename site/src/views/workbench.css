@@ -35,7 +35,7 @@
 small { color: var(--pencil); font: 0.75rem var(--font-sans) }
 .fallen { color: var(--red-pen); font-weight: 700 }
 
-.weighted > :first-child { --gutter: 6rem }
+.weighted > .board { --gutter: 6rem }
 .commentary { align-content: start; display: grid; gap: 0.9rem }
 .pitch { font: italic 1.2rem/1.35 var(--font-heading) }
 

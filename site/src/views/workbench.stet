@@ -4,6 +4,7 @@ import ../core/exercise { Exercise }
 import ../core/gesture { Drag }
 import ../core/puzzle { Puzzle }
 import ../work
+import ./builder { Builder }
 import ./case_figure { Scores }
 import ./coach
 import ./editor { Editor }
@@ -92,7 +93,8 @@ view Bench(exercise: Exercise, on.next) {
   }
 
   <div class="leaf spread" class.weighted={@has_weights} on.keydown={press(event)}>
-    <div>
+    if exercise is :own(goal) { <Builder own={work.own_rule(goal)} on.change={work.set_rule(value)}/> }
+    <div class="board">
       <Timeline>
         <Scores rule={@rule} intervals={@board.intervals} has_weights={@has_weights}/>
         <Axis/>
