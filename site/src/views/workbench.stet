@@ -9,6 +9,7 @@ import ./case_figure { Scores }
 import ./coach
 import ./editor { Editor }
 import ./hints { Hints }
+import ./judge { Judge }
 import ./timeline { Axis, Timeline }
 import ./toolbar { Toolbar }
 import ./travel { go_to }
@@ -55,6 +56,9 @@ pub view Workbench(
     </tabs.Tabs>
     <tabs.Panel id="{id}-tabs">
       <Bench key={@open} exercise={@open} on.next={open_next()}/>
+      if @open is :own(goal) {
+        <Judge key={work.own_rule(goal)} exercises={[@open]} has_weights={goal.has_weights} on.open={go_to(id)}/>
+      }
     </tabs.Panel>
   </section>
 }
