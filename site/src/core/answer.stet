@@ -55,31 +55,49 @@ pub fn Answer.stand_in(self) -> Answer {
     }
   }
 
-  best = best_score(@intervals)
   usual = @latest_start_first()
   greedy = Rule(:earliest_finish).picks(@intervals)
   if greedy.any(pick => not usual.picks.has(pick)) { return usual }
+  picks = best_unlike(greedy, @intervals) else return usual
+  Answer { intervals: @intervals, picks }
+}
 
-  // Any other best answer has to do without one of the rule's picks.
-  for at, banned in greedy {
+// A best schedule that does without one of these picks, if there's any such.
+pub fn best_unlike(picks: [Interval], intervals: [Interval]) -> List<Interval>? {
+  claim if result is some(other) {
+    is_best_schedule(other, intervals) and any pick in picks { not other.has(pick) }
+  } else {
+    every other: List<Interval> {
+      if is_best_schedule(other, intervals) {
+        every pick in picks { other.has(pick) }
+      }
+    }
+  }
+
+  best = best_score(intervals)
+  for at, banned in picks {
     invariant every other: List<Interval> {
-      if is_schedule(other, @intervals) and score(other) == best {
-        every pick in greedy[..at] { other.has(pick) }
+      if is_best_schedule(other, intervals) {
+        every pick in picks[..at] { other.has(pick) }
       }
     }
 
-    rest = @intervals.filter(other => other != banned)
-    picks = best_schedule(rest)
-    if score(picks) == best { return Answer { intervals: @intervals, picks } }
-    proof nothing_beats_the_best(picks, @intervals)
+    rest = intervals.filter(other => other != banned)
+    without = best_schedule(rest)
+    if score(without) == best { return without }
+    proof nothing_beats_the_best(without, intervals)
     prove every other: List<Interval> {
-      if is_schedule(other, @intervals) and not other.has(banned) { score(other) < best }
+      if is_schedule(other, intervals) and not other.has(banned) { score(other) < best }
     } by {
       nothing_beats_the_best(other, rest)
     }
   }
 
-  usual
+  none
+}
+
+pub spec fn is_best_schedule(picks: [Interval], intervals: [Interval]) -> Bool {
+  is_schedule(picks, intervals) and score(picks) == best_score(intervals)
 }
 
 pub spec fn has_same_letters(picks: [Interval], others: [Interval]) -> Bool {
