@@ -9,7 +9,13 @@ pub data Swap { pick: Interval, piece: Interval, answer: List<Interval> }
 pub data Stop { pick: Interval, in_the_way: List<Interval> }
 
 // `stop` is none if the swaps reach the end.
-pub data Attempt { borrowed: List<Interval>, swaps: List<Swap>, stop: Stop? }
+pub data Attempt {
+  rule: Rule,
+  intervals: List<Interval>,
+  borrowed: List<Interval>,
+  swaps: List<Swap>,
+  stop: Stop?,
+}
 
 // The answer after this many swaps.
 pub fn Attempt.after(self, count: Int) -> List<Interval> {
@@ -25,12 +31,12 @@ pub fn try_the_swap(rule: Rule, intervals: [Interval]) -> Attempt {
   for pick in picks {
     in_the_way = answer.filter(piece => piece.overlaps(pick))
     if in_the_way.size != 1 or in_the_way[0].weight != pick.weight {
-      return Attempt { borrowed, swaps, stop: Stop { pick, in_the_way } }
+      return Attempt { rule, intervals, borrowed, swaps, stop: Stop { pick, in_the_way } }
     }
 
     answer = answer.map(piece => if piece.overlaps(pick) { pick } else { piece })
     swaps.push(Swap { pick, piece: in_the_way[0], answer })
   }
 
-  Attempt { borrowed, swaps, stop: none }
+  Attempt { rule, intervals, borrowed, swaps, stop: none }
 }

@@ -13,6 +13,7 @@ import ./judge { Judge }
 import ./timeline { Axis, Timeline }
 import ./toolbar { Toolbar }
 import ./travel { go_to }
+import ./trial { SwapButton }
 import ./verdict { Turns, Verdict }
 
 // on.finish hears that the reader wants to carry on from the last rule.
@@ -116,7 +117,10 @@ view Bench(exercise: Exercise, on.next) {
     <div class="commentary">
       if exercise is :given(puzzle) { <p class="pitch">"“{coach.pitch(puzzle)}”"</p> }
       <Verdict exercise={exercise} rule={@rule} intervals={@board.intervals} on.next={on.next()}/>
-      if exercise is :given(puzzle) { <Hints puzzle={puzzle} on.next={on.next()}/> }
+      match exercise {
+        :given(puzzle) => <Hints puzzle={puzzle} on.next={on.next()}/>
+        :own(_) => <div><SwapButton rule={@rule} intervals={@saved.intervals} has_weights={@has_weights}/></div>
+      }
       <Turns rule={@rule} intervals={@board.intervals} has_weights={@has_weights}/>
     </div>
   </div>
