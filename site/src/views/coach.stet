@@ -1,4 +1,5 @@
 // What the coach has to say about each rule.
+import ../core/greedy { Rule }
 import ../core/puzzle { Puzzle }
 
 // Why the rule is tempting.
@@ -38,4 +39,15 @@ pub table hints(puzzle: Puzzle) -> List<Text> {
   :weighted_finish => ["The rule only looks at weights to settle a tie.", "Find an interval that it throws away, and make that one heavy."]
   :heaviest        => ["Two light intervals can outweigh a heavy one.", "Make the heaviest block two that are each almost as heavy."]
   :best_rate       => ["A high rate isn't worth much if it doesn't last.", "Let a short interval clip a long one with a lower rate but more weight."]
+}
+
+// Why the swaps never stop, for a rule that's right.
+pub fn approval(rule: Rule) -> Text {
+  (pick, rival) = if rule.preferences[0] is :earliest_finish {
+    ("finishes first", "the earlier of them would finish sooner still")
+  } else {
+    ("starts last", "the later of them would start later still")
+  }
+
+  "Yes, on every board, because its swaps never stop. Each pick {pick} of those that are left, so it can't overlap two pieces of the answer: {rival}. It does overlap one, or a best answer would have room for more. That holds however the ties are settled."
 }

@@ -1,5 +1,7 @@
 import icons { Icon }
+import ../core/own_rule { OwnRule }
 import ../core/puzzle { Puzzle }
+import ../core/ruling { Ruling, ruling_on }
 import ../work
 import ./coach
 
@@ -32,6 +34,33 @@ pub view Hints(puzzle: Puzzle, on.next) {
     <button class="small" on.click={ask()}><Icon name={icons.lightbulb}/>{@request}</button>
     <div aria-live="polite">
       for hint in @hints[..@given] { <p>{hint}</p> }
+    </div>
+  </div>
+}
+
+// "Is it right?" The answer is for the rule that was asked about, so this needs that as its key.
+pub view Question(own: OwnRule, children: view()) {
+  var ruling: Ruling? = none
+
+  fn ask() {
+    @ruling = ruling_on(own)
+    if @ruling is some(:wrong(board)) { work.set_board(:own(own.goal), board, :page) }
+  }
+
+  <div class="hints">
+    <div class="row">
+      children()
+      <button class="small" on.click={ask()}><Icon name={icons.lightbulb}/>"Is it right?"</button>
+    </div>
+    <div aria-live="polite">
+      match @ruling {
+        some(:right) => <p>{coach.approval(own.rule)}</p>
+        some(:wrong(board)) if board == work.board(:own(own.goal)) => <p>
+          "No. The board now has a sure loss: the rule falls short however its ties are settled."
+        </p>
+        some(:wrong(_)) => <p>"No. Ask again, and I'll put a sure loss on the board."</p>
+        none => {}
+      }
     </div>
   </div>
 }

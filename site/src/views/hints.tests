@@ -1,7 +1,10 @@
-import test_tabs { css, open_tab }
-import ./reader { button, open_rule }
+import test_tabs { css, open_tab, wait }
+import ../core/interval { lettered }
+import ./reader { add_preference, button, open_rule, own_board, own_preferences, resume_own }
 
-test "the coach gives hints one at a time, and then an answer" with test_tabs {
+with test_tabs
+
+test "the coach gives hints one at a time, and then an answer" {
   tab = open_tab("/")
   open_rule(tab, "Fewest overlaps first")
   for given, request in ["Ask the coach", "Another hint", "Another hint", "Show me one"] {
@@ -18,4 +21,58 @@ test "the coach gives hints one at a time, and then an answer" with test_tabs {
 
   open_rule(tab, "Shortest first")
   expect tab.count(css("#shortcuts .hints p")) == 0
+}
+
+const answer = css("#own .hints p")
+
+test "only the coach calls a rule right, and changing the rule takes that back" {
+  tab = resume_own(:count, lettered([(0, 2), (3, 4), (2, 5)]), preferences: [:latest_start])
+  drawn: List<Text> = ["A, 0 to 2", "B, 3 to 4", "C, 2 to 5"]
+  tab.click("Run 500 random tests on this rule")
+  wait(2s)
+  expect tab.texts(css("#own .tally p")) == ["Passed all 500"] and tab.count(answer) == 0
+  tab.click("Is it right?")
+  expect tab.has_text(
+    answer,
+    "Yes, on every board, because its swaps never stop. Each pick starts last",
+  )
+  expect own_board(tab) == drawn and tab.is_disabled(button("own", "Undo"))
+
+  add_preference(tab, "shortest")
+  for key in ["shift+tab", "space", "left", "space"] { tab.press(key) }
+  expect tab.count(answer) == 0 and tab.texts(css("#own .tally p")) == ["Not tested yet"]
+  tab.click("Is it right?")
+  expect tab.has_text(answer, "No. The board now has a sure loss")
+  expect tab.texts(css("#own .score")) == ["1", "2"]
+  tab.click(button("own", "Undo"))
+  expect own_board(tab) == drawn and own_preferences(tab) == ["shortest", "latest_start"]
+  expect tab.texts(answer) == ["No. Ask again, and I'll put a sure loss on the board."]
+}
+
+test "earliest finish first is right until there are weights" {
+  tab = open_tab("/")
+  tab.type("First preference", "earliest finish")
+  tab.click("Is it right?")
+  expect tab.has_text(answer, "Each pick finishes first")
+  open_rule(tab, "Add up weights")
+  tab.type("First preference", "earliest finish")
+  expect tab.count(answer) == 0
+  tab.click("Is it right?")
+  expect tab.texts(css("#own .score")) == ["1", "5"]
+}
+
+test "the coach has a sure loss for a rule that passes nearly every random test" {
+  tab = resume_own(:count, [], preferences: [:fewest_overlaps, :earliest_finish, :longest])
+  tab.click("Is it right?")
+  expect own_board(tab).size == 11 and tab.texts(css("#own .score")) == ["3", "4"]
+  tab.click("Trim it to its essentials")
+  wait(20s)
+  expect tab.has_text(css("dialog .kind"), "This is a sure loss")
+}
+
+test "until the coach is asked, a right rule looks just like a wrong one that plays the same" {
+  tab = resume_own(:count, lettered([(0, 3), (1, 4)]), preferences: [:earliest_start])
+  wrong = tab.texts(css("#own .commentary"))[0]
+  tab.type("First preference", "earliest finish")
+  expect tab.texts(css("#own .commentary")) == [wrong.replace("starts at 0", "ends at 3")]
 }

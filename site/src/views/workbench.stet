@@ -8,7 +8,7 @@ import ./builder { Builder }
 import ./case_figure { Scores }
 import ./coach
 import ./editor { Editor }
-import ./hints { Hints }
+import ./hints { Hints, Question }
 import ./judge { Judge }
 import ./timeline { Axis, Timeline }
 import ./toolbar { Toolbar }
@@ -119,7 +119,9 @@ view Bench(exercise: Exercise, on.next) {
       <Verdict exercise={exercise} rule={@rule} intervals={@board.intervals} on.next={on.next()}/>
       match exercise {
         :given(puzzle) => <Hints puzzle={puzzle} on.next={on.next()}/>
-        :own(_) => <div><SwapButton rule={@rule} intervals={@saved.intervals} has_weights={@has_weights}/></div>
+        :own(goal) => <Question key={@rule} own={work.own_rule(goal)}>
+          <SwapButton rule={@rule} intervals={@saved.intervals} has_weights={@has_weights}/>
+        </Question>
       }
       <Turns rule={@rule} intervals={@board.intervals} has_weights={@has_weights}/>
     </div>
