@@ -9,7 +9,7 @@ import ./core/interval { Id }
 import ./core/notebook { Author, Notebook, Version }
 import ./core/own_rule { Goal, OwnRule }
 import ./core/puzzle { Puzzle }
-import ./core/workshop { Workshop }
+import ./core/workshop { Keeping, Workshop }
 
 var histories = Puzzle.all.map(_ => History<Version>.new())
 var own_histories = Goal.all.map(_ => History<Board>.new())
@@ -28,6 +28,14 @@ pub fn set_picks(ids: [Id]) { @notebook.change(it => it.picks = ids) }
 pub fn own_rule(goal: Goal) -> OwnRule { @workshop.value.rule(goal) }
 
 pub fn set_rule(own: OwnRule) { @workshop.change(it => it.set_rule(own)) }
+
+pub live kept_rules = @workshop.value.kept_rules()
+
+pub fn own_counterexample(own: OwnRule) -> Counterexample? { @workshop.value.counterexample(own) }
+
+pub fn keep(goal: Goal) -> Keeping { @workshop.change(it => it.keep(goal)) }
+
+pub fn remove_entry(own: OwnRule) { @workshop.change(it => it.remove(own)) }
 
 pub fn rule(exercise: Exercise) -> Rule {
   match exercise {

@@ -1,4 +1,5 @@
 // The greedy rules. Each takes its favorite interval, discards those that overlap it, and repeats.
+import json { Json }
 import ./interval { Interval, is_schedule, score }
 import ./preference { Preference, rank_follows_the_label }
 
@@ -12,6 +13,7 @@ fn has_distinct_measures(preferences: [Preference]) -> Bool {
 }
 
 pub data Rule { preferences: Preferences }
+pub Rule is Json
 
 // The rule that has just this preference.
 pub fn Rule.new(only: Preference) -> Rule { Rule { preferences: [only] } }

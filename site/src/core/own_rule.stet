@@ -1,4 +1,5 @@
 // The rules that a reader can build, in one tab without weights and in one with them.
+import json { Json }
 import ./board { Board }
 import ./greedy { Preferences, Rule }
 import ./interval { is_unweighted, lettered, weighted }
@@ -24,6 +25,7 @@ fn Goal.allows(self, preferences: [Preference]) -> Bool {
 }
 
 pub data OwnRule { goal: Goal, rule: Rule } where goal.allows(rule.preferences)
+pub OwnRule is Json
 
 // Returns none if these don't make a rule in that tab.
 pub fn build(goal: Goal, preferences: List<Preference>) -> OwnRule? {

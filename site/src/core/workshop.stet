@@ -1,16 +1,21 @@
 // What's kept of the reader's own rules between visits.
 import json { Json }
 import ./board { Board }
+import ./counterexample { Counterexample, accept }
 import ./greedy { Rule }
 import ./interval { Interval, is_unweighted }
 import ./own_rule { Goal, OwnRule, build }
 import ./preference { Preference }
 
+pub const max_entries = 6
+
 // Saved text can be edited by hand, so these are checked whenever they're read.
 pub type Workshop {
   rules: Map<Goal, List<Preference>> = Map(),
   boards: Map<Goal, List<Interval>> = Map(),
+  entries: Map<OwnRule, List<Interval>> = Map(),
 }
+  claim @entries.size <= max_entries
 
 pub Workshop is Json
 
@@ -43,6 +48,63 @@ pub fn Workshop.set_board(edit self, goal: Goal, board: Board) {
   claim identical(self, Workshop { ..old self, boards: @boards })
 
   @boards[goal] = board.intervals
+}
+
+// The rules that are in the notebook, in the order that they were first kept.
+pub fn Workshop.kept_rules(self) -> List<OwnRule> { @entries.keys() }
+
+pub fn Workshop.counterexample(self, own: OwnRule) -> Counterexample? {
+  claim if result is some(found) {
+    found.rule == own.rule and (own.goal.has_weights or is_unweighted(found.intervals))
+  }
+
+  saved = try @entries.get(own)
+  if suits(own.goal, saved) { accept(own.rule, Board(saved).intervals) } else { none }
+}
+
+pub type Keeping = added | replaced | no_room | no_counterexample
+
+// Saves the tab's rule, with the counterexample that's on its board.
+pub fn Workshop.keep(edit self, goal: Goal) -> Keeping {
+  spec shown = old @rule(goal)
+  spec drawn = old @board(goal).intervals
+  spec was_kept = old @entries.has(shown)
+  claim (result is :no_counterexample) == (accept(shown.rule, drawn) is none)
+  claim if result is not :no_counterexample {
+    (result is :replaced) == was_kept
+      and (result is :no_room) == (not was_kept and old @entries.size == max_entries)
+  }
+
+  claim if result is (:added | :replaced) {
+    @entries.get(shown) == drawn
+  } else {
+    identical(self, old self)
+  }
+
+  // Keeping one rule never costs the reader another, or changes what's in the tabs.
+  claim every other: OwnRule {
+    other == shown or @entries.get(other) == old @entries.get(other)
+  }
+
+  claim identical(self, Workshop { ..old self, entries: @entries })
+
+  own = @rule(goal)
+  found = accept(own.rule, @board(goal).intervals) else return :no_counterexample
+  is_new = not @entries.has(own)
+  if is_new and @entries.size == max_entries { return :no_room }
+  @entries[own] = found.intervals
+  if is_new { :added } else { :replaced }
+}
+
+pub fn Workshop.remove(edit self, own: OwnRule) {
+  claim not @entries.has(own)
+  claim every other: OwnRule {
+    other == own or @entries.get(other) == old @entries.get(other)
+  }
+
+  claim identical(self, Workshop { ..old self, entries: @entries })
+
+  @entries.retain((other, _) => other != own)
 }
 
 fn suits(goal: Goal, intervals: [Interval]) -> Bool {

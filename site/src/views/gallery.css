@@ -2,7 +2,7 @@
 .exhibit { display: flex; flex-direction: column; gap: 0.6rem }
 .exhibit :global(.timeline) { --row: 1.6rem }
 .exhibit :global(.rows) { --row: clamp(1.3rem, 9rem / var(--count), 2.6rem) }
-.leaf button { align-self: start; margin-top: auto }
+.leaf > button { align-self: start; margin-top: auto }
 .exhibit :global(.note:empty) { display: none }
 h3 { font-size: 1.2rem }
 .moral { color: var(--red-pen); font: italic 1.05rem/1.3 var(--font-heading) }
@@ -14,3 +14,11 @@ h3 { font-size: 1.2rem }
   justify-content: center;
   padding: 1.5rem 1rem;
 }
+
+.own { display: grid; gap: 0.5rem; grid-template-columns: minmax(0, 1fr); margin-top: 1rem; outline: none }
+.own > h3 { font-size: 1.5rem }
+
+/* A lone entry keeps to one column, as the cases above do. */
+.own .gallery { grid-template-columns: repeat(auto-fill, minmax(min(19rem, 100%), 1fr)) }
+.top { align-items: start; display: flex; gap: 0.5rem; justify-content: space-between }
+.top button { flex: none }

@@ -1,9 +1,12 @@
 // The reader's counterexamples, each trimmed to its essentials.
 import icons { Icon }
 import widgets/toasts
+import ../core/counterexample { Counterexample }
 import ../core/interval { Interval, last_end }
+import ../core/own_rule { OwnRule, title_of }
 import ../core/puzzle { Puzzle }
 import ../core/trim { trim }
+import ../core/workshop { max_entries }
 import ../work
 import ./case_figure { CaseFigure, in_row_order }
 import ./coach
@@ -22,36 +25,26 @@ pub view Gallery(on.open: Puzzle) {
   <div class="gallery">
     for puzzle in wrong_rules { <Exhibit puzzle={puzzle} on.open={on.open(puzzle)}/> }
   </div>
+  <section class="own" tabindex="-1" aria-label="Rules that you built">
+    <h3>"Rules that you built"</h3>
+    <p class="note">
+      "Break a rule of your own, and you can keep it here. There's room for {max_entries}, and you've kept {work.kept_rules.size}."
+    </p>
+    <div class="gallery">
+      for own in work.kept_rules key own { <Entry own={own}/> }
+    </div>
+  </section>
 }
 
 view Exhibit(puzzle: Puzzle, on.open) {
   live found = work.counterexample(puzzle)
-  live essentials = @found.map(found => trim(found).essentials())
 
-  action copy_as_test(intervals: List<Interval>) {
-    skip if running
-
-    if await Clipboard.write(words.as_test_input(intervals, puzzle.has_weights)) {
-      toasts.show("Copied the number of intervals, and then a line for each.", kind: :success)
-    } else {
-      toasts.show("This browser wouldn't copy it.", kind: :error)
-    }
-  }
-
-  if @essentials is some(case) {
+  if @found is some(found) {
     <article class="leaf exhibit">
       <h3><s>{puzzle.title}</s></h3>
-      <CaseFigure
-        case={case}
-        rows={in_row_order(case.intervals)}
-        hours={last_end(case.intervals)}
-        has_weights={puzzle.has_weights}
-      />
-      <p class="kind">{words.tell_kind(case)}</p>
-      <p class="moral">{coach.moral(puzzle)}</p>
-      <button class="small" on.click={copy_as_test(case.intervals)}>
-        <Icon name={icons.clipboard}/>"Copy as test input"
-      </button>
+      <Essentials found={found} has_weights={puzzle.has_weights}>
+        <p class="moral">{coach.moral(puzzle)}</p>
+      </Essentials>
     </article>
   } else {
     <article class="exhibit missing">
@@ -60,4 +53,51 @@ view Exhibit(puzzle: Puzzle, on.open) {
       <button class="small" on.click={on.open()}>"Go and break it"</button>
     </article>
   }
+}
+
+view Entry(own: OwnRule) {
+  live title = title_of(own.goal, own.rule)
+  live found = work.own_counterexample(own)
+
+  <article class="leaf exhibit entry">
+    <div class="top">
+      <h3>
+        if @found is none { {@title} } else { <s>{@title}</s> }
+      </h3>
+      <button class="ghost small" aria-label="Remove {@title}" on.click={work.remove_entry(own)}>
+        <Icon name={icons.trash_2}/>"Remove"
+      </button>
+    </div>
+    if @found is some(found) {
+      <Essentials found={found} has_weights={own.goal.has_weights}/>
+    } else {
+      <p class="note">"What was saved for this rule isn't a counterexample."</p>
+    }
+  </article>
+}
+
+view Essentials(found: Counterexample, has_weights: Bool, children: view()) {
+  live case = trim(found).essentials()
+
+  action copy_as_test(intervals: List<Interval>) {
+    skip if running
+
+    if await Clipboard.write(words.as_test_input(intervals, has_weights)) {
+      toasts.show("Copied the number of intervals, and then a line for each.", kind: :success)
+    } else {
+      toasts.show("This browser wouldn't copy it.", kind: :error)
+    }
+  }
+
+  <CaseFigure
+    case={@case}
+    rows={in_row_order(@case.intervals)}
+    hours={last_end(@case.intervals)}
+    has_weights={has_weights}
+  />
+  <p class="kind">{words.tell_kind(@case)}</p>
+  children()
+  <button class="small" on.click={copy_as_test(@case.intervals)}>
+    <Icon name={icons.clipboard}/>"Copy as test input"
+  </button>
 }
