@@ -76,3 +76,18 @@ test "the keyboard can add, change, move and remove a preference, and never lose
   tab.press_in("Remove longest", "enter")
   expect own_preferences(tab) == ["latest_finish"] and tab.is_focused("First preference")
 }
+
+test "on a phone, where the preferences are stacked, a finger or a key can still move one" {
+  tab = resume_own(:weight, [], preferences: [:fewest_overlaps, :earliest_finish, :best_rate])
+  tab.resize(375, 700)
+  expect not tab.overflows_horizontally(css("html"))
+  tab.focus("Third preference")
+  for key in ["shift+tab", "space", "up", "space"] { tab.press(key) }
+  expect own_preferences(tab) == ["fewest_overlaps", "best_rate", "earliest_finish"]
+
+  for name in ["fewest overlaps", "most per hour"] {
+    tab.tap(css("#own li button:not(.ghost)[aria-label*='{name}']"))
+  }
+
+  expect own_preferences(tab) == ["best_rate", "fewest_overlaps", "earliest_finish"]
+}
