@@ -64,6 +64,9 @@ pub fn Answer.stand_in(self) -> Answer {
 
 // A best schedule that does without one of these picks, if there's any such.
 pub fn best_unlike(picks: [Interval], intervals: [Interval]) -> List<Interval>? {
+  claim never panics
+  claim terminates
+  claim if result is some(other) { other.size <= day_end }
   claim if result is some(other) {
     is_best_schedule(other, intervals) and any pick in picks { not other.has(pick) }
   } else {

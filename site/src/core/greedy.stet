@@ -52,6 +52,16 @@ fn Rule.rank_on(self, at: Size, interval: Interval, left: [Interval]) -> Int {
 
 pub proof fn rank_follows_the_name(rule: Rule, one: Interval, other: Interval, left: [Interval]) {
   claim (rule.rank(one, left) < rule.rank(other, left)) == rule.likes_more(one, other, left)
+
+  prove every at in 0..rule.preferences.size {
+    (rule.rank_on(at, one, left) < rule.rank_on(at, other, left))
+        == rule.preferences[at].likes_more(one, other, left)
+      and (rule.rank_on(at, other, left) < rule.rank_on(at, one, left))
+        == rule.preferences[at].likes_more(other, one, left)
+  } by {
+    rank_follows_the_label(rule.preferences[at], one, other, left)
+    rank_follows_the_label(rule.preferences[at], other, one, left)
+  }
 }
 
 fn Rule.favorite(self, left: [Interval]) -> Interval {
@@ -81,7 +91,11 @@ pub spec fn left_after(picks: [Interval], intervals: [Interval]) -> [Interval] {
   intervals.filter(other => picks.all(pick => not pick.overlaps(other)))
 }
 
-proof fn a_pick_discards_its_overlaps(pick: Interval, picks: [Interval], intervals: [Interval]) {
+pub proof fn a_pick_discards_its_overlaps(
+  pick: Interval,
+  picks: [Interval],
+  intervals: [Interval],
+) {
   claim left_after(picks + [pick], intervals)
     == left_after(picks, intervals).filter(other => not pick.overlaps(other))
 
@@ -92,6 +106,7 @@ proof fn a_pick_discards_its_overlaps(pick: Interval, picks: [Interval], interva
 
 // The intervals that the rule takes, in the order that it takes them.
 pub fn Rule.picks(self, intervals: [Interval]) -> List<Interval> {
+  claim never panics
   claim terminates
   claim is_schedule(result, intervals)
 
@@ -107,6 +122,7 @@ pub fn Rule.picks(self, intervals: [Interval]) -> List<Interval> {
   var picks = List<Interval>(), left: List<Interval> = intervals
   while not left.is_empty() {
     invariant left == left_after(picks, intervals)
+    invariant picks.size + left.size <= intervals.size
     invariant every interval in left { intervals.has(interval) and is_free(interval, picks) }
     invariant every interval in intervals { left.has(interval) or not is_free(interval, picks) }
 

@@ -77,3 +77,23 @@ fn tied_for_first(rule: Rule, left: [Interval]) -> List<Interval> {
 
   left.filter(one => rule.rank(one, left) == lowest)
 }
+
+// However a rule's later preferences settle the ties of its first, the first could have done alone.
+pub proof fn later_preferences_only_narrow_the_play(
+  rule: Rule,
+  first: Rule,
+  picks: [Interval],
+  left: [Interval],
+) {
+  require first.preferences == [rule.preferences[0]] and could_play(rule, picks, left)
+  claim could_play(first, picks, left)
+
+  if picks.first() is some(pick) {
+    later_preferences_only_narrow_the_play(
+      rule,
+      first,
+      picks[1..],
+      left.filter(other => not pick.overlaps(other)),
+    )
+  }
+}

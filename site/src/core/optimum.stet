@@ -3,7 +3,7 @@
 import ./interval { Interval, day_end, in_time_order, is_in_order, is_schedule, score }
 
 pub fn best_schedule(intervals: [Interval]) -> List<Interval> {
-  claim is_schedule(result, intervals) and is_in_order(result)
+  claim is_schedule(result, intervals) and is_in_order(result) and result.size <= day_end
 
   best_by_hour(intervals)[day_end]
 }
@@ -13,6 +13,8 @@ pub fn best_score(intervals: [Interval]) -> Int { score(best_schedule(intervals)
 // For each hour, a best schedule of those that are over by then.
 pub fn best_by_hour(intervals: [Interval]) -> List<List<Interval>> {
   claim result.size == day_end + 1 and is_legal(result, intervals) and is_settled(result, intervals)
+  claim never panics
+  claim terminates
 
   var best: List<List<Interval>> = [[]]
   for hour in 1..=day_end {
@@ -27,7 +29,10 @@ pub fn best_by_hour(intervals: [Interval]) -> List<List<Interval>> {
 // Either nothing ends at the next hour, or some interval does, after the best that fits before it.
 fn best_for_next_hour(best: [List<Interval>], intervals: [Interval]) -> List<Interval> {
   proved require best.size > 0 and is_legal(best, intervals)
-  claim fits_by(best.size, result, intervals)
+  proved require best.size <= day_end
+  claim never panics
+  claim terminates
+  claim fits_by(best.size, result, intervals) and result.size <= best.size
   claim score(result) >= score(best[best.size - 1])
   claim every last in intervals {
     if last.end == best.size { score(result) >= score(best[last.start]) + last.weight }
@@ -35,6 +40,8 @@ fn best_for_next_hour(best: [List<Interval>], intervals: [Interval]) -> List<Int
 
   var winner = best[best.size - 1]
   for last in intervals {
+    invariant winner.size <= best.size
+
     if last.end == best.size and score(best[last.start]) + last.weight > score(winner) {
       winner = best[last.start] + [last]
     }
@@ -48,7 +55,9 @@ spec fn fits_by(hour: Int, picks: [Interval], intervals: [Interval]) -> Bool {
 }
 
 spec fn is_legal(best: [List<Interval>], intervals: [Interval]) -> Bool {
-  every hour in 0..best.size { fits_by(hour, best[hour], intervals) }
+  every hour in 0..best.size {
+    fits_by(hour, best[hour], intervals) and best[hour].size <= hour
+  }
 }
 
 // Neither waiting nor adding an interval improves on any entry.

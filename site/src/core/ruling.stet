@@ -1,6 +1,12 @@
 // The coach's answer to "Is it right?". Only a rule's first preference matters to it.
+import ./answer { best_unlike }
+import ./attempt { try_the_swap, works_from_one_end }
 import ./board { Board }
-import ./interval { lettered, weighted }
+import ./counterexample { accept }
+import ./greedy { Rule }
+import ./interval { Interval, is_unweighted, lettered, score, weighted }
+import ./luck { could_play, later_preferences_only_narrow_the_play }
+import ./optimum { best_score }
 import ./own_rule { OwnRule }
 import ./preference { Preference }
 import ./puzzle { Puzzle }
@@ -8,14 +14,81 @@ import ./puzzle { Puzzle }
 pub type Ruling = right | wrong(sure_loss: Board)
 
 pub fn ruling_on(own: OwnRule) -> Ruling {
+  // A rule is only called right if no board in its tab defeats it.
+  claim if result is :right {
+    not own.goal.has_weights and works_from_one_end(own.rule) and every intervals: List<Interval> {
+      if is_unweighted(intervals) { accept(own.rule, intervals) is none }
+    }
+  }
+
+  // Any other rule gets a sure loss, on a board that its tab can show.
+  claim if result is :wrong(board) {
+    defeats_surely(own.rule, board.intervals)
+      and (own.goal.has_weights or is_unweighted(board.intervals))
+  }
+
   first = own.rule.preferences[0]
-  if not own.goal.has_weights and first is (:earliest_finish | :latest_start) { return :right }
-  :wrong(trap_for(first))
+  if not own.goal.has_weights and first is (:earliest_finish | :latest_start) {
+    prove every intervals: List<Interval> {
+      if is_unweighted(intervals) { accept(own.rule, intervals) is none }
+    } by {
+      nothing_defeats(own.rule, intervals)
+    }
+
+    return :right
+  }
+
+  trap = traps[Int(first)]
+  prove trap.rule.preferences == [first]
+  proof a_trap_catches_later_preferences_too(trap, own.rule)
+
+  :wrong(trap.board)
 }
 
-// A sure loss for the preference on its own. Later ones only settle its ties, so they can't help.
-fn trap_for(first: Preference) -> Board {
-  Board(match first {
+proof fn nothing_defeats(rule: Rule, intervals: List<Interval>) {
+  require works_from_one_end(rule) and is_unweighted(intervals)
+  claim accept(rule, intervals) is none
+
+  prove rule.picks(intervals) returns _
+  prove best_unlike(rule.picks(intervals), intervals) returns _
+  prove try_the_swap(rule, intervals) returns _
+  prove try_the_swap(rule, intervals).stop is none
+}
+
+proof fn a_trap_catches_later_preferences_too(trap: Trap, rule: Rule) {
+  require trap.rule.preferences == [rule.preferences[0]]
+  claim defeats_surely(rule, trap.board.intervals)
+
+  prove every picks: List<Interval> {
+    if could_play(rule, picks, trap.board.intervals) {
+      score(picks) < best_score(trap.board.intervals)
+    }
+  } by {
+    later_preferences_only_narrow_the_play(rule, trap.rule, picks, trap.board.intervals)
+  }
+}
+
+spec fn defeats_surely(rule: Rule, intervals: [Interval]) -> Bool {
+  every picks: List<Interval> {
+    if could_play(rule, picks, intervals) { score(picks) < best_score(intervals) }
+  }
+}
+
+type Trap { rule: Rule, board: Board }
+  claim defeats_surely(@rule, @board.intervals)
+
+// The build fails unless each of these is a sure loss.
+const traps: List<Trap> = Preference.all.map(only => trap_for(only))
+
+fn trap_for(only: Preference) -> Trap {
+  (rule, board) = (Rule(only), board_against(only))
+  found = accept(rule, board.intervals) else panic("a trap should defeat its rule")
+  if not found.is_sure() { panic("a trap should be a sure loss") }
+  Trap { rule, board }
+}
+
+fn board_against(only: Preference) -> Board {
+  Board(match only {
     :earliest_start => lettered([(2, 16), (4, 10), (12, 20)])
     :latest_finish => lettered([(4, 12), (8, 22), (14, 20)])
     :shortest => lettered([(2, 11), (9, 14), (12, 22)])

@@ -18,8 +18,13 @@ pub fn resume(notebook: Notebook, puzzle: Puzzle) -> BrowserTab {
   tab
 }
 
-// Comes back to a saved rule and board in one of the tabs for a rule of one's own, and opens that tab.
-pub fn resume_own(goal: Goal, intervals: [Interval], preferences: List<Preference> = [:longest]) -> BrowserTab {
+// Comes back to a saved rule and board in one of the tabs for a rule of one's own, and opens that
+// tab.
+pub fn resume_own(
+  goal: Goal,
+  intervals: [Interval],
+  preferences: List<Preference> = [:longest],
+) -> BrowserTab {
   var workshop = Workshop()
   workshop.set_rule(build(goal, preferences) else panic("the test's rule should be legal"))
   workshop.set_board(goal, Board(intervals))

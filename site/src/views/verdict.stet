@@ -41,7 +41,9 @@ pub view Verdict(exercise: Exercise, rule: Rule, intervals: [Interval], on.next)
         <Icon name={icons.scissors}/>"Trim it to its essentials"
       </button>
       if exercise is :own(goal) {
-        <button on.click={keep(goal)}><Icon name={icons.notebook_pen}/>"Keep it in my notebook"</button>
+        <button on.click={keep(goal)}>
+          <Icon name={icons.notebook_pen}/>"Keep it in my notebook"
+        </button>
       }
     }
   </div>

@@ -58,7 +58,12 @@ pub view Workbench(
     <tabs.Panel id="{id}-tabs">
       <Bench key={@open} exercise={@open} on.next={open_next()}/>
       if @open is :own(goal) {
-        <Judge key={work.own_rule(goal)} exercises={[@open]} has_weights={goal.has_weights} on.open={go_to(id)}/>
+        <Judge
+          key={work.own_rule(goal)}
+          exercises={[@open]}
+          has_weights={goal.has_weights}
+          on.open={go_to(id)}
+        />
       }
     </tabs.Panel>
   </section>
@@ -98,7 +103,9 @@ view Bench(exercise: Exercise, on.next) {
   }
 
   <div class="leaf spread" class.weighted={@has_weights} on.keydown={press(event)}>
-    if exercise is :own(goal) { <Builder own={work.own_rule(goal)} on.change={work.set_rule(value)}/> }
+    if exercise is :own(goal) {
+      <Builder own={work.own_rule(goal)} on.change={work.set_rule(value)}/>
+    }
     <div class="board">
       <Timeline>
         <Scores rule={@rule} intervals={@board.intervals} has_weights={@has_weights}/>
