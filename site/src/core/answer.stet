@@ -79,6 +79,7 @@ pub fn best_unlike(picks: [Interval], intervals: [Interval]) -> List<Interval>? 
 
   best = best_score(intervals)
   for at, banned in picks {
+    // Every best schedule has all the picks that have been banned so far.
     invariant every other: List<Interval> {
       if is_best_schedule(other, intervals) {
         every pick in picks[..at] { other.has(pick) }

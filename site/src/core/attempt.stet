@@ -157,9 +157,4 @@ proof fn one_piece_is_in_the_way(
     and is_schedule(in_the_way, left)
   require every piece in in_the_way { pick.overlaps(piece) }
   claim in_the_way.size <= 1
-
-  if in_the_way.size > 1 {
-    prove not rule.preferences[0].likes_more(in_the_way[0], pick, left)
-    prove not rule.preferences[0].likes_more(in_the_way[1], pick, left)
-  }
 }

@@ -60,7 +60,6 @@ pub proof fn rank_follows_the_name(rule: Rule, one: Interval, other: Interval, l
         == rule.preferences[at].likes_more(other, one, left)
   } by {
     rank_follows_the_label(rule.preferences[at], one, other, left)
-    rank_follows_the_label(rule.preferences[at], other, one, left)
   }
 }
 
@@ -161,20 +160,27 @@ pub fn Rule.turns(self, intervals: [Interval]) -> List<Turn> {
     pick = picks[turn]
     left = intervals.filter(other => is_free(other, picks[..turn]))
     discarded = left.filter(other => other != pick and other.overlaps(pick))
-    prove every other in left {
-      (@rank(other, left) == @rank(pick, left))
-        == (not @likes_more(pick, other, left) and not @likes_more(other, pick, left))
-    } by {
-      rank_follows_the_name(self, pick, other, left)
-      rank_follows_the_name(self, other, pick, left)
-    }
 
-    Turn {
-      pick,
-      discarded,
-      ties: left.filter(other => other != pick and @rank(other, left) == @rank(pick, left)),
-    }
+    // Both ways of saying what's left at this turn agree.
+    prove left == left_after(picks[..turn], intervals)
+    Turn { pick, discarded, ties: @ties_with(pick, left) }
   })
+}
+
+fn Rule.ties_with(self, pick: Interval, left: [Interval]) -> List<Interval> {
+  claim result == left.filter(other => {
+    other != pick and not @likes_more(pick, other, left) and not @likes_more(other, pick, left)
+  })
+
+  prove every other in left {
+    (@rank(other, left) == @rank(pick, left))
+      == (not @likes_more(pick, other, left) and not @likes_more(other, pick, left))
+  } by {
+    rank_follows_the_name(self, pick, other, left)
+    rank_follows_the_name(self, other, pick, left)
+  }
+
+  left.filter(other => other != pick and @rank(other, left) == @rank(pick, left))
 }
 
 pub spec fn Rule.is_told_truly(self, turn: Turn, left: [Interval]) -> Bool {

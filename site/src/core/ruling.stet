@@ -39,7 +39,6 @@ pub fn ruling_on(own: OwnRule) -> Ruling {
   }
 
   trap = traps[Int(first)]
-  prove trap.rule.preferences == [first]
   proof a_trap_catches_later_preferences_too(trap, own.rule)
 
   :wrong(trap.board)
@@ -49,6 +48,7 @@ proof fn nothing_defeats(rule: Rule, intervals: List<Interval>) {
   require works_from_one_end(rule) and is_unweighted(intervals)
   claim accept(rule, intervals) is none
 
+  // The swaps can always be tried, never stop, and only reach the end if the rule holds.
   prove rule.picks(intervals) returns _
   prove best_unlike(rule.picks(intervals), intervals) returns _
   prove try_the_swap(rule, intervals) returns _
