@@ -1,5 +1,5 @@
 import test_tabs { BrowserTab, becomes_true, css, in_row, open_tab, wait }
-import ./views/reader { break_earliest_start, button, open_rule }
+import ./views/reader { break_earliest_start, button, open_rule, resume_own, shows_every_control }
 
 with test_tabs
 
@@ -18,6 +18,23 @@ test "a small phone has no sideways scrolling" {
   expect not tab.overflows_horizontally(css("html"))
   tab.click("Trim it to its essentials")
   expect not tab.overflows_horizontally(css("dialog"))
+}
+
+test "a rule of your own with the longest of names fits a phone, from its board to the notebook" {
+  set_time_limit(120s)
+  tab = resume_own(:weight, [], preferences: [:fewest_overlaps, :earliest_finish, :best_rate])
+  tab.resize(375, 700)
+  for control in ["Is it right?", "Keep it in my notebook", "Run 500 random tests on this rule"] {
+    tab.press_in(control, "enter")
+    wait(2s)
+    expect not tab.overflows_horizontally(css("html"))
+  }
+
+  tab.press_in("Open a failing board", "enter")
+  tab.press_in("Trim it to its essentials", "enter")
+  expect tab.count(css("dialog .kept")) == 12 and shows_every_control(tab, 700.0)
+  wait(30s)
+  expect tab.count(css("dialog .kind")) == 1 and shows_every_control(tab, 700.0)
 }
 
 fn distance_from_top(tab: BrowserTab, id: Str) -> F64 { tab.bounding_box(css("#{id}")).y.abs() }

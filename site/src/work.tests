@@ -103,6 +103,18 @@ test "only an edit by hand replaces a counterexample, through Undo, Redo and a r
   expect copied_test(tab) == "3\n0 3\n2 4\n3 6\n" and tab.has_text(css(".kind"), "a sure loss")
 }
 
+test "work from before there were rules of your own is left as it was by keeping one" {
+  tab = resume_own_find()
+  earlier = tab.stored(:local, "greedy-notebook")
+  tab.type("First preference", "shortest")
+  tab.click("Is it right?")
+  tab.click("Keep it in my notebook")
+  tab.reload()
+  expect tab.stored(:local, "greedy-notebook") == earlier and copied_test(tab) == own_test
+  expect tab.has_text(css(".tally-line"), "You've broken 1 of the 6")
+    and tab.count(css(".entry")) == 1
+}
+
 test "a failing board is judged, but leaves the reader's counterexample" {
   tab = resume_own_find()
   kept = belongings(tab).finds
@@ -252,4 +264,19 @@ test "Undo can't erase what another tab has done to a board of your own" {
   other.press_in(piece("B", "own"), "right")
   expect hours(one, "B", "own") == "B, 6 to 10" and hours(other, "A", "own") == "A, 1 to 8"
   expect one.is_disabled(button("own", "Undo"))
+}
+
+test "a saved entry opens, and one that was forged can still be removed" {
+  tab = open_blank_tab()
+  board = `[{"id":0,"start":0,"end":3},{"id":1,"start":2,"end":4},{"id":2,"start":3,"end":5}]`
+  entries = ["shortest", "latest_start"].map(preference => {
+    `[{"goal":"count","rule":{"preferences":["` + preference + `"]}},` + board + "]"
+  })
+
+  tab.store(:local, "greedy-workshop", `{"entries":[` + entries.join(",") + "]}")
+  tab.visit("/")
+  expect tab.texts(css(".entry s")) == ["Count intervals: shortest first"]
+  expect tab.is_visible("What was saved for this rule isn't a counterexample.")
+  tab.click("Remove Count intervals: latest start first")
+  expect tab.count(css(".entry")) == 1
 }

@@ -1,6 +1,6 @@
 import test_tabs { BrowserTab, css, in_row, open_tab }
 import ../core/interval { lettered, weighted }
-import ./reader { break_earliest_start, button, piece, resume_own }
+import ./reader { break_earliest_start, button, piece, resume_own, track }
 
 with test_tabs
 
@@ -101,4 +101,16 @@ test "entries that are kept in two tabs of the browser show in both" {
   for tab in [one, other] {
     expect entries(tab) == [shortest, "Count intervals: longest first"]
   }
+}
+
+test "a counterexample that a drag is only passing through can't be kept" {
+  tab = resume_own(:count, lettered([(0, 4), (12, 20), (6, 10)]))
+  hour = tab.bounding_box(track("B", "own")).width / 24.0
+  tab.finger_down(track("B", "own"), 16.0 * hour, 15.0)
+  tab.finger_move(track("B", "own"), 5.0 * hour, 15.0)
+  tab.press_in(keep, "enter")
+  expect entries(tab).is_empty() and tab.is_visible("Finish your drag first.")
+  tab.finger_up()
+  tab.press_in(keep, "enter")
+  expect entries(tab) == ["Count intervals: longest first"]
 }
