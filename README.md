@@ -6,8 +6,9 @@ A page that teaches olympiad students to distrust a tempting algorithm until the
 2. **Run random tests,** and see a wrong rule pass nearly all of them.
 3. **Pick a best answer of your own,** and scroll to swap it into that of earliest finish first.
 4. **Add weights,** which break that rule too, and see the dynamic program that works instead.
+5. **Build a rule of your own,** with or without weights. Attack it, test it, try the swap on it, ask the coach whether it's right, and keep its counterexample in your notebook.
 
-Drag an interval to move it, an end to stretch it, or along an empty row to draw one. On a keyboard, ← and → move an interval, and stretch it if Shift is held. ↑ and ↓ change its weight, Delete removes it, Ctrl+Z undoes, and Escape abandons a drag. Your work is kept in your browser, which can lose the last minute of it if it's killed.
+Drag an interval to move it, an end to stretch it, or along an empty row to draw one. On a keyboard, ← and → move an interval, and stretch it if Shift is held. ↑ and ↓ change its weight, Delete removes it, Ctrl+Z undoes, and Escape abandons a drag. To move a preference, drag its handle, or press Space on it, then the arrows, then Space. Your work is kept in your browser, which can lose the last minute of it if it's killed.
 
 It's written in Stet, whose pages are experimental. It has only been tried in Chromium.
 
@@ -51,16 +52,19 @@ For a rule of your own:
 - A preference can't be changed to a measure that another one has. Move or remove that one instead.
 - Changing the rule leaves the board and its Undo alone. Undo, Redo and Reset never change the rule.
 - The test results and the coach's answer last until the rule changes, the other tab is opened or the page is reloaded. Editing the board leaves them.
+- The random tests' weights run from 1 to 9, and further rounds add to the count.
+- The coach's sure loss depends only on the first preference. With weights, they're all 1 if that's enough to defeat it.
+- "Try the swap" borrows a best answer that does without one of the rule's picks, trying those in the order that they're taken. It needs a board that isn't empty.
 - "Carry on" closes the trimming and stays in the chapter, where the counterexample can still be kept.
 - Two rules are the same if they have the same preferences in the same order, even where others would play alike. A replaced entry keeps its place in the gallery.
 
 ## What's proved
 
-These hold for every board. The claims are in site/src/core, and most are about calls that return.
+These hold for every board, and for every rule that can be built unless they name one. The claims are in site/src/core, and most are about calls that return.
 
 - **The optimum is exact.** It's the score of a legal schedule, and no legal schedule scores more (optimum.stet).
 - **A board is accepted just when the rule scores below that optimum** (counterexample.stet).
-- **All six rules play as their names say,** at every turn, and settle ties as above. A rule's picks are a legal schedule, and it doesn't stop while anything fits. Each turn lists just the intervals that it rules out, and just those that tied (greedy.stet).
+- **Every rule plays as its preferences say,** at every turn. A later one only settles the ties of those before it, and any that remain are settled as above. A rule's picks are a legal schedule, and it doesn't stop while anything fits. Each turn lists just the intervals that it rules out, and just those that tied (greedy.stet, preference.stet).
 - **A case counts as a sure loss just when the rule scores below the optimum under every way of settling ties,** at every turn (counterexample.stet, luck.stet).
 - **Every step of a trimming defeats the same rule, and is smaller than the one before. Once a case is a sure loss, every later step is one.** A step only removes intervals, only squeezes hours or only lowers weights, whichever it's labeled with, and the last two never raise the count of ties (trim.stet, cut.stet). That the rule still loses, that it loses as surely, and that count are checked as each cut is made, and what's proved is that no cut is kept without passing.
 - **Trimming ends, with nothing to spare.** No smaller subset of a sure loss is a sure loss, and no smaller subset of a loss by a tie defeats the rule. Cutting any one hour, or a unit of weight from each of any group of intervals, would erase an interval, let the rule be right, turn a sure loss into a loss by a tie, or raise the count of ties. The search behind "No interval can be spared" misses no subset that defeats the rule, even by a tie (trim.stet).
@@ -70,16 +74,24 @@ These hold for every board. The claims are in site/src/core, and most are about 
 - **The proof can begin from just those answers that the picker calls best** (exchange.stet). That's because every weight is 1 on a board that shows no weights, whatever was saved (notebook.stet).
 - **The borrowed answer is a best one,** so the proof always has one to begin from. It has the rule's letters only if every best answer does. Saving an answer's letters, as "Pick for me" does, brings back the same picks (answer.stet, exchange.stet).
 - **Your picks never overlap,** even after their board has changed (answer.stet).
+- **"Try the swap" borrows a best answer,** which is the rule's own only if every best answer has the same letters. It takes the rule's picks in order. Each either stays or replaces the one piece that it overlaps, which weighs the same, and it only stops at a pick that overlaps several pieces or a heavier one (attempt.stet).
+- **Each of those swaps keeps the number of intervals and the total, and creates no overlap. They reach the end only if the rule scores the optimum.** Without weights, they always do if the first preference is earliest finish or latest start (attempt.stet).
+- **The coach calls a rule right only in the tab without weights, and only if no board there defeats it. Every other rule gets a sure loss** that its tab can show (ruling.stet). The coach's boards are checked against each single preference when the page is built, and it's proved that later preferences can't escape them.
+- **A rule is kept just when its board defeats it, and it either has an entry or there are fewer than six.** Keeping or removing one changes no other entry, rule or board. Changing a rule changes no board or entry, and changing a board no rule or entry (workshop.stet). That each button makes the right one of those changes, and that the gallery shows what was kept, are only tested.
 
-The proofs stop at the values that the core hands to the views. None says what's drawn, how long a call takes, or that it can't panic. Hours, weights, letters and positions are checked at run time wherever they aren't proved to be in range, and saved work is checked as it's read.
+The proofs stop at the values that the core hands to the views. None says what's drawn or how long a call takes. Only a rule's picks, the optimum and "Try the swap" are proved not to panic. Hours, weights, letters and positions are checked at run time wherever they aren't proved to be in range, and saved work is checked as it's read.
 
 ## What's only tested
 
-- That each tab plays the rule in its title.
-- That the captions put each cut, turn, tie and kind of loss into the right words, and that a loss by a tie comes with the order of ties.
+- That each tab plays the rule in its title, and that the builder offers just the rules that can be built.
+- That a rule of your own and its board come back after a reload, and that Undo and Redo leave the rule alone.
+- That changing the rule clears the test results and the coach's answer, and that nothing else beside the board tells a right rule from a wrong one.
+- That your entries strike out none of the page's rules. They're saved apart from those.
+- That a trimming's buttons stay in view on a phone.
+- That the captions put each cut, turn, value, tie, swap and kind of loss into the right words, and that a loss by a tie comes with the order of ties.
 - That "Put it on my board" puts the trimmed case there, and that its new letters change no pick.
 - That working back from the end of the day is tried first for the borrowed answer, and that your own best answer is never replaced.
-- That a trimming is quick. The tests would only notice a search of every order of ties. Timed by hand as JavaScript, the slowest full boards that were found took about 30 ms.
+- That a trimming is quick. The tests would only notice a search of every order of ties. Timed by hand as JavaScript, the slowest full boards that were found, for any rule, took under 40 ms.
 - That each rule shows its latest board and its kept counterexample, also after a reload, and that the first weighted board follows the proof's.
 - That the picker shows the board for earliest finish first, and what a click does to your picks.
 - That Undo and Redo bring back the board, its counterexample and its picks.
@@ -87,14 +99,14 @@ The proofs stop at the values that the core hands to the views. None says what's
 - That fewest overlaps first passes over 99.8% of the random tests, which is measured on a sample of 10,000.
 - All that the page draws and says, and its dragging, keys, scrolling, undo and saving. Page tests read the figures back, and compare them with answers that were worked out by hand.
 
-A claim can be wrong too, so the rules, the kinds of loss and the trimming are also compared with a slow model that shares none of their code (model.tests). Those tests trim counterexamples to every wrong rule. They fail if their boards stop reaching each kind of tie, or intervals that can only be removed together.
+A claim can be wrong too, so the rules, the kinds of loss and the trimming are also compared with a slow model that shares none of their code (model.tests). Those tests play all 831 rules that can be built, try the swap on each, and check the coach's answer for each in its tabs. They trim counterexamples to each of the page's wrong rules, and to most of the others. They fail if their boards stop reaching each kind of tie, or intervals that can only be removed together.
 
 ## The code
 
 site/src/core has the rules, with no vars or views. site/src/work.stet has the reader's saved work, site/src/views draws it, and site/src/app.stet puts the chapters in order.
 
-The page uses Stet's look, tabs, dialog, toasts, icons and extra/undo. It leaves three parts that came close.
+The page uses Stet's look, tabs, menus, dialog, toasts, icons, extra/undo and, for a rule's preferences, extra/sortable. It leaves three parts that came close for the board.
 
-- extra/sortable reorders a list, and these intervals move along a time axis.
+- extra/sortable reorders a list, and intervals move along a time axis.
 - widgets/range_slider can't move both ends at once, which is the main gesture here.
 - widgets/shortcuts is for a whole page's commands, and each key here acts on the interval or the board that has the focus.
