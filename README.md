@@ -99,7 +99,7 @@ The proofs stop at the values that the core hands to the views. None says what's
 - That fewest overlaps first passes over 99.8% of the random tests, which is measured on a sample of 10,000.
 - All that the page draws and says, and its dragging, keys, scrolling, undo and saving. Page tests read the figures back, and compare them with answers that were worked out by hand.
 
-A claim can be wrong too, so the rules, the kinds of loss and the trimming are also compared with a slow model that shares none of their code (model.tests). Those tests play all 831 rules that can be built, try the swap on each, and check the coach's answer for each in its tabs. They trim counterexamples to each of the page's wrong rules, and to most of the others. They fail if their boards stop reaching each kind of tie, or intervals that can only be removed together.
+A claim can be wrong too, so the rules, the kinds of loss and the trimming are also compared with a slow model that shares none of their code (model.tests). Those tests play all 831 rules that can be built, try the swap on each, and check the coach's answer for each in its tabs. They trim counterexamples to each of the page's wrong rules, and to hundreds of the others. They fail if their boards stop reaching each kind of tie, or intervals that can only be removed together.
 
 ## The code
 
