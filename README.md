@@ -28,6 +28,8 @@ It's written in Stet, whose pages are experimental. It has only been tried in Ch
 - In "Try the swap", every swap also keeps the total, and the swaps reach the end only if the rule scores the optimum.
 - The coach calls a rule right only if no board defeats it, and has a sure loss for every other. Nothing gives the answer away before "Is it right?".
 - The notebook has room for six rules of your own. Only keeping or removing one changes them, and they never strike out the page's rules or count among them.
+- With "Leave gaps" ticked, two intervals of a case in the gallery overlap just when they did without it, and none touch unless its card says so. The case still defeats its rule, and a sure loss stays one.
+- What's copied from a card is always the case in its picture. Ticking and unticking "Leave gaps" change no saved work.
 
 The brief and the tickets left these open, so they were decided here.
 
@@ -57,6 +59,13 @@ For a rule of your own:
 - "Try the swap" borrows a best answer that does without one of the rule's picks, trying those in the order that they're taken. It needs a board that isn't empty.
 - "Carry on" closes the trimming and stays in the chapter, where the counterexample can still be kept.
 - Two rules are the same if they have the same preferences in the same order, even where others would play alike. A replaced entry keeps its place in the gallery.
+
+For "Leave gaps", which is unticked whenever the page is loaded:
+
+- Each gap is one hour. The rest of the day moves along, and intervals that run across the gap grow with it. Letters, weights and the order of the copied lines stay the same, and a case in which nothing touches stays as it is.
+- Growing can change what a rule makes of lengths and rates. Other hours are added only if the rule would otherwise be right, or a sure loss would become a loss by a tie, and never just to avoid a tie. They go anywhere but in a gap, as few as will do, and as late in the day as they can.
+- If that can't be done by hour 24, the card shows and copies the case as it was, and says that intervals touch.
+- A card's scores, ties and kind of loss are those of the case that it shows. So gaps may turn a loss by a tie into a sure loss.
 
 ## What's proved
 
