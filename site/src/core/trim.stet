@@ -157,7 +157,7 @@ fn remove_one(case: Counterexample) -> Counterexample? {
   }
 
   for at in 0..case.intervals.size {
-    if accept_cut(case, all_but(case.intervals, at)) is some(smaller) { return smaller }
+    if accept_as_sure(case, all_but(case.intervals, at)) is some(smaller) { return smaller }
   }
 
   none
@@ -179,7 +179,7 @@ fn remove_several(case: Counterexample) -> Counterexample? {
       masks_reach_every_subset(case.intervals, ids)
     }
 
-    if accept_cut(case, masked(case.intervals, mask)) is some(smaller) { return smaller }
+    if accept_as_sure(case, masked(case.intervals, mask)) is some(smaller) { return smaller }
   }
 
   none
@@ -319,7 +319,7 @@ fn without_units(intervals: [Interval], group: [Interval]) -> List<Interval>? {
 }
 
 // Students settle ties in their own ways, so a case that defeats them all has to go on doing so.
-fn accept_cut(case: Counterexample, left: [Interval]) -> Counterexample? {
+pub fn accept_as_sure(case: Counterexample, left: [Interval]) -> Counterexample? {
   claim (result is none) == weakens(case, left)
   claim if result is some(smaller) {
     accept(case.rule, left) == smaller and is_as_sure(case, smaller)
@@ -331,7 +331,7 @@ fn accept_cut(case: Counterexample, left: [Interval]) -> Counterexample? {
 
 // Smaller numbers aren't worth a new tie, which would make the rule look unlucky instead of wrong.
 fn accept_reshaped(case: Counterexample, reshaped: [Interval]) -> Counterexample? {
-  smaller = try accept_cut(case, reshaped)
+  smaller = try accept_as_sure(case, reshaped)
   if count_ties(smaller) > count_ties(case) { none } else { smaller }
 }
 
