@@ -1,7 +1,12 @@
+import random
 import ./counterexample { accept }
 import ./greedy { Rule }
 import ./interval { lettered, weighted }
-import ./samples { rule_of }
+import ./model { leave_gaps_slowly, loses, loses_surely }
+import ./own_rule { Goal, build }
+import ./ruling { ruling_on }
+import ./samples { crowded_board, every_rule, losing_board, rule_of, wrong_rules }
+import ./trim { trim }
 
 fn case_of(rule: Rule, intervals: [Interval]) -> Counterexample {
   accept(rule, intervals) else panic("the test's board should defeat its rule")
@@ -53,4 +58,87 @@ test "a sure loss isn't traded for a loss by a tie, even to get its gap" {
   expect case_of(Rule(:shortest), board).is_sure()
   expect not case_of(Rule(:shortest), lettered([(16, 20), (19, 22), (21, 24)])).is_sure()
   expect with_gaps(Rule(:shortest), board) == board
+}
+
+test "shortest first needs two more hours, or its short interval would grow as long as the others" {
+  expect accept(Rule(:shortest), lettered([(0, 3), (2, 5), (4, 7)])) is none
+  expect with_gaps(Rule(:shortest), lettered([(0, 3), (2, 4), (3, 6)]))
+    == lettered([(0, 4), (3, 6), (5, 9)])
+}
+
+test "a loss by a tie only gets the hours that it needs to lose by a tie" {
+  expect with_gaps(Rule(:shortest), lettered([(0, 3), (2, 4), (3, 5)]))
+    == lettered([(0, 4), (3, 6), (5, 8)])
+}
+
+test "a gap can make a loss by a tie sure" {
+  // B is as long as C, until it grows across the gap.
+  case = case_of(Rule(:longest), lettered([(0, 1), (0, 2), (1, 3)]))
+  apart = leave_gaps(case)
+  expect apart.intervals == lettered([(0, 1), (0, 3), (2, 4)])
+  expect not case.is_sure() and apart.is_sure()
+}
+
+test "a rate that a gap lowers is made up for, even if that takes the whole day" {
+  board = weighted([(3, 4, 1), (4, 5, 1), (2, 3, 1), (0, 2, 2), (5, 7, 1), (1, 6, 5)])
+  apart = with_gaps(rule_of([:best_rate, :latest_finish]), board)
+  expect touching_hours(apart).is_empty() and last_end(apart) == 23
+}
+
+fn trimmed(rule: Rule, intervals: [Interval]) -> Counterexample {
+  trim(case_of(rule, intervals)).essentials()
+}
+
+test "every case that the coach gives, for any rule, gets its gaps" {
+  set_time_limit(120s)
+  var cases = wrong_rules.map(puzzle => {
+    trimmed(puzzle.rule, (puzzle.solution() else panic("it's a wrong rule")).intervals)
+  })
+
+  for rule in every_rule() {
+    for goal in Goal.all {
+      own = build(goal, rule.preferences) else continue
+      if ruling_on(own) is :wrong(board) { cases.push(trimmed(rule, board.intervals)) }
+    }
+  }
+
+  expect cases.size > 900
+  for case in cases {
+    apart = leave_gaps(case).intervals
+    expect apart.all(one => apart.all(other => one.end != other.start))
+    expect loses_surely(case.rule, apart)
+  }
+}
+
+// Returns how many hours were added besides the gaps.
+fn expect_as_the_model(case: Counterexample) -> Int {
+  apart = leave_gaps(case).intervals
+  expect apart == leave_gaps_slowly(case.rule, case.intervals)
+  expect touching_hours(apart).is_empty()
+  last_end(apart) - last_end(case.intervals) - touching_hours(case.intervals).size
+}
+
+test "the page's wrong rules get the gaps that the slow model gives" (seed: Int) {
+  var rng = random.new(seed)
+  for puzzle in wrong_rules {
+    case = trimmed(puzzle.rule, losing_board(edit rng, puzzle))
+    expect leave_gaps(case).intervals == leave_gaps_slowly(case.rule, case.intervals)
+  }
+}
+
+test "every rule that can be built gets the gaps that the slow model gives, and none goes without" {
+  set_time_limit(120s)
+  has_weights = each(false, true)
+  var rng = random.new(1), touching = 0, lengthened = 0
+  for rule in every_rule() {
+    boards = List.filled_by(50, _ => crowded_board(edit rng, has_weights))
+    for board in boards.filter(board => loses(rule, board)) {
+      case = trimmed(rule, board)
+      if expect_as_the_model(case) > 0 { lengthened += 1 }
+      if not touching_hours(case.intervals).is_empty() { touching += 1 }
+    }
+  }
+
+  // Without these, the test could pass and have tried nothing.
+  expect touching >= 1000 and lengthened >= 50
 }

@@ -70,3 +70,48 @@ fn can_score(rule: Rule, left: [Interval], target: Int) -> Bool {
 pub fn loses_surely(rule: Rule, intervals: [Interval]) -> Bool {
   not can_score(rule, intervals, best_slowly(intervals))
 }
+
+// Moves along every time from this hour on, except the ends of intervals that finish just then.
+fn with_a_gap(intervals: [Interval], hour: Int) -> List<Interval> {
+  intervals.map(one => Interval {
+    ..one,
+    start: one.start + Int(one.start >= hour),
+    end: one.end + Int(one.end > hour),
+  })
+}
+
+fn finish(intervals: [Interval]) -> Int { intervals.map(one => one.end).max() else 0 }
+
+// Opens the gaps one by one. Then tries every board that's an hour longer, then two, and so on.
+pub fn leave_gaps_slowly(rule: Rule, intervals: [Interval]) -> List<Interval> {
+  var apart: List<Interval> = intervals, gaps = List<(Int, Int)>()
+  for hour in 0..=24 {
+    before = apart.find_where(one => one.end == hour) else continue
+    after = apart.find_where(one => one.start == hour) else continue
+    if finish(apart) == 24 { return intervals }
+    apart = with_a_gap(apart, hour)
+    gaps.push((before, after))
+  }
+
+  was_sure = loses_surely(rule, intervals)
+  var boards = Set.of([apart])
+  for day in finish(apart)..=24 {
+    var longer = Set<List<Interval>>()
+    for board in boards {
+      if gaps.any(((before, after)) => board[after].start - board[before].end > 1) { continue }
+      if loses(rule, board) and (loses_surely(rule, board) or not was_sure) { return board }
+      if day == 24 { continue }
+      for hour in reverse 0..day {
+        longer.add(board.map(one => Interval {
+          ..one,
+          start: one.start + Int(one.start > hour),
+          end: one.end + Int(one.end > hour),
+        }))
+      }
+    }
+
+    boards = longer
+  }
+
+  intervals
+}
