@@ -2,6 +2,7 @@
 import icons { Icon }
 import widgets/toasts
 import ../core/counterexample { Counterexample }
+import ../core/gaps { leave_gaps, touching_hours }
 import ../core/interval { Interval, last_end }
 import ../core/own_rule { OwnRule, title_of }
 import ../core/puzzle { Puzzle }
@@ -14,6 +15,9 @@ import ./words
 
 const wrong_rules = Puzzle.all.filter(puzzle => puzzle.can_be_broken())
 
+// This only changes how the cases are shown and copied, and isn't saved.
+var leaves_gaps = false
+
 pub view Gallery(on.open: Puzzle) {
   live broken = wrong_rules.count(puzzle => work.counterexample(puzzle) is not none)
 
@@ -22,6 +26,20 @@ pub view Gallery(on.open: Puzzle) {
     if @broken == wrong_rules.size { <em lang="pl">"Brawo! "</em> }
     "Next time a rule looks obvious, hunt for a small counterexample. If you can't find one, look for the swap."
   </p>
+  <div class="gaps">
+    <label>
+      <input
+        type="checkbox"
+        autocomplete="off"
+        aria-describedby="gaps-purpose"
+        checked={edit @leaves_gaps}
+      />
+      "Leave gaps"
+    </label>
+    <p id="gaps-purpose" class="note">
+      "For tasks in which intervals that touch, as 0–1 and 1–2 do, count as overlapping."
+    </p>
+  </div>
   <div class="gallery">
     for puzzle in wrong_rules { <Exhibit puzzle={puzzle} on.open={on.open(puzzle)}/> }
   </div>
@@ -77,7 +95,8 @@ view Entry(own: OwnRule) {
 }
 
 view Essentials(found: Counterexample, has_weights: Bool, children: view()) {
-  live case = trim(found).essentials()
+  live trimmed = trim(found).essentials()
+  live case = if @leaves_gaps { leave_gaps(@trimmed) } else { @trimmed }
 
   action copy_as_test(intervals: List<Interval>) {
     skip if running
@@ -96,6 +115,11 @@ view Essentials(found: Counterexample, has_weights: Bool, children: view()) {
     has_weights={has_weights}
   />
   <p class="kind">{words.tell_kind(@case)}</p>
+  if @leaves_gaps and not touching_hours(@case.intervals).is_empty() {
+    <p class="touching">
+      "Intervals touch in this case. The page found no way to leave gaps and keep the loss."
+    </p>
+  }
   children()
   <button class="small" on.click={copy_as_test(@case.intervals)}>
     <Icon name={icons.clipboard}/>"Copy as test input"

@@ -1,6 +1,6 @@
-import test_tabs { BrowserTab, css, in_row, open_tab }
+import test_tabs { BrowserTab, css, in_row, open_tab, wait }
 import ../core/interval { lettered, weighted }
-import ./reader { break_earliest_start, button, piece, resume_own, track }
+import ./reader { break_earliest_start, button, open_rule, own_board, piece, resume_own, track }
 
 with test_tabs
 
@@ -113,4 +113,131 @@ test "a counterexample that a drag is only passing through can't be kept" {
   tab.finger_up()
   tab.press_in(keep, "enter")
   expect entries(tab) == ["Count intervals: longest first"]
+}
+
+const checkbox = "Leave gaps"
+
+const touching =
+  "Intervals touch in this case. The page found no way to leave gaps and keep the loss."
+
+fn show_me_one(tab: BrowserTab, title: Str, bench: Str) {
+  open_rule(tab, title)
+  for _ in 0..4 { tab.press_in(css("#{bench} .hints button"), "enter") }
+}
+
+// The intervals that are drawn in the rows of this figure, by letter.
+fn pictured(tab: BrowserTab, figure: Str = ".exhibit") -> List<Text> {
+  List
+    .filled_by(tab.count(css("{figure} .kept")), row => {
+      tab.attribute(css("{figure} .kept:nth-child({row + 1}) .bar"), "aria-label") else ""
+    })
+    .sorted()
+}
+
+fn saved_work(tab: BrowserTab) -> List<(Text, Text?)> {
+  tab.stored_keys(:local).map(key => (key, tab.stored(:local, key)))
+}
+
+test "gaps show in the picture and in what's copied, until the box is unticked" {
+  title = "Earliest start first"
+  tab = open_tab("/")
+  show_me_one(tab, title, "shortcuts")
+  saved = saved_work(tab)
+  expect saved.size == 1 and pictured(tab) == ["A, 1 to 2", "B, 0 to 3", "C, 2 to 3"]
+
+  tab.press_in(checkbox, "space")
+  expect pictured(tab) == ["A, 1 to 2", "B, 0 to 4", "C, 3 to 4"]
+  expect tab.texts(css(".exhibit .axis span")) == ["0", "1", "2", "3", "4"]
+  expect copied_entry(tab, title) == "3\n1 2\n0 4\n3 4\n" and saved_work(tab) == saved
+
+  tab.press_in(checkbox, "space")
+  expect pictured(tab) == ["A, 1 to 2", "B, 0 to 3", "C, 2 to 3"]
+  expect copied_entry(tab, title) == "3\n1 2\n0 3\n2 3\n" and saved_work(tab) == saved
+}
+
+test "a case that's found later gets gaps too, but its trimming doesn't, and a reload unticks the box" {
+  title = "Heaviest first"
+  tab = open_tab("/")
+  expect not tab.is_checked(checkbox)
+  tab.click(checkbox)
+  show_me_one(tab, title, "weights")
+  expect tab.is_checked(checkbox) and copied_entry(tab, title) == "3\n0 1 2\n0 3 3\n2 3 2\n"
+
+  tab.press_in(button("weights", "Trim it to its essentials"), "enter")
+  wait(30s)
+  expect tab.count(css("dialog .kind")) == 1
+  for bar in ["A, 0 to 1, weight 2", "B, 0 to 2, weight 3", "C, 1 to 2, weight 2"] {
+    expect tab.count(css("dialog .kept [aria-label='{bar}']")) == 1
+  }
+
+  tab.reload()
+  expect not tab.is_checked(checkbox) and copied_entry(tab, title) == "3\n0 1 2\n0 2 3\n1 2 2\n"
+}
+
+test "a case whose intervals only share a start is the same with gaps, and says nothing of touching" {
+  title = "Earliest finish, with weights"
+  tab = open_tab("/")
+  show_me_one(tab, title, "weights")
+  expect copied_entry(tab, title) == "2\n0 1 1\n0 2 2\n"
+  tab.click(checkbox)
+  expect copied_entry(tab, title) == "2\n0 1 1\n0 2 2\n"
+  expect not tab.has_text(css(".exhibit.leaf"), "touch")
+}
+
+test "shortest first still loses on its card, with the hours that its gap calls for" {
+  title = "Shortest first"
+  tab = open_tab("/")
+  show_me_one(tab, title, "shortcuts")
+  tab.click(checkbox)
+  expect pictured(tab) == ["D, 0 to 4", "E, 3 to 6", "F, 5 to 9"]
+  expect copied_entry(tab, title) == "3\n0 4\n3 6\n5 9\n"
+  expect tab.texts(css(".exhibit .score")) == ["1", "2"]
+  expect tab.has_text(css(".exhibit .kind"), "This is a sure loss") and not tab.is_visible(touching)
+}
+
+test "an entry gets gaps, and its board, its Undo and what's saved are left alone" {
+  tab = resume_own(:count, lettered([(0, 1), (0, 2), (1, 3)]), preferences: [:latest_finish])
+  tab.press_in(piece("C", "own"), "shift+left")
+  tab.click(keep)
+  saved = saved_work(tab)
+  tab.click(checkbox)
+  expect pictured(tab) == ["A, 0 to 1", "B, 0 to 3", "C, 2 to 3"]
+  expect copied_entry(tab, "Count intervals: latest finish first") == "3\n0 1\n0 3\n2 3\n"
+  expect own_board(tab) == ["A, 0 to 1", "B, 0 to 2", "C, 1 to 2"] and saved_work(tab) == saved
+
+  tab.press_in(button("own", "Undo"), "enter")
+  expect own_board(tab) == ["A, 0 to 1", "B, 0 to 2", "C, 1 to 3"]
+  expect tab.is_disabled(button("own", "Undo")) and tab.is_checked(checkbox)
+}
+
+test "a case with five gaps fits a phone, where a tap ticks the box" {
+  set_time_limit(120s)
+  board = lettered([(0, 1), (0, 2), (1, 3), (2, 4), (3, 5), (5, 7), (0, 2), (0, 2), (4, 6), (4, 7)])
+  tab = resume_own(:count, board, preferences: [:fewest_overlaps, :earliest_finish])
+  tab.resize(375, 700)
+  tab.press_in(keep, "enter")
+  tab.tap(checkbox)
+  wait(1s)
+  expect pictured(tab) == [
+    "A, 0 to 1", "B, 0 to 3", "C, 2 to 5", "D, 4 to 7", "E, 6 to 9", "F, 10 to 12", "G, 0 to 3",
+    "H, 0 to 3", "I, 8 to 11", "J, 8 to 12",
+  ]
+  expect not tab.overflows_horizontally(css("html"))
+    and not tab.overflows_horizontally(css(".entry"))
+}
+
+test "a case with no room for its gaps is shown and copied as it was, and its card says so" {
+  title = "Count intervals: fewest overlaps first, then shortest"
+  board =
+    lettered([(0, 4), (8, 11), (10, 12), (11, 14), (14, 17), (1, 9), (3, 8), (15, 19), (12, 17)])
+  tab = resume_own(:count, board, preferences: [:fewest_overlaps, :shortest])
+  tab.click(keep)
+  picture = pictured(tab)
+  expect picture.size == 9 and not tab.is_visible(touching)
+
+  tab.click(checkbox)
+  expect pictured(tab) == picture and tab.texts(css(".entry .touching")) == [touching]
+  expect copied_entry(tab, title) == "9\n0 4\n8 11\n10 12\n11 14\n14 17\n1 9\n3 8\n15 19\n12 17\n"
+  tab.click(checkbox)
+  expect not tab.is_visible(touching)
 }
