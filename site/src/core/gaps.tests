@@ -89,6 +89,14 @@ fn trimmed(rule: Rule, intervals: [Interval]) -> Counterexample {
   trim(case_of(rule, intervals)).essentials()
 }
 
+test "a trimmed case only goes without gaps if the slow model finds no way either" {
+  set_time_limit(120s)
+  board = weighted([(2, 7, 6), (4, 5, 1), (3, 4, 1), (0, 3, 3), (6, 7, 1), (5, 6, 1)])
+  case = trimmed(Rule(:best_rate), board)
+  expect case.intervals == board and leave_gaps(case) == case
+  expect leave_gaps_slowly(case.rule, board) == board
+}
+
 test "every case that the coach gives, for any rule, gets its gaps" {
   set_time_limit(120s)
   var cases = wrong_rules.map(puzzle => {
