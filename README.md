@@ -7,6 +7,7 @@ A page that teaches olympiad students to distrust a tempting algorithm until the
 3. **Pick a best answer of your own,** and scroll to swap it into that of earliest finish first.
 4. **Add weights,** which break that rule too, and see the dynamic program that works instead.
 5. **Build a rule of your own,** with or without weights. Attack it, test it, try the swap on it, ask the coach whether it's right, and keep its counterexample in your notebook.
+6. **Copy a trimmed case from your notebook** as a test. Tick "Leave gaps" if your task counts intervals that touch as overlapping.
 
 Drag an interval to move it, an end to stretch it, or along an empty row to draw one. On a keyboard, ← and → move an interval, and stretch it if Shift is held. ↑ and ↓ change its weight, Delete removes it, Ctrl+Z undoes, and Escape abandons a drag. To move a preference, drag its handle, or press Space on it, then the arrows, then Space. Your work is kept in your browser, which can lose the last minute of it if it's killed.
 
@@ -87,6 +88,8 @@ These hold for every board, and for every rule that can be built unless they nam
 - **Each of those swaps keeps the number of intervals and the total, and creates no overlap. They reach the end only if the rule scores the optimum.** Without weights, they always do if the first preference is earliest finish or latest start (attempt.stet).
 - **The coach calls a rule right only in the tab without weights, and only if no board there defeats it. Every other rule gets a sure loss** that its tab can show (ruling.stet). The coach's boards are checked against each single preference when the page is built, and it's proved that later preferences can't escape them.
 - **A rule is kept just when its board defeats it, and it either has an entry or there are fewer than six.** Keeping or removing one changes no other entry, rule or board. Changing a rule changes no board or entry, and changing a board no rule or entry (workshop.stet). That each button makes the right one of those changes, and that the gallery shows what was kept, are only tested.
+- **Leaving gaps keeps a case's letters, weights and order, and two intervals overlap just when they did. Either nothing touches afterward, or the case is as it was.** One in which nothing touches isn't changed, and the test behind a card's "Intervals touch" is exact (gaps.stet).
+- **A case with gaps still defeats its rule, and a sure loss stays one.** That's checked for each way that's tried, and what's proved is that none is kept without passing. If opening the gaps is enough and fits in the day, no other hour is added (gaps.stet). Where each end moves to, and that the search for other hours misses nothing, are only tested.
 
 The proofs stop at the values that the core hands to the views. None says what's drawn or how long a call takes. Only a rule's picks, the optimum and "Try the swap" are proved not to panic. Hours, weights, letters and positions are checked at run time wherever they aren't proved to be in range, and saved work is checked as it's read.
 
@@ -97,6 +100,8 @@ The proofs stop at the values that the core hands to the views. None says what's
 - That changing the rule clears the test results and the coach's answer, and that nothing else beside the board tells a right rule from a wrong one.
 - That your entries strike out none of the page's rules. They're saved apart from those.
 - That a trimming's buttons stay in view on a phone.
+- That "Leave gaps" starts unticked and changes no saved work, board or trimming, that a card copies what it draws, and that it says so when intervals still touch.
+- That each gap is one hour, that other hours are as few as will do, and that a case only goes without gaps if there's no way. Every case from "Show me one" and "Is it right?" gets its gaps, and so do over 2,000 trimmed random ones. Those that were found without a way took a search for awkward boards. Timed by hand as JavaScript, the slowest case that it found took about 0.2 s.
 - That the captions put each cut, turn, value, tie, swap and kind of loss into the right words, and that a loss by a tie comes with the order of ties.
 - That "Put it on my board" puts the trimmed case there, and that its new letters change no pick.
 - That working back from the end of the day is tried first for the borrowed answer, and that your own best answer is never replaced.
@@ -108,7 +113,7 @@ The proofs stop at the values that the core hands to the views. None says what's
 - That fewest overlaps first passes over 99.8% of the random tests, which is measured on a sample of 10,000.
 - All that the page draws and says, and its dragging, keys, scrolling, undo and saving. Page tests read the figures back, and compare them with answers that were worked out by hand.
 
-A claim can be wrong too, so the rules, the kinds of loss and the trimming are also compared with a slow model that shares none of their code (model.tests). Those tests play all 831 rules that can be built, try the swap on each, and check the coach's answer for each in its tabs. They trim counterexamples to each of the page's wrong rules, and to hundreds of the others. They fail if their boards stop reaching each kind of tie, or intervals that can only be removed together.
+A claim can be wrong too, so the rules, the kinds of loss, the trimming and the gaps are also compared with a slow model that shares none of their code (model.tests). Those tests play all 831 rules that can be built, try the swap on each, and check the coach's answer for each in its tabs. They trim counterexamples to each of the page's wrong rules, and to hundreds of the others, and give them gaps. They fail if their boards stop reaching each kind of tie, gaps that need other hours, or intervals that can only be removed together.
 
 ## The code
 
