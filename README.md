@@ -101,7 +101,7 @@ The proofs stop at the values that the core hands to the views. None says what's
 - That your entries strike out none of the page's rules. They're saved apart from those.
 - That a trimming's buttons stay in view on a phone.
 - That "Leave gaps" starts unticked and changes no saved work, board or trimming, that a card copies what it draws, and that it says so when intervals still touch.
-- That each gap is one hour, that other hours are as few as will do, and that a case only goes without gaps if there's no way. Every case from "Show me one" and "Is it right?" gets its gaps, and so do over 2,000 trimmed random ones. Those that were found without a way took a search for awkward boards. Timed by hand as JavaScript, the slowest case that it found took about 0.2 s.
+- That each gap is one hour, that other hours are as few as will do, and that a case only goes without gaps if there's no way. Every case from "Show me one" and "Is it right?" gets its gaps, and so do over 2,000 trimmed random ones. Cases that can't have gaps only turned up in a search for awkward boards. Timed by hand as JavaScript, the slowest case from that search took about 0.2 s, and a card only works it out again when its case changes or the box is ticked.
 - That the captions put each cut, turn, value, tie, swap and kind of loss into the right words, and that a loss by a tie comes with the order of ties.
 - That "Put it on my board" puts the trimmed case there, and that its new letters change no pick.
 - That working back from the end of the day is tried first for the borrowed answer, and that your own best answer is never replaced.
