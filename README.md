@@ -70,28 +70,41 @@ For "Leave gaps", which is unticked whenever the page is loaded:
 
 ## What's proved
 
-These hold for every board, and for every rule that can be built unless they name one. The claims are in site/src/core, and most are about calls that return.
+The claims are in site/src/core, and hold for every board. They're about the values that are handed to the views, so none says what's drawn, what a button does or how long anything takes. Most say nothing of a call that panics, and only a rule's picks, the optimum and "Try the swap" are proved not to. Hours, weights, letters and positions are checked at run time wherever they aren't proved to be in range, and saved work is checked as it's read.
+
+Judging and trimming, for the page's rules and every rule that can be built:
 
 - **The optimum is exact.** It's the score of a legal schedule, and no legal schedule scores more (optimum.stet).
 - **A board is accepted just when the rule scores below that optimum** (counterexample.stet).
-- **Every rule plays as its preferences say,** at every turn. A later one only settles the ties of those before it, and any that remain are settled as above. A rule's picks are a legal schedule, and it doesn't stop while anything fits. Each turn lists just the intervals that it rules out, and just those that tied (greedy.stet, preference.stet).
-- **A case counts as a sure loss just when the rule scores below the optimum under every way of settling ties,** at every turn (counterexample.stet, luck.stet).
-- **Every step of a trimming defeats the same rule, and is smaller than the one before. Once a case is a sure loss, every later step is one.** A step only removes intervals, only squeezes hours or only lowers weights, whichever it's labeled with, and the last two never raise the count of ties (trim.stet, cut.stet). That the rule still loses, that it loses as surely, and that count are checked as each cut is made, and what's proved is that no cut is kept without passing.
-- **Trimming ends, with nothing to spare.** No smaller subset of a sure loss is a sure loss, and no smaller subset of a loss by a tie defeats the rule. Cutting any one hour, or a unit of weight from each of any group of intervals, would erase an interval, let the rule be right, turn a sure loss into a loss by a tie, or raise the count of ties. The search behind "No interval can be spared" misses no subset that defeats the rule, even by a tie (trim.stet).
-- **A board that's saved as the page's never changes a kept counterexample.** One that defeats its rule is stored as the counterexample just when it's saved as the reader's, or the rule has none (notebook.stet). Which of the two each control saves it as, and reading it back, are only tested.
-- **Every swap leaves a legal schedule of the same size.** The swaps begin at your picks and end at the rule's (exchange.stet), and the scenes go through them one piece at a time. A scene only has a swap if the two pieces differ, and only skips it if they're the same (scenes.stet).
-- **No schedule has more intervals than earliest finish first takes,** so without weights nothing defeats it (exchange.stet).
-- **The proof can begin from just those answers that the picker calls best** (exchange.stet). That's because every weight is 1 on a board that shows no weights, whatever was saved (notebook.stet).
-- **The borrowed answer is a best one,** so the proof always has one to begin from. It has the rule's letters only if every best answer does. Saving an answer's letters, as "Pick for me" does, brings back the same picks (answer.stet, exchange.stet).
-- **Your picks never overlap,** even after their board has changed (answer.stet).
-- **"Try the swap" borrows a best answer,** which is the rule's own only if every best answer has the same letters. It takes the rule's picks in order. Each either stays or replaces the one piece that it overlaps, which weighs the same, and it only stops at a pick that overlaps several pieces or a heavier one (attempt.stet).
-- **Each of those swaps keeps the number of intervals and the total, and creates no overlap. They reach the end only if the rule scores the optimum.** Without weights, they always do if the first preference is earliest finish or latest start (attempt.stet).
-- **The coach calls a rule right only in the tab without weights, and only if no board there defeats it. Every other rule gets a sure loss** that its tab can show (ruling.stet). The coach's boards are checked against each single preference when the page is built, and it's proved that later preferences can't escape them.
-- **A rule is kept just when its board defeats it, and it either has an entry or there are fewer than six.** Keeping or removing one changes no other entry, rule or board. Changing a rule changes no board or entry, and changing a board no rule or entry (workshop.stet). That each button makes the right one of those changes, and that the gallery shows what was kept, are only tested.
-- **Leaving gaps keeps a case's letters, weights and order, and two intervals overlap just when they did. Either nothing touches afterward, or the case is as it was.** One in which nothing touches isn't changed, and the test behind a card's "Intervals touch" is exact (gaps.stet).
-- **A case with gaps still defeats its rule, and a sure loss stays one.** That's checked for each way that's tried, and what's proved is that none is kept without passing. If opening the gaps is enough and fits in the day, no other hour is added (gaps.stet). Where each end moves to, and that the search for other hours misses nothing, are only tested.
+- **Every rule plays as its preferences say,** at every turn, and settles its ties as above. Its picks are a legal schedule, and it doesn't stop while anything fits. Each turn lists just the intervals that it rules out, and just those that tied (greedy.stet, preference.stet).
+- **A case counts as a sure loss just when the rule scores below the optimum however its ties are settled** (counterexample.stet, luck.stet).
+- **Every step of a trimming defeats the same rule, and a sure loss stays one.** Squeezing hours or lowering weights never raises the count of ties. All that is checked as each cut is made, and what's proved is that no cut is kept without passing (trim.stet).
+- **Each step makes the case smaller, in just the way that it names.** It removes intervals, squeezes hours or lowers weights (trim.stet, cut.stet).
+- **Trimming ends, and no cut is left to make,** though a different case may be smaller (trim.stet).
+  - Removing any of the intervals that are left would let the rule be right, or turn a sure loss into a loss by a tie.
+  - So would cutting any one hour, or lowering any group of weights by one, unless that would erase an interval or raise the count of ties.
+  - "No interval can be spared" means that no smaller subset defeats the rule, even by a tie.
 
-The proofs stop at the values that the core hands to the views. None says what's drawn or how long a call takes. Only a rule's picks, the optimum and "Try the swap" are proved not to panic. Hours, weights, letters and positions are checked at run time wherever they aren't proved to be in range, and saved work is checked as it's read.
+The proof, which is for earliest finish first without weights:
+
+- **No schedule has more intervals than the rule takes,** so nothing defeats it (exchange.stet).
+- **Your picks never overlap,** even after their board has changed (answer.stet).
+- **The proof can begin from just those answers that the picker calls best.** Its board never has weights, whatever was saved (exchange.stet, notebook.stet).
+- **The borrowed answer is a best one,** so the proof always has one to begin from. It's the rule's own only if there's no other. "Pick for me" saves its letters, and those bring back the same picks (answer.stet, exchange.stet).
+- **Every swap leaves a legal schedule of the same size.** The swaps begin at your picks and end at the rule's, and no scene changes more than one piece. A scene that swaps has two different pieces, and one that says "Both take" has the same piece twice (exchange.stet, scenes.stet). That every swap gets scenes of its own, and which scene you've scrolled to, are only tested.
+
+"Try the swap" and "Is it right?", for every rule that can be built:
+
+- **"Try the swap" borrows a best answer,** which is the rule's own only if there's no other. It takes the rule's picks in order. Each either stays or replaces the one piece that it overlaps, which weighs the same. It only stops at a pick that overlaps several pieces or a heavier one (attempt.stet).
+- **Each of those swaps keeps the number of intervals and the total, and creates no overlap. They reach the end only if the rule scores the optimum.** Without weights, they always do if the first preference is earliest finish or latest start (attempt.stet).
+- **"Is it right?" says yes only in the tab without weights, and only if no board there defeats the rule. Every other rule gets a sure loss** that its tab can show (ruling.stet). Those boards are checked against each single preference when the page is built, and it's proved that later preferences can't escape them. The boards from "Show me one" are only tested.
+
+The notebook:
+
+- **For the page's rules, only your own edit replaces a kept counterexample,** apart from Undo and Redo. A board that you edit is kept if it defeats its rule. One that the page puts there is kept only if the rule has none yet (notebook.stet). Telling those two apart, Undo and Redo, and reading a counterexample back are only tested.
+- **A rule of your own can be kept just when its board defeats it, and there's room:** it's in the notebook already, or fewer than six are. Keeping or removing one changes no other entry, rule or board. Changing a rule changes no board or entry, and changing a board no rule or entry (workshop.stet). That the gallery shows what was kept is only tested.
+- **"Leave gaps" keeps a case's letters, weights and order of lines, and two intervals overlap just when they did.** Afterward, either nothing touches or the case is as it was, and the page can always tell whether anything touches. A case in which nothing touches isn't changed (gaps.stet).
+- **A case with gaps still defeats its rule, and a sure loss stays one.** That's checked for each way of leaving gaps that's tried, and what's proved is that none is kept without passing. The gaps alone are tried first, and kept if they pass and fit in the day (gaps.stet). That each is one hour, where the ends move to, and that other hours are found when they're needed are only tested.
 
 ## What's only tested
 
