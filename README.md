@@ -16,6 +16,7 @@ It's written in Stet, whose pages are experimental. It has only been tried in Ch
     stet run --watch    # serves the page, and needs Node 22.15 or later
     stet prove          # proves the claims
     stet test           # runs the tests, some of which need Chromium
+    stet test --scripts # also runs test/, which needs Python and Chromium
     stet release        # writes the site to site/dist
 
 ## The rules that it keeps
@@ -31,6 +32,7 @@ It's written in Stet, whose pages are experimental. It has only been tried in Ch
 - The notebook has room for six rules of your own. Only keeping or removing one changes them, and they never strike out the page's rules or count among them.
 - With "Leave gaps" ticked, two intervals of a case in the gallery overlap just when they did without it, and none touch unless its card says so. The case still defeats its rule, and a sure loss stays one.
 - What's copied from a card is always the case in its picture. Ticking and unticking "Leave gaps" change no saved work.
+- Every picture shows where its intervals start and end, in any theme.
 
 The brief and the tickets left these open, so they were decided here.
 
@@ -49,6 +51,7 @@ The brief and the tickets left these open, so they were decided here.
 - The first weighted board follows the proof's board until you change it. Undo and Reset don't make it follow again.
 - "How the rule plays" gives each pick's value on each preference, as it was at that turn. A rate has up to two decimals, and says "about" if it's rounded.
 - A trimming's buttons stay in view on a 375 by 700 phone. If the rest doesn't fit, it scrolls between them.
+- In a high-contrast theme, an interval that's taken or picked is filled, and any other is an outline. Yours have stripes, and one that's blocked by a pick or swapped out of the proof is dashed.
 
 For a rule of your own:
 
@@ -122,6 +125,7 @@ The notebook:
 - That each rule shows its latest board and its kept counterexample, also after a reload, and that the first weighted board follows the proof's.
 - That the picker shows the board for earliest finish first, and what a click does to your picks.
 - That Undo and Redo bring back the board, its counterexample and its picks.
+- That in a high-contrast theme every bar has both ends and a letter that can be read, that those which are taken stand out, and that the staircase has its steps. test/forced_colors.py reads that from the screen, in Chromium's emulation of a dark and a light theme. It hasn't been tried on Windows.
 - That the focus arrives where a button leads. The compiler checks only that such a button scrolls by way of `go_to`, which also moves the focus.
 - That fewest overlaps first passes over 99.8% of the random tests, which is measured on a sample of 10,000.
 - All that the page draws and says, and its dragging, keys, scrolling, undo and saving. Page tests read the figures back, and compare them with answers that were worked out by hand.

@@ -45,3 +45,7 @@ abbr { color: var(--red-pen); font-style: italic; font-weight: 700; white-space:
   .argument { min-height: 12rem }
   .argument .prose { font-size: 1rem }
 }
+
+@media (forced-colors: active) {
+  .stage::after { --idle: transparent; --rule: Highlight; forced-color-adjust: none }
+}

@@ -24,3 +24,11 @@ input { margin: 0 0 0 -8px; width: calc(100% - 2.5rem + 16px) }
 h3 { font-size: 1.6rem }
 .options p { background: var(--paper); border-radius: 0.4rem; font: 1.1rem var(--font-heading); padding: 0.55rem 0.8rem }
 .options .winner { background: var(--best); color: var(--sheet) }
+
+/* A high-contrast theme takes away the backgrounds that draw the steps and mark the winner. */
+@media (forced-colors: active) {
+  .stair { border: 1px solid }
+  .now { background: Highlight }
+  .later { border-style: dashed }
+  .winner { outline: 2px solid }
+}

@@ -21,3 +21,8 @@
 
 @media (prefers-reduced-motion: reduce) { .sliding { translate: none } }
 @media (max-height: 42rem) { .swaps { --label: 1.4rem } }
+
+/* A faded letter would be hard to read. */
+@media (forced-colors: active) {
+  .swaps .spent { background: Canvas; box-shadow: none; color: CanvasText; opacity: 1; outline: 1px dashed; outline-offset: -1px }
+}

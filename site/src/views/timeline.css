@@ -58,3 +58,33 @@
 
 .lane-best .score { color: var(--best) }
 .lane-yours .score { color: var(--yours) }
+
+/* A high-contrast theme takes away backgrounds and shadows, which are all that a bar is made of. So
+   bars draw themselves, in the theme's colors. One that's taken is filled, and yours has stripes. */
+@media (forced-colors: active) {
+  .bar {
+    background: Canvas;
+    box-shadow: inset 0 0 0 1px CanvasText;
+    color: CanvasText;
+    forced-color-adjust: none;
+  }
+
+  .tone-rule { background: linear-gradient(Highlight, Highlight) Canvas; color: HighlightText }
+  .tone-best, .tone-yours { background: CanvasText; color: Canvas }
+  .tone-yours { box-shadow: inset 0 1px CanvasText, inset 0 -1px CanvasText, inset 0 3px Canvas, inset 0 -3px Canvas }
+  .weight { background: none }
+
+  /* The lines for the hours would go too. */
+  .timeline { --squares: color-mix(in srgb, CanvasText 25%, Canvas) }
+
+  .track::before {
+    background: var(--ruling);
+    box-shadow: 1px 0 var(--squares);
+    content: "";
+    forced-color-adjust: none;
+    inset: 0;
+    position: absolute;
+  }
+
+  .lane .track::before { content: none }
+}

@@ -10,3 +10,5 @@ h3 { font-size: 1.2rem; margin-bottom: 0.3rem }
   .caption { min-height: 7.5rem }
   h2 { font-size: 1.15rem }
 }
+
+@media (forced-colors: active) { .clash { outline-color: CanvasText } }
