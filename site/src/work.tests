@@ -3,8 +3,8 @@ import random { Rng }
 import test_tabs { BrowserTab, css, in_row, open_blank_tab, open_tab, wait }
 import ./core/samples { crowded_board, losing_board }
 import ./views/reader {
-  bench_of, break_earliest_start, button, hours, labeled, open_rule, pick, picked, piece, pull,
-  resume,
+  add_preference, bench_of, break_earliest_start, button, hours, labeled, open_rule, own_board,
+  own_preferences, pick, picked, piece, pull, resume,
 }
 
 with test_tabs
@@ -228,6 +228,44 @@ test "Undo can't erase what another tab has done" {
   other.press_in(piece("B"), "right")
   expect hours(one, "B") == "B, 4 to 13" and hours(other, "A") == "A, 0 to 3"
   expect one.is_disabled(button("shortcuts", "Undo"))
+}
+
+test "a pick in another tab leaves Undo for a board that was cleared" {
+  (one, other) = (open_tab("/"), open_tab("/"))
+  one.press_in(piece("A"), "right")
+  one.click(button("shortcuts", "Clear"))
+  pick(other, "A")
+  expect one.is_enabled(button("shortcuts", "Undo"))
+  one.click(button("shortcuts", "Undo"))
+  expect one.count(css("#shortcuts .piece")) == 6 and hours(one, "A") == "A, 2 to 5"
+  one.click(button("shortcuts", "Undo"))
+  expect hours(one, "A") == "A, 1 to 4" and picked(one) == "A" and picked(other) == "A"
+}
+
+test "another tab's edit takes away Undo for that board alone" {
+  (one, other) = (open_tab("/"), open_tab("/"))
+  one.press_in(piece("A"), "right")
+  open_rule(one, "Shortest first")
+  one.click(button("shortcuts", "Clear"))
+  other.press_in(piece("A"), "right")
+  open_rule(one, "Earliest start first")
+  expect hours(one, "A") == "A, 3 to 6" and one.is_disabled(button("shortcuts", "Undo"))
+  open_rule(one, "Shortest first")
+  expect one.is_enabled(button("shortcuts", "Undo"))
+  one.click(button("shortcuts", "Undo"))
+  expect one.count(css("#shortcuts .piece")) == 6 and hours(one, "A") == "A, 0 to 6"
+  open_rule(one, "Earliest start first")
+  expect hours(one, "A") == "A, 3 to 6" and hours(other, "A") == "A, 3 to 6"
+}
+
+test "changing a rule of your own in another tab leaves Undo for its board" {
+  (one, other) = (open_tab("/"), open_tab("/"))
+  one.click(button("own", "Clear"))
+  add_preference(other, "earliest finish")
+  expect one.is_enabled(button("own", "Undo"))
+  one.click(button("own", "Undo"))
+  expect own_board(one) == ["A, 0 to 7", "B, 5 to 9", "C, 9 to 15", "D, 13 to 17", "E, 18 to 23"]
+  expect own_preferences(one) == ["longest", "earliest_finish"]
 }
 
 test "saved text that makes no sense gives the starting board" {
