@@ -1,6 +1,8 @@
 import json
 import random { Rng }
 import test_tabs { BrowserTab, css, in_row, open_blank_tab, open_tab, wait }
+import ./core/interval { lettered }
+import ./core/preference { Preference }
 import ./core/samples { crowded_board, losing_board }
 import ./views/reader {
   add_preference, bench_of, break_earliest_start, button, hours, labeled, open_rule, own_board,
@@ -266,6 +268,139 @@ test "changing a rule of your own in another tab leaves Undo for its board" {
   one.click(button("own", "Undo"))
   expect own_board(one) == ["A, 0 to 7", "B, 5 to 9", "C, 9 to 15", "D, 13 to 17", "E, 18 to 23"]
   expect own_preferences(one) == ["longest", "earliest_finish"]
+}
+
+// All that's in the browser's storage.
+data Saved { notebook: Notebook, workshop: Workshop }
+
+fn saved_in(tab: BrowserTab) -> Saved {
+  Saved {
+    notebook: json.decode<Notebook>(tab.stored(:local, "greedy-notebook") else "\{}"),
+    workshop: json.decode<Workshop>(tab.stored(:local, "greedy-workshop") else "\{}"),
+  }
+}
+
+fn Saved.board_of(self, exercise: Exercise) -> Board {
+  match exercise {
+    :given(puzzle) => @notebook.board(puzzle)
+    :own(goal) => @workshop.board(goal)
+  }
+}
+
+fn Saved.find_of(self, exercise: Exercise) -> Counterexample? {
+  if exercise is :given(puzzle) { @notebook.counterexample(puzzle) } else { none }
+}
+
+// Saves one of the things that another tab could, about this exercise.
+fn save_elsewhere(edit rng: Rng, tab: BrowserTab, exercise: Exercise) {
+  var saved = saved_in(tab)
+  drawn = Board(crowded_board(edit rng, exercise.has_weights()))
+  match (exercise, rng.below(4)) {
+    (:given(puzzle), 0) => saved.notebook.write(puzzle, drawn)
+
+    // A tab that was asleep hears of several saves at once, and the board may be back as it was.
+    (:given(puzzle), 1) if puzzle.can_be_broken() => {
+      before = saved.board_of(exercise)
+      saved.notebook.write(puzzle, Board(losing_board(edit rng, puzzle)))
+      saved.notebook.write(puzzle, before, author: :page)
+    }
+    (:given(_), _) => saved.notebook.picks = [rng.below(8)]
+    (:own(goal), 0) => saved.workshop.set_board(goal, drawn)
+    (:own(goal), 1) =>
+      saved.workshop.set_rule(OwnRule { goal, rule: Rule(Preference.all[rng.below(8)]) })
+    (:own(goal), _) => if saved.workshop.keep(goal) is :replaced {
+      saved.workshop.remove(saved.workshop.rule(goal))
+    }
+  }
+
+  tab.store(:local, "greedy-notebook", json.encode(saved.notebook))
+  tab.store(:local, "greedy-workshop", json.encode(saved.workshop))
+}
+
+// The boards that Undo and Redo should lead to, with the nearest last.
+data Trail { back: List<Board> = [], forward: List<Board> = [] }
+
+test "whatever another tab saves, each board has just the Undo and Redo that it should" {
+  set_time_limit(120s)
+  var rng = random.new(each(0..3))
+  exercises: List<Exercise> = [
+    :given(:shortest), :given(:earliest_finish), :given(:weighted_finish), :own(:count),
+    :own(:weight),
+  ]
+  tab = open_tab("/")
+  var trails = exercises.map(_ => Trail {}), spared = 0, emptied = 0
+  for _ in 0..60 {
+    at = rng.below(exercises.size)
+    (bench, title) = match exercises[at] {
+      :given(puzzle) => (bench_of(puzzle), puzzle.title)
+      :own(goal) => ("own", goal.title)
+    }
+
+    open_rule(tab, title)
+    expect tab.is_disabled(button(bench, "Undo")) == trails[at].back.is_empty()
+    expect tab.is_disabled(button(bench, "Redo")) == trails[at].forward.is_empty()
+    before = saved_in(tab)
+    shown = before.board_of(exercises[at])
+    edit trail = trails[at]
+    if rng.below(2) == 0 and trail.forward.pop() is some(next) {
+      tab.click(button(bench, "Redo"))
+      expect saved_in(tab).board_of(exercises[at]) == next
+      trail.back.push(shown)
+    } else if rng.below(2) == 0 and trail.back.pop() is some(last) {
+      tab.click(button(bench, "Undo"))
+      expect saved_in(tab).board_of(exercises[at]) == last
+      trail.forward.push(shown)
+    } else {
+      tab.click(labeled(bench, if shown.get(0) is none { "Add A" } else { "Remove A" }))
+      trail = Trail { back: trail.back + [shown] }
+    }
+
+    ours = saved_in(tab)
+    save_elsewhere(edit rng, tab, exercises[rng.below(exercises.size)])
+    theirs = saved_in(tab)
+    for other, exercise in exercises {
+      if trails[other] == Trail {} { continue }
+      if theirs.board_of(exercise) == ours.board_of(exercise)
+          and theirs.find_of(exercise) == ours.find_of(exercise) {
+        spared += 1
+      } else {
+        trails[other] = Trail {}
+        emptied += 1
+      }
+    }
+  }
+
+  expect spared >= 50 and emptied >= 5
+}
+
+test "Undo can't erase a save that its tab hasn't heard of yet" {
+  (bench, key) = each(("shortcuts", "greedy-notebook"), ("own", "greedy-workshop"))
+  tab = open_tab("/")
+  tab.click(button(bench, "Clear"))
+  var saved = saved_in(tab)
+  saved.notebook.write(:earliest_start, Board(lettered([(5, 6)])))
+  saved.workshop.set_board(:count, Board(lettered([(5, 6)])))
+  text = if bench == "own" { json.encode(saved.workshop) } else { json.encode(saved.notebook) }
+  tab.store(:local, key, text, is_heard: false)
+
+  // An edit that's made meanwhile is undone to the other tab's board, and no further.
+  if each(false, true) { tab.click(labeled(bench, "Add B")) }
+  tab.click(button(bench, "Undo"))
+  expect hours(tab, "A", bench) == "A, 5 to 6" and tab.is_disabled(button(bench, "Undo"))
+}
+
+test "Undo keeps another tab's picks, and Redo brings back one whose interval it took away" {
+  (one, other) = (open_tab("/"), open_tab("/"))
+  open_rule(one, "Earliest finish first")
+  one.click(labeled("shortcuts", "Add K"))
+  one.click(labeled("shortcuts", "Remove J"))
+  pick(other, "AK")
+  one.click(button("shortcuts", "Undo"))
+  expect picked(other) == "AK"
+  one.click(button("shortcuts", "Undo"))
+  expect picked(other) == "A"
+  one.click(button("shortcuts", "Redo"))
+  expect picked(other) == "AK"
 }
 
 test "saved text that makes no sense gives the starting board" {

@@ -1,8 +1,9 @@
 // All that's kept of the reader's work between visits.
 import json { Json }
-import ./answer { Answer }
+import ./answer { Answer, ids_bring_back_the_picks }
 import ./board { Board }
 import ./counterexample { Counterexample, accept }
+import ./greedy { is_free }
 import ./interval { Id, Interval, is_unweighted }
 import ./puzzle { Puzzle }
 
@@ -62,13 +63,31 @@ pub fn Notebook.write(edit self, puzzle: Puzzle, board: Board, author: Author = 
     }
   }
 
+  claim keeps_what_fits(old @answer(), @answer())
+
+  spec before = @answer()
   may_keep = author is :reader or @counterexample(puzzle) is none
   @boards[puzzle] = board.intervals
   if may_keep and accept(puzzle.rule, board.intervals) is some(found) {
     @finds[puzzle] = found.intervals
   }
 
-  @picks = @answer().picks.map(pick => pick.id)
+  answer = @answer()
+  prove every pick in before.picks { @picks.has(pick.id) }
+  prove keeps_what_fits(before, answer)
+  @picks = answer.picks.map(pick => pick.id)
+  proof ids_bring_back_the_picks(answer, @picks)
+  prove @answer().intervals == answer.intervals
+  prove every pick in answer.picks { @answer().picks.has(pick) }
+}
+
+// A pick is only lost if its interval goes, or overlaps another pick.
+spec fn keeps_what_fits(before: Answer, after: Answer) -> Bool {
+  every pick in before.picks {
+    every interval in after.intervals {
+      interval.id != pick.id or not is_free(interval, after.picks)
+    }
+  }
 }
 
 // A puzzle's board, with all else that a change to it can take away.
@@ -80,6 +99,17 @@ pub fn Notebook.version(self, puzzle: Puzzle) -> Version {
 
 // Goes to the version just before or after this one. A rule that has fallen since stays fallen.
 pub fn Notebook.restore(edit self, puzzle: Puzzle, version: Version) {
+  claim @boards.get(puzzle) == version.board.intervals
+
+  // Another tab may have saved anything else, so that all has to stay, and so do its picks.
+  claim every other: Puzzle {
+    other == puzzle
+      or (@boards.get(other) == old @boards.get(other)
+        and @finds.get(other) == old @finds.get(other))
+  }
+
+  claim keeps_what_fits(old @answer(), @answer())
+
   // Picking isn't a step to undo, so picks that the reader has changed since are left to them.
   answer = @answer()
   has_repicked = answer.picks != Answer(answer.intervals, version.picks).picks

@@ -45,6 +45,7 @@ pub fn Workshop.set_rule(edit self, own: OwnRule) {
 
 pub fn Workshop.set_board(edit self, goal: Goal, board: Board) {
   claim @boards.get(goal) == board.intervals
+  claim every other: Goal { other == goal or @board(other) == old @board(other) }
   claim identical(self, Workshop { ..old self, boards: @boards })
 
   @boards[goal] = board.intervals
