@@ -32,6 +32,7 @@ It's written in Stet, whose pages are experimental. It has only been tried in Ch
 - The notebook has room for six rules of your own. Only keeping or removing one changes them, and they never strike out the page's rules or count among them.
 - With "Leave gaps" ticked, two intervals of a case in the gallery overlap just when they did without it, and none touch unless its card says so. The case still defeats its rule, and a sure loss stays one.
 - What's copied from a card is always the case in its picture. Ticking and unticking "Leave gaps" change no saved work.
+- Undo and Redo never erase what another browser tab saved, and that tab's saves never take away Undo for work that they left alone.
 - Every picture shows where its intervals start and end, in any theme.
 
 The brief and the tickets left these open, so they were decided here.
@@ -47,6 +48,7 @@ The brief and the tickets left these open, so they were decided here.
 - A drag is abandoned if its board is replaced meanwhile, from the toolbar or from another tab.
 - A pick is dropped when its interval is removed, or comes to overlap a pick with an earlier letter.
 - Undo and Redo bring back a board with the counterexample that was kept at the time, and with its picks unless you've changed them since. They never make a broken rule stand again.
+- A save in another browser tab empties Undo and Redo only for a board that it changed, or whose rule's kept counterexample it replaced. A pick empties neither, and nor does changing, keeping or removing a rule of your own. So a pick from that tab is dropped like any other if Undo or Redo removes its interval or makes it overlap, and the opposite step brings it back.
 - Until your picks are a best answer, the proof borrows one, and says so. "Pick for me" picks the same one. It's found by working back from the end of the day, and if that gives the rule's own letters, any other best answer is taken instead. Your own best answer is never replaced.
 - The first weighted board follows the proof's board until you change it. Undo and Reset don't make it follow again.
 - "How the rule plays" gives each pick's value on each preference, as it was at that turn. A rate has up to two decimals, and says "about" if it's rounded.
@@ -105,6 +107,7 @@ The proof, which is for earliest finish first without weights:
 The notebook:
 
 - **For the page's rules, only your own edit replaces a kept counterexample,** apart from Undo and Redo. A board that you edit is kept if it defeats its rule. One that the page puts there is kept only if the rule has none yet (notebook.stet). Telling those two apart, Undo and Redo, and reading a counterexample back are only tested.
+- **Undo and Redo change no other rule's saved board or counterexample, and keep each pick whose interval is still there and overlaps no other pick** (notebook.stet, workshop.stet). Which histories another tab's save empties is only tested.
 - **A rule of your own can be kept just when its board defeats it, and there's room:** it's in the notebook already, or fewer than six are. Keeping or removing one changes no other entry, rule or board. Changing a rule changes no board or entry, and changing a board no rule or entry (workshop.stet). That the gallery shows what was kept is only tested.
 - **"Leave gaps" keeps a case's letters, weights and order of lines, and two intervals overlap just when they did.** Afterward, either nothing touches or the case is as it was, and the page can always tell whether anything touches. A case in which nothing touches isn't changed (gaps.stet).
 - **A case with gaps still defeats its rule, and a sure loss stays one.** That's checked for each way of leaving gaps that's tried, and what's proved is that none is kept without passing. The gaps alone are tried first, and kept if they pass and fit in the day (gaps.stet). That each is one hour, where the ends move to, and that other hours are found when they're needed are only tested.
@@ -125,6 +128,7 @@ The notebook:
 - That each rule shows its latest board and its kept counterexample, also after a reload, and that the first weighted board follows the proof's.
 - That the picker shows the board for earliest finish first, and what a click does to your picks.
 - That Undo and Redo bring back the board, its counterexample and its picks.
+- That another browser tab's save empties Undo and Redo for just the boards that it should, in drawn sessions, and that Undo spares a save that it hasn't heard of yet.
 - That in a high-contrast theme every bar has both ends and a letter that can be read, that those which are taken stand out, and that the staircase has its steps. test/forced_colors.py reads that from the screen, in Chromium's emulation of a dark and a light theme. It hasn't been tried on Windows.
 - That the focus arrives where a button leads. The compiler checks only that such a button scrolls by way of `go_to`, which also moves the focus.
 - That fewest overlaps first passes over 99.8% of the random tests, which is measured on a sample of 10,000.

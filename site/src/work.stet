@@ -14,12 +14,16 @@ import ./core/workshop { Keeping, Workshop }
 var histories = Puzzle.all.map(_ => History<Version>.new())
 var own_histories = Goal.all.map(_ => History<Board>.new())
 
-// When another tab saves, the histories are dropped, so that Undo can't erase its work.
-live notebook = storage.slot("greedy-notebook", Notebook(), on.outside_change: forget_histories())
+// What an exercise's Undo and Redo write over.
+data Footing { board: Board, found: Counterexample? }
+
+// Each is as this tab last left it.
+var footings = Map<Exercise, Footing>()
+
+live notebook = storage.slot("greedy-notebook", Notebook(), on.outside_change: forget_overtaken())
 
 // This has a slot to itself, so that a tab with an older version of the page can't save over it.
-live workshop =
-  storage.slot("greedy-workshop", Workshop(), on.outside_change: forget_own_histories())
+live workshop = storage.slot("greedy-workshop", Workshop(), on.outside_change: forget_overtaken())
 
 pub live answer = @notebook.value.answer()
 
@@ -61,6 +65,7 @@ pub fn starter(exercise: Exercise) -> Board {
 pub fn counterexample(puzzle: Puzzle) -> Counterexample? { @notebook.value.counterexample(puzzle) }
 
 pub fn set_board(exercise: Exercise, next: Board, author: Author) {
+  catch_up()
   if next == board(exercise) { return }
   match exercise {
     :given(puzzle) => {
@@ -72,6 +77,8 @@ pub fn set_board(exercise: Exercise, next: Board, author: Author) {
       @workshop.change(it => it.set_board(goal, next))
     }
   }
+
+  @footings[exercise] = footing(exercise)
 }
 
 pub fn can_undo(exercise: Exercise) -> Bool {
@@ -94,6 +101,7 @@ pub fn redo_change(exercise: Exercise) { retrace(exercise, :forward) }
 type Direction = back | forward
 
 fn retrace(exercise: Exercise, direction: Direction) {
+  catch_up()
   match exercise {
     :given(puzzle) => {
       var version = @notebook.value.version(puzzle)
@@ -108,6 +116,8 @@ fn retrace(exercise: Exercise, direction: Direction) {
       }
     }
   }
+
+  @footings[exercise] = footing(exercise)
 }
 
 fn step<T>(edit history: History<T>, edit version: T, direction: Direction) -> Bool {
@@ -117,10 +127,26 @@ fn step<T>(edit history: History<T>, edit version: T, direction: Direction) -> B
   }
 }
 
-fn forget_histories() {
-  for edit history in @histories { history.clear() }
+fn footing(exercise: Exercise) -> Footing {
+  Footing {
+    board: board(exercise),
+    found: if exercise is :given(puzzle) { counterexample(puzzle) } else { none },
+  }
 }
 
-fn forget_own_histories() {
-  for edit history in @own_histories { history.clear() }
+// A history goes once another tab has changed its footing, so that Undo can't erase that work.
+fn forget_overtaken() {
+  for exercise, left in @footings {
+    if footing(exercise) == left { continue }
+    match exercise {
+      :given(puzzle) => @histories[Int(puzzle)].clear()
+      :own(goal) => @own_histories[Int(goal)].clear()
+    }
+  }
+}
+
+// Word of another tab's save can come late.
+fn catch_up() {
+  @notebook.read_again()
+  @workshop.read_again()
 }

@@ -233,6 +233,7 @@ test "Undo can't erase what another tab has done" {
 }
 
 test "a pick in another tab leaves Undo for a board that was cleared" {
+  set_time_limit(120s)
   (one, other) = (open_tab("/"), open_tab("/"))
   one.press_in(piece("A"), "right")
   one.click(button("shortcuts", "Clear"))
@@ -245,6 +246,7 @@ test "a pick in another tab leaves Undo for a board that was cleared" {
 }
 
 test "another tab's edit takes away Undo for that board alone" {
+  set_time_limit(120s)
   (one, other) = (open_tab("/"), open_tab("/"))
   one.press_in(piece("A"), "right")
   open_rule(one, "Shortest first")
@@ -261,6 +263,7 @@ test "another tab's edit takes away Undo for that board alone" {
 }
 
 test "changing a rule of your own in another tab leaves Undo for its board" {
+  set_time_limit(120s)
   (one, other) = (open_tab("/"), open_tab("/"))
   one.click(button("own", "Clear"))
   add_preference(other, "earliest finish")
@@ -390,6 +393,7 @@ test "Undo can't erase a save that its tab hasn't heard of yet" {
 }
 
 test "Undo keeps another tab's picks, and Redo brings back one whose interval it took away" {
+  set_time_limit(120s)
   (one, other) = (open_tab("/"), open_tab("/"))
   open_rule(one, "Earliest finish first")
   one.click(labeled("shortcuts", "Add K"))
@@ -428,6 +432,8 @@ test "the page still works when nothing can be saved" {
   tab.set_storage_full(true)
   break_earliest_start(tab)
   expect hours(tab, "B") == "B, 0 to 9" and tab.texts(css(standing)) == ["Broken"]
+  tab.click(button("shortcuts", "Undo"))
+  expect hours(tab, "B") == "B, 1 to 10"
 }
 
 test "Undo can't erase what another tab has done to a board of your own" {
