@@ -132,3 +132,38 @@ test "the proof's last word is explained without a mouse" {
   expect becomes_true(5s, () => tab.is_disabled("Next step"))
   expect tab.has_text(css(".argument"), "c.n.d. (co należało dowieść, the Polish Q.E.D.)")
 }
+
+fn go_on_to_the_proof(width: Int, height: Int) -> BrowserTab {
+  tab = open_tab("/")
+  tab.resize(width, height)
+  tab.click("Pick for me")
+  tab.click("On to the proof")
+  expect becomes_true(5s, () => tab.bounding_box(css("#proof")).y.abs() < 50.0)
+  wait(1s)
+  tab
+}
+
+fn step_shown(tab: BrowserTab) -> Text { tab.texts(css(".stepper span"))[0] }
+
+test "the proof opens at its first step, and scrolling and the arrows go through the rest in order" {
+  set_time_limit(120s)
+  (width, height) = each((2560, 1440), (1080, 1800), (3840, 2160), (375, 700))
+  tab = go_on_to_the_proof(width, height)
+  expect step_shown(tab) == "Step 1 of 10" and tab.is_visible("Start from any best answer.")
+  for (arrow, step) in [
+    ("Next step", 2), ("Next step", 3), ("Previous step", 2), ("Previous step", 1),
+  ] {
+    tab.click(arrow)
+    wait(1s)
+    expect step_shown(tab) == "Step {step} of 10"
+  }
+
+  var seen: List<Text> = [step_shown(tab)]
+  for _ in 0..19 {
+    tab.scroll_by(css(".stage"), 0.0, F64(height) * 0.2)
+    wait(200ms)
+    if step_shown(tab) != seen.last() { seen.push(step_shown(tab)) }
+  }
+
+  expect seen == List.filled_by(10, at => "Step {at + 1} of 10")
+}
