@@ -1,3 +1,4 @@
+import random
 import test_tabs { BrowserTab, becomes_true, css, open_tab, wait }
 import ../core/board { Board }
 import ../core/interval { Interval, lettered }
@@ -166,4 +167,25 @@ test "the proof opens at its first step, and scrolling and the arrows go through
   }
 
   expect seen == List.filled_by(10, at => "Step {at + 1} of 10")
+}
+
+test "in a window of any shape, the reader arrives at the first step and can go on to the last" {
+  set_time_limit(120s)
+  tallness = each(0..6)
+  var rng = random.new(tallness)
+  height = rng.between(200 << tallness, 400 << tallness) + 200
+  tab = go_on_to_the_proof(rng.between(740, 3840), height)
+  expect step_shown(tab) == "Step 1 of 10"
+
+  // A nudge of the wheel doesn't lose the first step either.
+  tab.scroll_by(css(".stage"), 0.0, F64(height) * 0.1)
+  wait(1s)
+  expect step_shown(tab) == "Step 1 of 10"
+  for step in 2..=10 {
+    tab.click("Next step")
+    wait(2s)
+    stage = tab.bounding_box(css(".stage"))
+    expect step_shown(tab) == "Step {step} of 10"
+    expect stage.y >= 0.0 and stage.y + stage.height <= F64(height)
+  }
 }
