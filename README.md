@@ -50,6 +50,7 @@ The brief and the tickets left these open, so they were decided here.
 - Undo and Redo bring back a board with the counterexample that was kept at the time, and with its picks unless you've changed them since. They never make a broken rule stand again.
 - A save in another browser tab empties Undo and Redo only for a board that it changed, or whose rule's kept counterexample it replaced. A pick empties neither, and nor does changing, keeping or removing a rule of your own. So a pick from that tab is dropped like any other if Undo or Redo removes its interval or makes it overlap, and the opposite step brings it back.
 - Until your picks are a best answer, the proof borrows one, and says so. "Pick for me" picks the same one. It's found by working back from the end of the day, and if that gives the rule's own letters, any other best answer is taken instead. Your own best answer is never replaced.
+- "On to the proof" arrives at the proof's first step, however tall the window is.
 - The first weighted board follows the proof's board until you change it. Undo and Reset don't make it follow again.
 - "How the rule plays" gives each pick's value on each preference, as it was at that turn. A rate has up to two decimals, and says "about" if it's rounded.
 - A trimming's buttons stay in view on a 375 by 700 phone. If the rest doesn't fit, it scrolls between them.
@@ -130,6 +131,7 @@ The notebook:
 - That Undo and Redo bring back the board, its counterexample and its picks.
 - That another browser tab's save empties Undo and Redo for just the boards that it should, in drawn sessions, and that Undo spares a save that it hasn't heard of yet.
 - That in a high-contrast theme every bar has both ends and a letter that can be read, that those which are taken stand out, and that the staircase has its steps. test/forced_colors.py reads that from the screen, in Chromium's emulation of a dark and a light theme. It hasn't been tried on Windows.
+- That the proof opens at its first step and shows the rest in order, in windows up to several thousand pixels tall.
 - That the focus arrives where a button leads. The compiler checks only that such a button scrolls by way of `go_to`, which also moves the focus.
 - That fewest overlaps first passes over 99.8% of the random tests, which is measured on a sample of 10,000.
 - All that the page draws and says, and its dragging, keys, scrolling, undo and saving. Page tests read the figures back, and compare them with answers that were worked out by hand.

@@ -1,9 +1,13 @@
 /* The stage sticks at --top, and each scene takes --pace of scrolling. */
 .scroller { --pace: 42svh; --top: max(0.5rem, 50svh - 16rem); position: relative }
-.scroller::after { content: ""; display: block; height: calc((var(--scenes) - 0.7) * var(--pace)) }
+
+/* The scenes begin --lead before the stage, which is when it sticks. But they never begin above the
+   chapter's heading, or a reader who arrives there in a tall window would have missed the first. */
+.scroller { --lead: min(var(--top), 8rem) }
+.scroller::after { content: ""; display: block; height: calc((var(--scenes) - 0.7) * var(--pace) + var(--top) - var(--lead)) }
 
 /* A scene shows when its stop is at the top of the window. */
-.stops { position: absolute; top: calc(-1 * var(--top)); width: 1px }
+.stops { position: absolute; top: calc(-1 * var(--lead)); width: 1px }
 .stops div { height: var(--pace); scroll-margin: 0 }
 
 .stage {
