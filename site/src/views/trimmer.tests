@@ -266,3 +266,23 @@ test "on a phone, a full board's trimming keeps its buttons in view at every cut
   tab.scroll_by(css("dialog .story"), 0.0, 500.0)
   expect shows_every_control(tab, F64(height))
 }
+
+test "on a phone, the notice that a rule was kept doesn't cover its trimming's controls" {
+  set_time_limit(120s)
+  tab = open_tab("/")
+  tab.resize(375, 700)
+  tab.type("First preference", "fewest overlaps")
+  tab.click("Is it right?")
+  tab.click("Keep it in my notebook")
+  expect tab.is_visible("It's in your notebook, below.")
+  tab.press_in("Trim it to its essentials", "enter")
+  wait(500ms)
+  for control in ["Cuts made", "Put it on my board", "Carry on"] {
+    expect not tab.is_visible(css(".toast"))
+      or not tab.bounding_box(css(".toast")).overlaps(tab.bounding_box(control))
+  }
+
+  tab.tap("Carry on")
+  expect tab.count(css("dialog")) == 0
+  expect tab.texts(css(".entry h3")) == ["Count intervals: fewest overlaps first"]
+}
