@@ -37,6 +37,41 @@ test "a rule of your own with the longest of names fits a phone, from its board 
   expect tab.count(css("dialog .kind")) == 1 and shows_every_control(tab, 700.0)
 }
 
+// The pointer can't be put on a spot that something else covers.
+fn point_all_over(tab: BrowserTab, control: Str) {
+  box = tab.bounding_box(control)
+  for x in [4.0, box.width / 2.0, box.width - 4.0] {
+    for y in [4.0, box.height - 4.0] { tab.point_at(control, x, y) }
+  }
+}
+
+test "no notice covers a dialog's controls, and one about lost work is still there afterward" {
+  set_time_limit(120s)
+  (width, height) = each((375, 700), (667, 375), (800, 600))
+  is_storage_full = each(false, true)
+  tab = resume_own(:count, [], preferences: [:fewest_overlaps])
+  tab.resize(width, height)
+  tab.set_storage_full(is_storage_full)
+  tab.press_in("Is it right?", "enter")
+  dialogs: List<(Text, List<Text>)> = [
+    ("Trim it to its essentials", ["Close", "Cuts made", "Put it on my board", "Carry on"]),
+    ("Try the swap", ["Close", "Back", "Next"]),
+  ]
+  for (opener, controls) in dialogs {
+    // Notices pile up.
+    for control in ["Keep it in my notebook", "Keep it in my notebook", "Copy as test input"] {
+      tab.press_in(control, "enter")
+    }
+
+    expect tab.count(css(".toast")) == 3
+    tab.press_in(opener, "enter")
+    wait(500ms)
+    for control in controls { point_all_over(tab, control) }
+    tab.click("Close")
+    expect tab.is_visible("Your changes couldn't be saved on this device.") == is_storage_full
+  }
+}
+
 fn distance_from_top(tab: BrowserTab, id: Str) -> F64 { tab.bounding_box(css("#{id}")).y.abs() }
 
 fn follow(tab: BrowserTab, control: Str, section: Str) {
