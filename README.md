@@ -54,6 +54,7 @@ The brief and the tickets left these open, so they were decided here.
 - The first weighted board follows the proof's board until you change it. Undo and Reset don't make it follow again.
 - "How the rule plays" gives each pick's value on each preference, as it was at that turn. A rate has up to two decimals, and says "about" if it's rounded.
 - A trimming's buttons stay in view on a 375 by 700 phone. If the rest doesn't fit, it scrolls between them.
+- Notices are hidden while a trimming or "Try the swap" is open, so none covers its controls. One that hasn't run out by then shows again afterward, as that of a failed save does.
 - In a high-contrast theme, an interval that's taken or picked is filled, and any other is an outline. Yours have stripes, and one that's blocked by a pick or swapped out of the proof is dashed.
 
 For a rule of your own:
@@ -119,7 +120,7 @@ The notebook:
 - That a rule of your own and its board come back after a reload, and that Undo and Redo leave the rule alone.
 - That changing the rule clears the test results and the coach's answer, and that nothing else beside the board tells a right rule from a wrong one.
 - That your entries strike out none of the page's rules. They're saved apart from those.
-- That a trimming's buttons stay in view on a phone.
+- That a trimming's buttons stay in view on a phone, and that no notice covers a dialog's controls.
 - That "Leave gaps" starts unticked and changes no saved work, board or trimming, that a card copies what it draws, and that it says so when intervals still touch.
 - That each gap is one hour, that other hours are as few as will do, and that a case only goes without gaps if there's no way. Every case from "Show me one" and "Is it right?" gets its gaps, and so do over 2,000 trimmed random ones. Cases that can't have gaps only turned up in a search for awkward boards. Timed by hand as JavaScript, the slowest case from that search took about 0.2 s, and a card only works it out again when its case changes or the box is ticked.
 - That the captions put each cut, turn, value, tie, swap and kind of loss into the right words, and that a loss by a tie comes with the order of ties.
