@@ -61,6 +61,26 @@ test "earliest finish first is right until there are weights" {
   expect tab.texts(css("#own .score")) == ["1", "5"]
 }
 
+test "the coach needs no weights against most per hour, but does against heaviest" {
+  unweighted: List<Text> = ["A, 2 to 11, weight 1", "B, 9 to 14, weight 1", "C, 12 to 22, weight 1"]
+  tab = open_tab("/")
+  open_rule(tab, "Add up weights")
+  tab.type("First preference", "most per hour")
+  tab.click("Is it right?")
+  expect own_board(tab) == unweighted and tab.has_text(answer, "The board now has a sure loss")
+  expect tab.texts(css("#own .score")) == ["1", "2"]
+  tab.click(button("own", "Clear"))
+  add_preference(tab, "longest")
+  tab.click("Is it right?")
+  expect own_board(tab) == unweighted
+
+  tab.type("First preference", "heaviest")
+  tab.type(css("#preference-1"), "shortest")
+  tab.click("Is it right?")
+  expect own_preferences(tab) == ["heaviest", "shortest"]
+  expect own_board(tab) == ["A, 2 to 10, weight 3", "B, 7 to 16, weight 5", "C, 13 to 21, weight 3"]
+}
+
 test "the coach has a sure loss for a rule that passes nearly every random test" {
   tab = resume_own(:count, [], preferences: [:fewest_overlaps, :earliest_finish, :longest])
   tab.click("Is it right?")
