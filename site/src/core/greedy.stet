@@ -107,7 +107,7 @@ pub proof fn a_pick_discards_its_overlaps(
 pub fn Rule.picks(self, intervals: [Interval]) -> List<Interval> {
   claim never panics
   claim terminates
-  claim is_schedule(result, intervals)
+  claim is_schedule(result, intervals) and result.size <= intervals.size
 
   // A counterexample is only fair if the rule played as its name says, at every turn.
   claim every turn in 0..result.size {

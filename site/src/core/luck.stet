@@ -1,6 +1,6 @@
 // What a rule could score if its ties were settled some other way, as in a student's own program.
-import ./greedy { Rule, rank_follows_the_name }
-import ./interval { Interval, score }
+import ./greedy { Rule, a_pick_discards_its_overlaps, left_after, rank_follows_the_name }
+import ./interval { Interval, is_schedule, is_unweighted, score }
 
 // The rule makes these picks, in this order, under some way of settling each tie.
 pub spec fn could_play(rule: Rule, picks: [Interval], left: [Interval]) -> Bool {
@@ -95,5 +95,49 @@ pub proof fn later_preferences_only_narrow_the_play(
       picks[1..],
       left.filter(other => not pick.overlaps(other)),
     )
+  }
+}
+
+// The page's own way of settling ties is one of the ways.
+pub proof fn its_own_ties_are_one_way(rule: Rule, intervals: [Interval]) {
+  claim could_play(rule, rule.picks(intervals), intervals)
+
+  could_play_on(rule, intervals, 0)
+}
+
+proof fn could_play_on(rule: Rule, intervals: [Interval], turn: Int) {
+  spec picks = rule.picks(intervals)
+
+  require 0 <= turn <= picks.size
+
+  claim could_play(rule, picks[turn..], left_after(picks[..turn], intervals))
+
+  decreases picks.size - turn
+
+  if turn < picks.size {
+    a_pick_discards_its_overlaps(picks[turn], picks[..turn], intervals)
+    could_play_on(rule, intervals, turn + 1)
+  }
+}
+
+// Without weights, a rule that goes by them alone only meets ties, so luck can match any schedule.
+pub proof fn ties_allow_any_schedule(rule: Rule, schedule: [Interval], left: [Interval]) {
+  require rule.preferences == [:heaviest] or rule.preferences == [:lightest]
+  require is_unweighted(left) and is_schedule(schedule, left) and left.size <= Size.max_items()
+  claim any picks: List<Interval> {
+    could_play(rule, picks, left) and picks.size <= left.size and score(picks) >= score(schedule)
+  }
+
+  decreases left.size
+
+  if schedule.first() is some(pick) {
+    rest = left.filter(other => not pick.overlaps(other))
+    ties_allow_any_schedule(rule, schedule[1..], rest)
+    prove every picks: List<Interval> {
+      if could_play(rule, picks, rest) { could_play(rule, [pick] + picks, left) }
+    }
+  } else {
+    its_own_ties_are_one_way(rule, left)
+    prove rule.picks(left).size <= left.size and score(rule.picks(left)) >= 0
   }
 }

@@ -5,8 +5,11 @@ import ./board { Board }
 import ./counterexample { accept }
 import ./greedy { Rule }
 import ./interval { Interval, is_unweighted, lettered, score, weighted }
-import ./luck { could_play, later_preferences_only_narrow_the_play }
-import ./optimum { best_score }
+import ./luck {
+  could_play, its_own_ties_are_one_way, later_preferences_only_narrow_the_play,
+  ties_allow_any_schedule,
+}
+import ./optimum { best_schedule, best_score }
 import ./own_rule { OwnRule }
 import ./preference { Preference }
 import ./puzzle { Puzzle }
@@ -27,6 +30,11 @@ pub fn ruling_on(own: OwnRule) -> Ruling {
       and (own.goal.has_weights or is_unweighted(board.intervals))
   }
 
+  // It only has weights if no board without them is a sure loss for the first preference alone.
+  claim if result is :wrong(board) {
+    is_unweighted(board.intervals) or needs_weights(own.rule.preferences[0])
+  }
+
   first = own.rule.preferences[0]
   if not own.goal.has_weights and first is (:earliest_finish | :latest_start) {
     prove every intervals: List<Interval> {
@@ -40,6 +48,9 @@ pub fn ruling_on(own: OwnRule) -> Ruling {
 
   trap = traps[Int(first)]
   proof a_trap_catches_later_preferences_too(trap, own.rule)
+  proof if first is (:earliest_finish | :latest_start | :heaviest | :lightest) {
+    only_weights_defeat(first)
+  }
 
   :wrong(trap.board)
 }
@@ -71,6 +82,28 @@ proof fn a_trap_catches_later_preferences_too(trap: Trap, rule: Rule) {
 spec fn defeats_surely(rule: Rule, intervals: [Interval]) -> Bool {
   every picks: List<Interval> {
     if could_play(rule, picks, intervals) { score(picks) < best_score(intervals) }
+  }
+}
+
+spec fn needs_weights(only: Preference) -> Bool {
+  every intervals: List<Interval> {
+    if is_unweighted(intervals) { not defeats_surely(Rule(only), intervals) }
+  }
+}
+
+proof fn only_weights_defeat(only: Preference) {
+  require only is (:earliest_finish | :latest_start | :heaviest | :lightest)
+  claim needs_weights(only)
+
+  prove every intervals: List<Interval> {
+    if is_unweighted(intervals) { not defeats_surely(Rule(only), intervals) }
+  } by {
+    if only is (:heaviest | :lightest) {
+      ties_allow_any_schedule(Rule(only), best_schedule(intervals), intervals)
+    } else {
+      nothing_defeats(Rule(only), intervals)
+      its_own_ties_are_one_way(Rule(only), intervals)
+    }
   }
 }
 
