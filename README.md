@@ -63,7 +63,7 @@ For a rule of your own:
 - Changing the rule leaves the board and its Undo alone. Undo, Redo and Reset never change the rule.
 - The test results and the coach's answer last until the rule changes, the other tab is opened or the page is reloaded. Editing the board leaves them.
 - The random tests' weights run from 1 to 9, and further rounds add to the count.
-- The coach's sure loss depends only on the first preference. With weights, they're all 1 if that's enough to defeat it.
+- The coach's sure loss depends only on the first preference. With weights, they're all 1 whenever some such board is a sure loss for that preference alone.
 - "Try the swap" borrows a best answer that does without one of the rule's picks, trying those in the order that they're taken. It needs a board that isn't empty.
 - "Carry on" closes the trimming and stays in the chapter, where the counterexample can still be kept.
 - Two rules are the same if they have the same preferences in the same order, even where others would play alike. A replaced entry keeps its place in the gallery.
@@ -105,6 +105,7 @@ The proof, which is for earliest finish first without weights:
 - **"Try the swap" borrows a best answer,** which is the rule's own only if there's no other. It takes the rule's picks in order. Each either stays or replaces the one piece that it overlaps, which weighs the same. It only stops at a pick that overlaps several pieces or a heavier one (attempt.stet).
 - **Each of those swaps keeps the number of intervals and the total, and creates no overlap. They reach the end only if the rule scores the optimum.** Without weights, they always do if the first preference is earliest finish or latest start (attempt.stet).
 - **"Is it right?" says yes only in the tab without weights, and only if no board there defeats the rule. Every other rule gets a sure loss** that its tab can show (ruling.stet). Those boards are checked against each single preference when the page is built, and it's proved that later preferences can't escape them. The boards from "Show me one" are only tested.
+- **The coach's board only has weights if no board without them is a sure loss for the first preference alone** (ruling.stet).
 
 The notebook:
 

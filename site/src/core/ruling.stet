@@ -124,12 +124,11 @@ fn board_against(only: Preference) -> Board {
   Board(match only {
     :earliest_start => lettered([(2, 16), (4, 10), (12, 20)])
     :latest_finish => lettered([(4, 12), (8, 22), (14, 20)])
-    :shortest => lettered([(2, 11), (9, 14), (12, 22)])
+    :shortest | :best_rate => lettered([(2, 11), (9, 14), (12, 22)])
     :longest | :most_overlaps => lettered([(2, 8), (6, 17), (15, 21)])
     :fewest_overlaps => return Puzzle.fewest_overlaps.solution() else panic("it's a wrong rule")
     :earliest_finish | :lightest => weighted([(3, 9, 1), (6, 18, 5)])
     :latest_start => weighted([(3, 15, 5), (12, 18, 1)])
     :heaviest => weighted([(2, 10, 3), (7, 16, 5), (13, 21, 3)])
-    :best_rate => weighted([(4, 8, 4), (6, 20, 7)])
   })
 }
