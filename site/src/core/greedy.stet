@@ -177,7 +177,6 @@ fn Rule.ties_with(self, pick: Interval, left: [Interval]) -> List<Interval> {
       == (not @likes_more(pick, other, left) and not @likes_more(other, pick, left))
   } by {
     rank_follows_the_name(self, pick, other, left)
-    rank_follows_the_name(self, other, pick, left)
   }
 
   left.filter(other => other != pick and @rank(other, left) == @rank(pick, left))

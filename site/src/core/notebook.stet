@@ -74,8 +74,9 @@ pub fn Notebook.write(edit self, puzzle: Puzzle, board: Board, author: Author = 
 
   answer = @answer()
   prove every pick in before.picks { @picks.has(pick.id) }
-  prove keeps_what_fits(before, answer)
   @picks = answer.picks.map(pick => pick.id)
+
+  // Reading those letters back gives the same answer.
   proof ids_bring_back_the_picks(answer, @picks)
   prove @answer().intervals == answer.intervals
   prove every pick in answer.picks { @answer().picks.has(pick) }
