@@ -75,6 +75,13 @@ For "Leave gaps", which is unticked whenever the page is loaded:
 - If that can't be done by hour 24, the card shows and copies the case as it was, and says that intervals touch.
 - A card's scores, ties and kind of loss are those of the case that it shows. So gaps may turn a loss by a tie into a sure loss.
 
+## Limits
+
+- Removing a kept rule is final. There's no question first, and no Undo.
+- Only its card warns of a case without gaps. Copying that case reports its usual success.
+- Saved work that can't be read is set aside with no notice, and the page looks as it does on a first visit.
+- On a phone on its side, a trimming scrolls, so its rows and its caption may not be in view together.
+
 ## What's proved
 
 The claims are in site/src/core, and hold for every board. They're about the values that are handed to the views, so none says what's drawn, what a button does or how long anything takes. Most say nothing of a call that panics, and only a rule's picks, the optimum and "Try the swap" are proved not to. Hours, weights, letters and positions are checked at run time wherever they aren't proved to be in range, and saved work is checked as it's read.

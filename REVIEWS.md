@@ -1,5 +1,7 @@
 # Reviews
 
+All the bugs in the two reviews of 2027-01-08 are fixed, and so is the loss of Undo to a second tab. The owner has settled their other questions, which README.md gives under "Limits".
+
 ## 2027-01-08, at 99f4870
 
 No wrong score, verdict, trimming, swap or copied test was found. Three small bugs were.
