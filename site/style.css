@@ -51,8 +51,8 @@ s { text-decoration: line-through 2px var(--red-pen) }
   .prose { font-size: 1.1rem }
 }
 
-/* Notices would lie over a dialog's controls, so they're hidden until it closes. */
-:root:has(dialog[open]) :is(.toasts, #notices) { display: none }
+/* Notices move into an open dialog and would lie over its controls, so they're hidden until it closes. */
+dialog :is(.toasts, #notices) { display: none }
 
 /* Anything that covers the hours from --start to --end of a timeline's track. */
 .span {
