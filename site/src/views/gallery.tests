@@ -1,6 +1,8 @@
 import test_tabs { BrowserTab, css, in_row, open_tab, wait }
 import ../core/interval { lettered, weighted }
-import ./reader { break_earliest_start, button, open_rule, own_board, piece, resume_own, track }
+import ./reader {
+  add_preference, break_earliest_start, button, open_rule, own_board, piece, resume_own, track,
+}
 
 with test_tabs
 
@@ -92,6 +94,22 @@ test "a seventh rule is refused until one is removed, but one of the six can be 
   tab.press_in("Add up weights", "enter")
   tab.press_in(keep, "enter")
   expect entries(tab) == six[1..] + ["Add up weights: shortest first"]
+}
+
+test "keeping a rule again replaces its entry in place, and says so" {
+  tab = open_tab("/")
+  tab.click("Is it right?")
+  tab.click(keep)
+  add_preference(tab, "earliest finish")
+  tab.click(keep)
+  tab.click("Remove earliest finish")
+  replaced = "It has replaced this rule's entry in your notebook."
+  expect not tab.is_visible(replaced)
+  tab.click(keep)
+  expect tab.is_visible(replaced)
+  expect entries(tab)
+    == ["Count intervals: longest first", "Count intervals: longest first, then earliest finish"]
+  expect tab.has_text(css("#notebook .own"), "There's room for 6, and you've kept 2.")
 }
 
 test "entries that are kept in two tabs of the browser show in both" {

@@ -1,6 +1,8 @@
 import test_tabs { css, open_tab, wait }
 import ../core/interval { lettered }
-import ./reader { add_preference, button, open_rule, own_board, own_preferences, resume_own }
+import ./reader {
+  add_preference, button, labeled, open_rule, own_board, own_preferences, resume_own,
+}
 
 with test_tabs
 
@@ -47,6 +49,22 @@ test "only the coach calls a rule right, and changing the rule takes that back" 
   tab.click(button("own", "Undo"))
   expect own_board(tab) == drawn and own_preferences(tab) == ["shortest", "latest_start"]
   expect tab.texts(answer) == ["No. Ask again, and I'll put a sure loss on the board."]
+}
+
+test "the results and the coach's answer outlast an edit, but not a visit to the other tab" {
+  tab = open_tab("/")
+  tab.type("First preference", "latest start")
+  tab.click("Run 500 random tests on this rule")
+  wait(2s)
+  tab.click("Is it right?")
+  tab.click(labeled("own", "Remove E"))
+  expect tab.texts(css("#own .tally p")) == ["Passed all 500"]
+  expect tab.has_text(answer, "Yes, on every board")
+
+  open_rule(tab, "Add up weights")
+  open_rule(tab, "Count intervals")
+  expect tab.texts(css("#own .tally p")) == ["Not tested yet"] and tab.count(answer) == 0
+  expect own_preferences(tab) == ["latest_start"] and tab.is_enabled(button("own", "Undo"))
 }
 
 test "earliest finish first is right until there are weights" {

@@ -1,5 +1,5 @@
 import test_tabs { css, open_tab }
-import ./reader { button, labeled, pick, picked, piece }
+import ./reader { button, drag, labeled, open_rule, pick, picked, piece }
 
 with test_tabs
 
@@ -25,6 +25,20 @@ test "only a best answer leads on, and the rule's own is pointed out" {
   tab.click("Drop my picks")
   tab.click("Pick for me")
   expect picked(tab) == "BDGJ" and tab.has_text(css(".picker"), "You have 4, and nobody can")
+}
+
+test "of intervals that start together, the later finish and then the earlier letter is picked for you" {
+  tab = open_tab("/")
+  open_rule(tab, "Earliest finish first")
+  tab.click(button("shortcuts", "Clear"))
+  for (name, start, end) in [
+    ("A", 0.0, 2.0), ("B", 1.0, 3.0), ("C", 5.0, 7.0), ("D", 5.0, 9.0), ("E", 5.0, 9.0),
+  ] {
+    drag(tab, name, start, end)
+  }
+
+  tab.click("Pick for me")
+  expect picked(tab) == "BD"
 }
 
 test "picks stay legal when their board changes" {

@@ -19,6 +19,19 @@ test "the stairs give the best score by each hour, and the choice behind it" wit
   expect tab.texts(css(".options > *")) == ["best(0) = 0", "Nothing is over when the day begins."]
 }
 
+test "every option that ties is a winner, and another rule's board forgets the hour"
+    with test_tabs {
+  tab = open_tab("/")
+  tab.type("Hour", "13")
+  expect tab.texts(css(".options h3")) == ["best(13) = 2"]
+  expect tab.texts(css(".options .winner")) == ["Wait: best(12) = 2", "End with E: best(5) + 1 = 2"]
+  expect tab.texts(css(".staircase .bar b")) == ["A", "C"]
+
+  open_rule(tab, "Most per hour first")
+  expect tab.texts(css(".options h3")) == ["best(23) = 12"]
+  expect tab.texts(css(".options .winner")) == ["End with E: best(19) + 2 = 12"]
+}
+
 test "a stair is as tall as its score, and a click chooses its hour" with test_tabs {
   tab = open_tab("/")
   stairs = tab.bounding_boxes(css(".stair"))

@@ -77,6 +77,39 @@ test "a swap with weights keeps the total, and the rule's own answer is only bor
     == "Borrow a best answer: A and C. It's the rule's own, since there's no other. {plan}"
 }
 
+fn step_shown(tab: BrowserTab) -> List<Text> { tab.texts(css("dialog h3, dialog .bottom .note")) }
+
+test "Back and Next stop at the ends, and closing starts the steps over" {
+  first: List<Text> = ["Borrow a best answer: B, C and E.", "Step 1 of 5"]
+  tab = open_tab("/")
+  tab.click("Try the swap")
+  expect step_shown(tab) == first
+  tab.press_in("Back", "enter")
+  expect step_shown(tab) == first
+  for (title, step) in [
+    ("Swap B for A.", 2),
+    ("Keep C.", 3),
+    ("Keep E.", 4),
+    ("The swaps reach the end.", 5),
+    ("The swaps reach the end.", 5),
+  ] {
+    tab.press_in("Next", "enter")
+    expect step_shown(tab) == [title, "Step {step} of 5"]
+  }
+
+  tab.click("Close")
+  tab.click("Try the swap")
+  expect step_shown(tab) == first
+}
+
+test "the swaps close if another tab changes the rule that they're about" {
+  (tab, other) = (open_tab("/"), open_tab("/"))
+  tab.click("Try the swap")
+  expect tab.count(css("dialog")) == 1
+  other.type("First preference", "shortest")
+  expect tab.count(css("dialog")) == 0
+}
+
 test "there's nothing to swap on an empty board" {
   tab = open_tab("/")
   tab.click(button("own", "Clear"))

@@ -137,6 +137,17 @@ test "the trimming and the gallery both warn of a loss by a tie, and give the or
   }
 }
 
+test "the trimming for a rule of your own ends with a moral that suits any rule" {
+  tab = open_tab("/")
+  tab.click("Is it right?")
+  tab.click("Trim it to its essentials")
+  expect caption(tab) == "Here are your 3 intervals. The rule loses, 1 to 2."
+  wait(20s)
+  expect tab.texts(css("dialog .kind")) == [sure_loss]
+  expect tab.texts(css("dialog .moral"))
+    == ["No interval can be spared. One board is enough to sink a rule."]
+}
+
 test "a full board of ties opens its trimming, and ends as a sure loss" {
   bystanders = List.filled_by(9, at => Interval { id: 3 + at, start: 6 + 2 * at, end: 7 + 2 * at })
   tab = start_trimming_of(:shortest, lettered([(0, 3), (2, 4), (3, 6)]) + bystanders)

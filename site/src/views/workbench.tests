@@ -1,4 +1,4 @@
-import test_tabs { css, open_tab, wait }
+import test_tabs { BrowserTab, css, open_tab, wait }
 import ../core/interval { lettered }
 import ./reader { button, hours, labeled, open_rule, own_board, piece, resume_own }
 
@@ -52,6 +52,21 @@ test "weights start from the proof's board, and leave that board alone" {
   expect tab.count(css("#weights .piece")) == 9
 }
 
+fn weighted_letters(tab: BrowserTab) -> Text { tab.texts(css("#weights .editor .bar b")).join("") }
+
+test "the weighted board doesn't follow the proof's again after Undo or Reset" {
+  tab = open_tab("/")
+  tab.click(labeled("weights", "Remove A"))
+  tab.click(button("weights", "Undo"))
+  open_rule(tab, "Earliest finish first")
+  tab.click(labeled("shortcuts", "Remove J"))
+  expect weighted_letters(tab) == "ABCDEFGHIJ"
+  tab.click(button("weights", "Reset"))
+  expect weighted_letters(tab) == "ABCDEFGHI"
+  tab.click(labeled("shortcuts", "Remove I"))
+  expect weighted_letters(tab) == "ABCDEFGHI"
+}
+
 test "both tabs for a rule of your own begin as longest first, which holds" {
   tab = open_tab("/")
   expect tab.texts(css("#own [role=tab]")) == ["Count intervals", "Add up weights"]
@@ -77,6 +92,21 @@ test "each of those tabs has its own board and history, and the boards outlast a
   expect hours(tab, "B", "own") == "B, 5 to 9, weight 4"
   tab.click(button("own", "Reset"))
   expect hours(tab, "B", "own") == "B, 5 to 9, weight 3"
+}
+
+test "the keys undo and redo on a board of your own alone, and a new edit empties Redo" {
+  tab = open_tab("/")
+  tab.press_in(piece("B", "own"), "backspace")
+  expect tab.count(piece("B", "own")) == 0
+  tab.press("ctrl+z")
+  expect hours(tab, "B", "own") == "B, 5 to 9"
+  tab.press("ctrl+shift+z")
+  expect tab.count(piece("B", "own")) == 0
+  tab.press("ctrl+z")
+  expect tab.is_enabled(button("own", "Redo"))
+  tab.press_in(piece("E", "own"), "right")
+  expect hours(tab, "E", "own") == "E, 19 to 24" and tab.is_disabled(button("own", "Redo"))
+  expect tab.is_disabled(button("shortcuts", "Undo"))
 }
 
 test "a board of your own is judged and trimmed like the others" {
