@@ -6,19 +6,17 @@ import ./core/counterexample { Counterexample }
 import ./core/exercise { Exercise }
 import ./core/greedy { Rule }
 import ./core/interval { Id }
-import ./core/notebook { Author, Notebook, Version }
+import ./core/notebook { Author, Notebook }
 import ./core/own_rule { Goal, OwnRule }
 import ./core/puzzle { Puzzle }
+import ./core/version { Version }
 import ./core/workshop { Keeping, Workshop }
 
-var histories = Puzzle.all.map(_ => History<Version>.new())
-var own_histories = Goal.all.map(_ => History<Board>.new())
+// An exercise's Undo and Redo. They only hold while its saved work is still `latest`, which is how
+// this browser tab last left it.
+data UndoLog { history: History<Version>, latest: Version }
 
-// What an exercise's Undo and Redo write over.
-data Footing { board: Board, found: Counterexample? }
-
-// Each is as this tab last left it.
-var footings = Map<Exercise, Footing>()
+var undo_logs = Map<Exercise, UndoLog>()
 
 live notebook = storage.slot("greedy-notebook", Notebook(), on.outside_change: forget_overtaken())
 
@@ -64,35 +62,44 @@ pub fn starter(exercise: Exercise) -> Board {
 
 pub fn counterexample(puzzle: Puzzle) -> Counterexample? { @notebook.value.counterexample(puzzle) }
 
+fn version(exercise: Exercise) -> Version {
+  match exercise {
+    :given(puzzle) => @notebook.value.version(puzzle)
+    :own(_) => Version { board: board(exercise) }
+  }
+}
+
+fn write(exercise: Exercise, next: Board, author: Author) {
+  match exercise {
+    :given(puzzle) => @notebook.change(it => it.write(puzzle, next, author: author))
+    :own(goal) => @workshop.change(it => it.set_board(goal, next))
+  }
+}
+
+fn restore(exercise: Exercise, wanted: Version) {
+  match exercise {
+    :given(puzzle) => @notebook.change(it => it.restore(puzzle, wanted))
+    :own(goal) => @workshop.change(it => it.set_board(goal, wanted.board))
+  }
+}
+
+// Changes the board, as one step to undo.
 pub fn set_board(exercise: Exercise, next: Board, author: Author) {
   catch_up()
   if next == board(exercise) { return }
-  match exercise {
-    :given(puzzle) => {
-      @histories[Int(puzzle)].record(@notebook.value.version(puzzle))
-      @notebook.change(it => it.write(puzzle, next, author: author))
-    }
-    :own(goal) => {
-      @own_histories[Int(goal)].record(board(exercise))
-      @workshop.change(it => it.set_board(goal, next))
-    }
-  }
-
-  @footings[exercise] = footing(exercise)
+  before = version(exercise)
+  edit log = @undo_logs.get_or_insert(exercise, UndoLog { history: History.new(), latest: before })
+  log.history.record(before)
+  write(exercise, next, author)
+  note_latest(exercise)
 }
 
 pub fn can_undo(exercise: Exercise) -> Bool {
-  match exercise {
-    :given(puzzle) => @histories[Int(puzzle)].can_undo()
-    :own(goal) => @own_histories[Int(goal)].can_undo()
-  }
+  @undo_logs.get(exercise)?.history.can_undo() else false
 }
 
 pub fn can_redo(exercise: Exercise) -> Bool {
-  match exercise {
-    :given(puzzle) => @histories[Int(puzzle)].can_redo()
-    :own(goal) => @own_histories[Int(goal)].can_redo()
-  }
+  @undo_logs.get(exercise)?.history.can_redo() else false
 }
 
 pub fn undo_change(exercise: Exercise) { retrace(exercise, :back) }
@@ -102,51 +109,32 @@ type Direction = back | forward
 
 fn retrace(exercise: Exercise, direction: Direction) {
   catch_up()
-  match exercise {
-    :given(puzzle) => {
-      var version = @notebook.value.version(puzzle)
-      if step(edit @histories[Int(puzzle)], edit version, direction) {
-        @notebook.change(it => it.restore(puzzle, version))
-      }
-    }
-    :own(goal) => {
-      var version = board(exercise)
-      if step(edit @own_histories[Int(goal)], edit version, direction) {
-        @workshop.change(it => it.set_board(goal, version))
-      }
-    }
+  var wanted = version(exercise)
+  edit log = @undo_logs.get(exercise) else return
+  has_moved = match direction {
+    :back => log.history.undo(edit wanted)
+    :forward => log.history.redo(edit wanted)
   }
 
-  @footings[exercise] = footing(exercise)
+  if not has_moved { return }
+  restore(exercise, wanted)
+  note_latest(exercise)
 }
 
-fn step<T>(edit history: History<T>, edit version: T, direction: Direction) -> Bool {
-  match direction {
-    :back => history.undo(edit version)
-    :forward => history.redo(edit version)
-  }
+fn note_latest(exercise: Exercise) {
+  latest = version(exercise)
+  if edit @undo_logs.get(exercise) is some(log) { log.latest = latest }
 }
 
-fn footing(exercise: Exercise) -> Footing {
-  Footing {
-    board: board(exercise),
-    found: if exercise is :given(puzzle) { counterexample(puzzle) } else { none },
-  }
-}
-
-// A history goes once another tab has changed its footing, so that Undo can't erase that work.
-fn forget_overtaken() {
-  for exercise, left in @footings {
-    if footing(exercise) == left { continue }
-    match exercise {
-      :given(puzzle) => @histories[Int(puzzle)].clear()
-      :own(goal) => @own_histories[Int(goal)].clear()
-    }
-  }
-}
-
-// Word of another tab's save can come late.
+// Word of another tab's save can come late, so every step begins here. A slot that finds such a
+// save runs `forget_overtaken` at once, which empties an overtaken history before the step can use
+// it.
 fn catch_up() {
   @notebook.read_again()
   @workshop.read_again()
+}
+
+// A log goes once another tab has changed its exercise, so that Undo can't erase that work.
+fn forget_overtaken() {
+  @undo_logs.retain((exercise, log) => log.latest.has_same_work(version(exercise)))
 }

@@ -6,6 +6,7 @@ import ./counterexample { Counterexample, accept }
 import ./greedy { is_free }
 import ./interval { Id, Interval, is_unweighted }
 import ./puzzle { Puzzle }
+import ./version { Version }
 
 // Saved text can be edited by hand, so only plain intervals are kept, and they're judged again
 // whenever they're read.
@@ -90,9 +91,6 @@ spec fn keeps_what_fits(before: Answer, after: Answer) -> Bool {
     }
   }
 }
-
-// A puzzle's board, with all else that a change to it can take away.
-pub type Version { board: Board, found: Counterexample?, picks: List<Id> }
 
 pub fn Notebook.version(self, puzzle: Puzzle) -> Version {
   Version { board: @board(puzzle), found: @counterexample(puzzle), picks: @picks }
