@@ -1,4 +1,4 @@
-import ./interval { Id, Interval, has_distinct_letters }
+import ./interval { Id, Interval, has_distinct_letters, is_unweighted }
 
 // The intervals that the reader has laid out. Each letter has a row, which holds at most one.
 pub type Board { pub readonly intervals: List<Interval> }
@@ -15,6 +15,13 @@ pub fn Board.new(intervals: [Interval]) -> Board {
   var board = Board { intervals: [] }
   for interval in intervals { board = board.placing(interval) }
   board
+}
+
+// Saved text can be edited by hand, so it's refused if it has weights that its tab can't show.
+pub fn saved_board(saved: [Interval], has_weights: Bool) -> Board? {
+  claim (result is not none) == (has_weights or is_unweighted(saved))
+
+  if has_weights or saved.all(interval => interval.weight == 1) { Board(saved) } else { none }
 }
 
 pub fn Board.get(self, id: Id) -> Interval? { @intervals.first_where(each => each.id == id) }

@@ -1,7 +1,9 @@
-// All that's kept of the reader's work between visits.
+// What's saved for the page's own rules: each one's board and counterexample, and the reader's
+// picks for the proof. workshop.stet has the rest of the saved work, for the rules that the reader
+// builds.
 import json { Json }
 import ./answer { Answer, ids_bring_back_the_picks }
-import ./board { Board }
+import ./board { Board, saved_board }
 import ./counterexample { Counterexample, accept }
 import ./greedy { is_free }
 import ./interval { Id, Interval, is_unweighted }
@@ -23,12 +25,12 @@ pub fn Notebook.new() -> Notebook { Notebook {} }
 pub fn Notebook.board(self, puzzle: Puzzle) -> Board {
   claim puzzle.has_weights or is_unweighted(result.intervals)
 
-  saved_board(@boards, puzzle) else @starter(puzzle)
+  board_in(@boards, puzzle) else @starter(puzzle)
 }
 
 // Weights are first added to the very board that the proof was about.
 pub fn Notebook.starter(self, puzzle: Puzzle) -> Board {
-  proved = if puzzle is :weighted_finish { saved_board(@boards, :earliest_finish) } else { none }
+  proved = if puzzle is :weighted_finish { board_in(@boards, :earliest_finish) } else { none }
   proved else puzzle.starter()
 }
 
@@ -39,7 +41,7 @@ pub fn Notebook.counterexample(self, puzzle: Puzzle) -> Counterexample? {
   // A rule is never struck out because of weights that its board doesn't show.
   claim if result is some(found) { puzzle.has_weights or is_unweighted(found.intervals) }
 
-  accept(puzzle.rule, (try saved_board(@finds, puzzle)).intervals)
+  accept(puzzle.rule, (try board_in(@finds, puzzle)).intervals)
 }
 
 // The reader's choice, on the board where they tried to break earliest finish first.
@@ -118,8 +120,6 @@ pub fn Notebook.restore(edit self, puzzle: Puzzle, version: Version) {
   if puzzle is :earliest_finish and not has_repicked { @picks = version.picks }
 }
 
-fn saved_board(saved: Map<Puzzle, List<Interval>>, puzzle: Puzzle) -> Board? {
-  intervals = try saved.get(puzzle)
-  if not puzzle.has_weights and intervals.any(interval => interval.weight != 1) { return none }
-  Board(intervals)
+fn board_in(saved: Map<Puzzle, List<Interval>>, puzzle: Puzzle) -> Board? {
+  saved_board(try saved.get(puzzle), puzzle.has_weights)
 }

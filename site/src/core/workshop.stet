@@ -1,6 +1,8 @@
-// What's kept of the reader's own rules between visits.
+// What's saved for the rules that the reader builds: each tab's rule and board, and the entries
+// that "Your notebook" shows under "Rules that you built". notebook.stet has the rest of the saved
+// work.
 import json { Json }
-import ./board { Board }
+import ./board { Board, saved_board }
 import ./counterexample { Counterexample, accept }
 import ./greedy { Rule }
 import ./interval { Interval, is_unweighted }
@@ -31,8 +33,8 @@ pub fn Workshop.rule(self, goal: Goal) -> OwnRule {
 pub fn Workshop.board(self, goal: Goal) -> Board {
   claim goal.has_weights or is_unweighted(result.intervals)
 
-  if @boards.get(goal) is some(saved) and suits(goal, saved) { return Board(saved) }
-  goal.starter()
+  saved = @boards.get(goal) else return goal.starter()
+  saved_board(saved, goal.has_weights) else goal.starter()
 }
 
 pub fn Workshop.set_rule(edit self, own: OwnRule) {
@@ -59,8 +61,8 @@ pub fn Workshop.counterexample(self, own: OwnRule) -> Counterexample? {
     found.rule == own.rule and (own.goal.has_weights or is_unweighted(found.intervals))
   }
 
-  saved = try @entries.get(own)
-  if suits(own.goal, saved) { accept(own.rule, Board(saved).intervals) } else { none }
+  board = try saved_board(try @entries.get(own), own.goal.has_weights)
+  accept(own.rule, board.intervals)
 }
 
 pub type Keeping = added | replaced | no_room | no_counterexample
@@ -106,8 +108,4 @@ pub fn Workshop.remove(edit self, own: OwnRule) {
   claim identical(self, Workshop { ..old self, entries: @entries })
 
   @entries.retain((other, _) => other != own)
-}
-
-fn suits(goal: Goal, intervals: [Interval]) -> Bool {
-  goal.has_weights or intervals.all(interval => interval.weight == 1)
 }
