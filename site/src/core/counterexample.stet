@@ -22,16 +22,36 @@ pub fn accept(rule: Rule, intervals: [Interval]) -> Counterexample? {
 }
 
 // The rule scores below the optimum however each tie is settled. Any other case loses by a tie.
-pub spec fn is_sure_loss(case: Counterexample) -> Bool {
+pub spec fn is_sure_loss(rule: Rule, intervals: [Interval]) -> Bool {
   every picks: List<Interval> {
-    if could_play(case.rule, picks, case.intervals) { score(picks) < best_score(case.intervals) }
+    if could_play(rule, picks, intervals) { score(picks) < best_score(intervals) }
   }
 }
 
 pub fn Counterexample.is_sure(self) -> Bool {
-  claim result == is_sure_loss(self)
+  claim result == is_sure_loss(@rule, @intervals)
 
   score(luckiest_picks(@rule, @intervals)) < best_score(@intervals)
+}
+
+pub spec fn is_as_sure(from: Counterexample, to: Counterexample) -> Bool {
+  if is_sure_loss(from.rule, from.intervals) { is_sure_loss(to.rule, to.intervals) }
+}
+
+// On these intervals, either the rule would be right, or a sure loss would become one by a tie.
+pub spec fn weakens(case: Counterexample, left: [Interval]) -> Bool {
+  if accept(case.rule, left) is some(changed) { not is_as_sure(case, changed) }
+}
+
+// Students settle ties in their own ways, so a case that defeats them all has to go on doing so.
+pub fn accept_as_sure(case: Counterexample, left: [Interval]) -> Counterexample? {
+  claim (result is none) == weakens(case, left)
+  claim if result is some(changed) {
+    accept(case.rule, left) == changed and is_as_sure(case, changed)
+  }
+
+  changed = try accept(case.rule, left)
+  if changed.is_sure() or not case.is_sure() { changed } else { none }
 }
 
 // No rule is ever blamed falsely: there's a legal schedule to show that does better.

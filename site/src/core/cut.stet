@@ -1,5 +1,5 @@
 // The three cuts of a trimming, and what the caption of each one promises.
-import ./counterexample { Counterexample, is_sure_loss }
+import ./counterexample { Counterexample, is_as_sure }
 import ./interval { Interval }
 
 pub type Cut = remove | squeeze | lighten
@@ -14,10 +14,6 @@ pub spec fn Cut.leads(self, from: Counterexample, to: Counterexample) -> Bool {
       :squeeze => is_squeezed(from.intervals, to.intervals) and ties_in(to) <= ties_in(from)
       :lighten => is_lightened(from.intervals, to.intervals) and ties_in(to) <= ties_in(from)
     }
-}
-
-pub spec fn is_as_sure(from: Counterexample, to: Counterexample) -> Bool {
-  if is_sure_loss(from) { is_sure_loss(to) }
 }
 
 // Every cut makes this smaller, which is why a trimming ends.

@@ -1,9 +1,7 @@
 // Moves a counterexample's intervals apart, for tasks in which touching counts as an overlap.
-import ./counterexample { Counterexample }
-import ./cut { is_as_sure }
+import ./counterexample { Counterexample, accept_as_sure, is_as_sure }
 import ./interval { Hour, Interval, day_end, last_end }
 import ./optimum { best_score }
-import ./trim { accept_as_sure }
 
 // Returns the case as it was if it can't be given its gaps.
 pub fn leave_gaps(case: Counterexample) -> Counterexample {

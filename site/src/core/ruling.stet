@@ -2,7 +2,7 @@
 import ./answer { best_unlike }
 import ./attempt { try_the_swap, works_from_one_end }
 import ./board { Board }
-import ./counterexample { accept }
+import ./counterexample { accept, is_sure_loss }
 import ./greedy { Rule }
 import ./interval { Interval, is_unweighted, lettered, score, weighted }
 import ./luck {
@@ -26,7 +26,7 @@ pub fn ruling_on(own: OwnRule) -> Ruling {
 
   // Any other rule gets a sure loss, on a board that its tab can show.
   claim if result is :wrong(board) {
-    defeats_surely(own.rule, board.intervals)
+    is_sure_loss(own.rule, board.intervals)
       and (own.goal.has_weights or is_unweighted(board.intervals))
   }
 
@@ -68,7 +68,7 @@ proof fn nothing_defeats(rule: Rule, intervals: List<Interval>) {
 
 proof fn a_trap_catches_later_preferences_too(trap: Trap, rule: Rule) {
   require trap.rule.preferences == [rule.preferences[0]]
-  claim defeats_surely(rule, trap.board.intervals)
+  claim is_sure_loss(rule, trap.board.intervals)
 
   prove every picks: List<Interval> {
     if could_play(rule, picks, trap.board.intervals) {
@@ -79,15 +79,9 @@ proof fn a_trap_catches_later_preferences_too(trap: Trap, rule: Rule) {
   }
 }
 
-spec fn defeats_surely(rule: Rule, intervals: [Interval]) -> Bool {
-  every picks: List<Interval> {
-    if could_play(rule, picks, intervals) { score(picks) < best_score(intervals) }
-  }
-}
-
 spec fn needs_weights(only: Preference) -> Bool {
   every intervals: List<Interval> {
-    if is_unweighted(intervals) { not defeats_surely(Rule(only), intervals) }
+    if is_unweighted(intervals) { not is_sure_loss(Rule(only), intervals) }
   }
 }
 
@@ -96,7 +90,7 @@ proof fn only_weights_defeat(only: Preference) {
   claim needs_weights(only)
 
   prove every intervals: List<Interval> {
-    if is_unweighted(intervals) { not defeats_surely(Rule(only), intervals) }
+    if is_unweighted(intervals) { not is_sure_loss(Rule(only), intervals) }
   } by {
     if only is (:heaviest | :lightest) {
       ties_allow_any_schedule(Rule(only), best_schedule(intervals), intervals)
@@ -108,7 +102,7 @@ proof fn only_weights_defeat(only: Preference) {
 }
 
 type Trap { rule: Rule, board: Board }
-  claim defeats_surely(@rule, @board.intervals)
+  claim is_sure_loss(@rule, @board.intervals)
 
 // The build fails unless each of these is a sure loss.
 const traps: List<Trap> = Preference.all.map(only => trap_for(only))

@@ -1,9 +1,7 @@
 // Trims a counterexample to its essentials. Each cut is only a proposal, which is kept if what it
 // leaves is accepted as a counterexample too, and is a sure loss if the case was one.
-import ./counterexample { Counterexample, accept, is_sure_loss }
-import ./cut {
-  Cut, bulk, has_fewer, is_as_sure, is_lightened, is_squeezed, ties_in, two_cuts_make_one,
-}
+import ./counterexample { Counterexample, accept, accept_as_sure, is_as_sure, weakens }
+import ./cut { Cut, bulk, has_fewer, is_lightened, is_squeezed, ties_in, two_cuts_make_one }
 import ./interval { Hour, Id, Interval, last_end }
 import ./optimum { best_score }
 import ./masks { mask_of, masked, masks_reach_every_subset, selected }
@@ -40,9 +38,7 @@ pub fn trim(found: Counterexample) -> Trimming {
 
   // Once the case is a sure loss, it stays one to the end.
   claim every later in 0..=result.steps.size {
-    every earlier in 0..later {
-      if is_sure_loss(result.after(earlier)) { is_sure_loss(result.after(later)) }
-    }
+    every earlier in 0..later { is_as_sure(result.after(earlier), result.after(later)) }
   }
 
   // The end still defeats the rule, and has no interval, hour or weight to spare.
@@ -127,11 +123,6 @@ pub spec fn has_no_lighter_group(case: Counterexample) -> Bool {
 
 spec fn stays_heavy(case: Counterexample, group: [Interval]) -> Bool {
   if without_units(case.intervals, group) is some(lighter) { spoils(case, lighter) }
-}
-
-// On these intervals, either the rule would be right, or a sure loss would become one by a tie.
-spec fn weakens(case: Counterexample, left: [Interval]) -> Bool {
-  if accept(case.rule, left) is some(smaller) { is_sure_loss(case) and not is_sure_loss(smaller) }
 }
 
 // These intervals would either weaken the case or have more ties.
@@ -316,17 +307,6 @@ fn without_units(intervals: [Interval], group: [Interval]) -> List<Interval>? {
 
   if group.is_empty() or group.any(one => one.weight == 1) { return none }
   intervals.map(one => Interval { ..one, weight: one.weight - Int(group.has(one)) })
-}
-
-// Students settle ties in their own ways, so a case that defeats them all has to go on doing so.
-pub fn accept_as_sure(case: Counterexample, left: [Interval]) -> Counterexample? {
-  claim (result is none) == weakens(case, left)
-  claim if result is some(smaller) {
-    accept(case.rule, left) == smaller and is_as_sure(case, smaller)
-  }
-
-  smaller = try accept(case.rule, left)
-  if smaller.is_sure() or not case.is_sure() { smaller } else { none }
 }
 
 // Smaller numbers aren't worth a new tie, which would make the rule look unlucky instead of wrong.
