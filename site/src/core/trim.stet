@@ -1,10 +1,15 @@
-// Trims a counterexample to its essentials. Each cut is only a proposal, which is kept if what it
-// leaves is accepted as a counterexample too, and is a sure loss if the case was one.
-import ./counterexample { Counterexample, accept, accept_as_sure, is_as_sure, weakens }
-import ./cut { Cut, bulk, has_fewer, is_lightened, is_squeezed, ties_in, two_cuts_make_one }
-import ./interval { Hour, Id, Interval, last_end }
-import ./optimum { best_score }
+// The search for a counterexample's essentials. Each cut is only a proposal, which is kept if what
+// it leaves is accepted as a counterexample too, and is a sure loss if the case was one.
+import ./counterexample { Counterexample, accept, accept_as_sure, is_as_sure }
+import ./cut { Cut, bulk, has_fewer, two_cuts_make_one }
+import ./cutting { all_but, without_hour, without_units }
+import ./essentials {
+  has_no_lighter_group, has_no_subset_as_strong, has_nothing_to_spare, needs_every_hour,
+  needs_every_interval, needs_every_unit, stays_heavy,
+}
+import ./interval { Id, Interval, last_end }
 import ./masks { mask_of, masked, masks_reach_every_subset, selected }
+import ./optimum { best_score }
 
 pub data Step { cut: Cut, left: Counterexample }
 pub data Trimming { found: Counterexample, steps: List<Step> = [] }
@@ -43,9 +48,7 @@ pub fn trim(found: Counterexample) -> Trimming {
 
   // The end still defeats the rule, and has no interval, hour or weight to spare.
   claim rule.score(kept) < best_score(kept)
-  claim needs_every_interval(result.essentials()) and has_no_subset_as_strong(result.essentials())
-  claim needs_every_hour(result.essentials()) and needs_every_unit(result.essentials())
-  claim has_no_lighter_group(result.essentials())
+  claim has_nothing_to_spare(result.essentials())
 
   var steps = List<Step>(), left = copy found
   loop {
@@ -75,11 +78,7 @@ fn next_step(case: Counterexample) -> Step? {
   claim if result is some(step) {
     step.cut.leads(case, step.left)
   } else {
-    needs_every_interval(case)
-      and has_no_subset_as_strong(case)
-      and needs_every_hour(case)
-      and needs_every_unit(case)
-      and has_no_lighter_group(case)
+    has_nothing_to_spare(case)
   }
 
   if remove_one(case) is some(left) { return Step { cut: :remove, left } }
@@ -89,55 +88,6 @@ fn next_step(case: Counterexample) -> Step? {
   // These two try every subset, so they're kept for last.
   if remove_several(case) is some(left) { return Step { cut: :remove, left } }
   Step { cut: :lighten, left: try lighten_several(case) }
-}
-
-pub spec fn needs_every_interval(case: Counterexample) -> Bool {
-  every at in 0..case.intervals.size { weakens(case, all_but(case.intervals, at)) }
-}
-
-// Whichever letters are kept, they make a weaker case unless they're the whole of it.
-pub spec fn has_no_subset_as_strong(case: Counterexample) -> Bool {
-  every ids: List<Id> {
-    if any one in case.intervals { not ids.has(one.id) } {
-      weakens(case, case.intervals.filter(one => ids.has(one.id)))
-    }
-  }
-}
-
-pub spec fn needs_every_hour(case: Counterexample) -> Bool {
-  every hour in 0..last_end(case.intervals) {
-    if without_hour(case.intervals, hour) is some(squeezed) { spoils(case, squeezed) }
-  }
-}
-
-pub spec fn needs_every_unit(case: Counterexample) -> Bool {
-  every one in case.intervals { stays_heavy(case, [one]) }
-}
-
-// Whichever letters are chosen, they can't each lose a unit of weight at once.
-pub spec fn has_no_lighter_group(case: Counterexample) -> Bool {
-  every ids: List<Id> {
-    stays_heavy(case, case.intervals.filter(one => one.weight > 1).filter(one => ids.has(one.id)))
-  }
-}
-
-spec fn stays_heavy(case: Counterexample, group: [Interval]) -> Bool {
-  if without_units(case.intervals, group) is some(lighter) { spoils(case, lighter) }
-}
-
-// These intervals would either weaken the case or have more ties.
-spec fn spoils(case: Counterexample, reshaped: [Interval]) -> Bool {
-  if accept(case.rule, reshaped) is some(smaller) {
-    weakens(case, reshaped) or ties_in(smaller) > ties_in(case)
-  }
-}
-
-fn all_but(intervals: [Interval], at: Int) -> List<Interval> {
-  require 0 <= at < intervals.size
-  claim result == intervals.without(at)
-  claim has_fewer(intervals, result) and bulk(result) < bulk(intervals)
-
-  intervals[..at] + intervals[at + 1..]
 }
 
 fn remove_one(case: Counterexample) -> Counterexample? {
@@ -219,36 +169,6 @@ fn squeeze_an_hour(case: Counterexample) -> Counterexample? {
   none
 }
 
-// Cuts the hour that starts at `hour` out of the day, unless some interval is just that hour.
-fn without_hour(intervals: [Interval], hour: Hour) -> List<Interval>? {
-  claim (result is none) == any one in intervals { one.start == hour and one.end == hour + 1 }
-
-  // Later intervals move up by an hour, and those that held that hour lose it.
-  claim if result is some(squeezed) {
-    squeezed.size == intervals.size and every at, was in intervals {
-      squeezed[at].start == was.start - Int(hour < was.start)
-        and squeezed[at].length() == was.length() - Int(was.start <= hour < was.end)
-    }
-  }
-
-  claim if result is some(squeezed) {
-    is_squeezed(intervals, squeezed)
-      and (hour >= last_end(intervals) or bulk(squeezed) < bulk(intervals))
-  }
-
-  if intervals.any(interval => interval.start == hour and interval.length() == 1) { return none }
-  intervals.map(interval => Interval {
-    ..interval,
-    start: skipping(hour, interval.start),
-    end: skipping(hour, interval.end),
-  })
-}
-
-// Where a time falls once the hour that starts at `hour` is cut out of the day.
-fn skipping(hour: Hour, time: Hour) -> Hour {
-  if time > hour { time - 1 } else { time }
-}
-
 fn lighten_one(case: Counterexample) -> Counterexample? {
   claim if result is some(smaller) {
     Cut.lighten.leads(case, smaller)
@@ -289,24 +209,6 @@ fn lighten_several(case: Counterexample) -> Counterexample? {
   }
 
   none
-}
-
-// Takes one unit off each weight in the group, unless it's empty or that's all that one of them
-// has.
-fn without_units(intervals: [Interval], group: [Interval]) -> List<Interval>? {
-  claim (result is none) == (group.is_empty() or any one in group { one.weight == 1 })
-  claim if result is some(lighter) {
-    lighter.size == intervals.size
-      and every row, was in intervals { lighter[row].weight == was.weight - Int(group.has(was)) }
-  }
-
-  claim if result is some(lighter) {
-    is_lightened(intervals, lighter)
-      and if any one in group { intervals.has(one) } { bulk(lighter) < bulk(intervals) }
-  }
-
-  if group.is_empty() or group.any(one => one.weight == 1) { return none }
-  intervals.map(one => Interval { ..one, weight: one.weight - Int(group.has(one)) })
 }
 
 // Smaller numbers aren't worth a new tie, which would make the rule look unlucky instead of wrong.
