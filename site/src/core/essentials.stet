@@ -4,7 +4,9 @@ import ./cut { ties_in }
 import ./cutting { all_but, without_hour, without_units }
 import ./interval { Id, Interval, last_end }
 
-// `needs_every_interval` and `needs_every_unit` aren't special cases of the two about groups. A group is chosen by letter, and `accept` takes any list, in which intervals may share a letter. Then no group singles one of them out.
+// `needs_every_interval` and `needs_every_unit` aren't special cases of the two about groups. A
+// group is chosen by letter, and `accept` takes any list, in which intervals may share a letter.
+// Then no group singles one of them out.
 pub spec fn has_nothing_to_spare(case: Counterexample) -> Bool {
   needs_every_interval(case)
     and has_no_subset_as_strong(case)

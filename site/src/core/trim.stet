@@ -1,7 +1,7 @@
 // The search for a counterexample's essentials. Each cut is only a proposal, which is kept if what
 // it leaves is accepted as a counterexample too, and is a sure loss if the case was one.
-import ./counterexample { Counterexample, accept, accept_as_sure, is_as_sure }
-import ./cut { Cut, bulk, has_fewer, two_cuts_make_one }
+import ./counterexample { Counterexample, accept_as_sure, is_as_sure }
+import ./cut { Cut, bulk, two_cuts_make_one }
 import ./cutting { all_but, without_hour, without_units }
 import ./essentials {
   has_no_lighter_group, has_no_subset_as_strong, has_nothing_to_spare, needs_every_hour,
@@ -10,6 +10,7 @@ import ./essentials {
 import ./interval { Id, Interval, last_end }
 import ./masks { mask_of, masked, masks_reach_every_subset, selected }
 import ./optimum { best_score }
+import ./subset { losing_subset }
 
 pub data Step { cut: Cut, left: Counterexample }
 pub data Trimming { found: Counterexample, steps: List<Step> = [] }
@@ -112,46 +113,7 @@ fn remove_several(case: Counterexample) -> Counterexample? {
     has_no_subset_as_strong(case)
   }
 
-  for mask in 0..2.pow(case.intervals.size) - 1 {
-    prove every ids: List<Id> {
-      selected(case.intervals, mask_of(case.intervals, ids))
-        == case.intervals.filter(one => ids.has(one.id))
-    } by {
-      masks_reach_every_subset(case.intervals, ids)
-    }
-
-    if accept_as_sure(case, masked(case.intervals, mask)) is some(smaller) { return smaller }
-  }
-
-  none
-}
-
-// Whether fewer of these intervals would defeat the rule at all, even if only by a tie.
-pub fn has_losing_subset(case: Counterexample) -> Bool {
-  claim result or every ids: List<Id> {
-    if any one in case.intervals { not ids.has(one.id) } {
-      accept(case.rule, case.intervals.filter(one => ids.has(one.id))) is none
-    }
-  }
-
-  claim if result {
-    any fewer: List<Interval> {
-      has_fewer(case.intervals, fewer) and accept(case.rule, fewer) is not none
-    }
-  }
-
-  for mask in 0..2.pow(case.intervals.size) - 1 {
-    prove every ids: List<Id> {
-      selected(case.intervals, mask_of(case.intervals, ids))
-        == case.intervals.filter(one => ids.has(one.id))
-    } by {
-      masks_reach_every_subset(case.intervals, ids)
-    }
-
-    if accept(case.rule, masked(case.intervals, mask)) is not none { return true }
-  }
-
-  false
+  losing_subset(case, must_be_as_sure: true)
 }
 
 fn squeeze_an_hour(case: Counterexample) -> Counterexample? {

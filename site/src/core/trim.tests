@@ -1,4 +1,5 @@
 import random
+import ./counterexample { accept }
 import ./greedy { Rule }
 import ./interval { day_end, lettered, weighted }
 import ./model { loses, loses_surely, ties_met }

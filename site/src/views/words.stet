@@ -4,7 +4,8 @@ import ../core/greedy { Rule, Turn }
 import ../core/interval { Interval }
 import ../core/optimum { best_score }
 import ../core/preference { Measure }
-import ../core/trim { Trimming, has_losing_subset }
+import ../core/subset { has_losing_subset }
+import ../core/trim { Trimming }
 
 pub fn describe(interval: Interval, has_weights: Bool) -> Text {
   hours = "{interval.name()}, {interval.start} to {interval.end}"
