@@ -1,8 +1,9 @@
+import ./attempt { nothing_defeats }
 import ./greedy { Rule, is_free }
 import ./interval {
-  Id, Interval, day_end, has_distinct_letters, is_in_order, is_schedule, is_unweighted, score,
+  Id, Interval, has_distinct_letters, has_same_letters, is_schedule, is_unweighted, score,
 }
-import ./optimum { best_schedule, best_score, nothing_beats_the_best }
+import ./optimum { best_score, best_unlike, nothing_beats_the_best }
 
 // The reader's own choice of intervals, which is always a legal schedule.
 pub type Answer { pub readonly intervals: List<Interval>, pub readonly picks: List<Interval> }
@@ -55,109 +56,20 @@ pub fn Answer.stand_in(self) -> Answer {
     }
   }
 
-  usual = @latest_start_first()
+  usual = @from_the_end()
   greedy = Rule(:earliest_finish).picks(@intervals)
   if greedy.any(pick => not usual.picks.has(pick)) { return usual }
   picks = best_unlike(greedy, @intervals) else return usual
   Answer { intervals: @intervals, picks }
 }
 
-// A best schedule that does without one of these picks, if there's any such.
-pub fn best_unlike(picks: [Interval], intervals: [Interval]) -> List<Interval>? {
-  claim never panics
-  claim terminates
-  claim if result is some(other) { other.size <= day_end }
-  claim if result is some(other) {
-    is_best_schedule(other, intervals) and any pick in picks { not other.has(pick) }
-  } else {
-    every other: List<Interval> {
-      if is_best_schedule(other, intervals) {
-        every pick in picks { other.has(pick) }
-      }
-    }
-  }
-
-  best = best_score(intervals)
-  for at, banned in picks {
-    // Every best schedule has all the picks that have been banned so far.
-    invariant every other: List<Interval> {
-      if is_best_schedule(other, intervals) {
-        every pick in picks[..at] { other.has(pick) }
-      }
-    }
-
-    rest = intervals.filter(other => other != banned)
-    without = best_schedule(rest)
-    if score(without) == best { return without }
-    proof nothing_beats_the_best(without, intervals)
-    prove every other: List<Interval> {
-      if is_schedule(other, intervals) and not other.has(banned) { score(other) < best }
-    } by {
-      nothing_beats_the_best(other, rest)
-    }
-  }
-
-  none
-}
-
-pub spec fn is_best_schedule(picks: [Interval], intervals: [Interval]) -> Bool {
-  is_schedule(picks, intervals) and score(picks) == best_score(intervals)
-}
-
-pub spec fn has_same_letters(picks: [Interval], others: [Interval]) -> Bool {
-  (every pick in picks {
-    any other in others { other.id == pick.id }
-  })
-    and every other in others {
-      any pick in picks { pick.id == other.id }
-    }
-}
-
 // This works back from the end of the day, so it tends to differ from the rule at many pieces.
-fn Answer.latest_start_first(self) -> Answer {
+fn Answer.from_the_end(self) -> Answer {
   claim result.intervals == @intervals and result.is_best()
 
-  var picks = List<Interval>()
-  latest_first = @intervals.sorted_by(interval => (-interval.start, -interval.end))
-  for at, interval in latest_first {
-    invariant is_schedule(picks, @intervals) and pins_down(picks, latest_first[..at])
-    invariant every pick in picks {
-      every later in at..latest_first.size { latest_first[later].start <= pick.start }
-    }
-
-    if is_free(interval, picks) { picks.push(interval) }
-  }
-
-  lent = Answer(@intervals, picks.map(pick => pick.id))
-  prove every pick in lent.picks { picks.has(pick) }
-  prove every pick in picks { lent.picks.has(pick) }
-  proof pinning_is_best(lent)
-  lent
-}
-
-// Every interval holds the first hour of some pick.
-spec fn pins_down(picks: [Interval], intervals: [Interval]) -> Bool {
-  every interval in intervals {
-    any pick in picks { interval.start <= pick.start < interval.end }
-  }
-}
-
-proof fn pinning_is_best(answer: Answer) {
-  require pins_down(answer.picks, answer.intervals)
-  claim score(answer.picks) == best_score(answer.intervals)
-
-  best = best_schedule(answer.intervals)
-  one_interval_for_each_pin(best, answer.picks, day_end)
-  nothing_beats_the_best(answer.picks, answer.intervals)
-}
-
-// No two intervals of a schedule hold the same hour, so it can't have more intervals than pins.
-proof fn one_interval_for_each_pin(schedule: [Interval], picks: [Interval], hour: Int) {
-  require is_in_order(schedule) and pins_down(picks, schedule)
-  require every interval in schedule { interval.end <= hour }
-  claim schedule.size <= picks.count(pick => pick.start < hour)
-
-  if schedule.last() is some(last) {
-    one_interval_for_each_pin(schedule[..schedule.size - 1], picks, last.start)
-  }
+  rule = Rule { preferences: [:latest_start, :latest_finish] }
+  picks = rule.picks(@intervals)
+  proof nothing_defeats(rule, @intervals)
+  proof nothing_beats_the_best(picks, @intervals)
+  Answer { intervals: @intervals, picks }
 }

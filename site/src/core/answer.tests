@@ -1,8 +1,10 @@
 import random
 import ./interval { lettered }
 import ./model { play_slowly }
+import ./preference { Preference }
 import ./samples {
-  Sketch, best_by_brute_force, board_of, books_an_hour_twice, crowded_board, names, subsets,
+  Sketch, best_by_brute_force, board_of, books_an_hour_twice, crowded_board, names, rule_of,
+  subsets,
 }
 
 const chain = lettered([(0, 3), (2, 5), (4, 7), (7, 9)])
@@ -38,20 +40,24 @@ test "the stand-in avoids the rule's own letters if it can" {
   expect borrowed([]) == ""
 }
 
+fn taken_by(preferences: List<Preference>, intervals: [Interval]) -> Text {
+  letters(play_slowly(rule_of(preferences), intervals).map(turn => turn.pick))
+}
+
 // The counts show that these boards reach each way of choosing.
 test "the stand-in is the rule's own only if a search of every subset finds no other" {
   set_time_limit(120s)
   var rng = random.new(1), kept = 0, replaced = 0, only = 0
   for _ in 0..300 {
     intervals = crowded_board(edit rng, false)
-    rules_own = letters(play_slowly(Rule(:earliest_finish), intervals).map(turn => turn.pick))
+    rules_own = taken_by([:earliest_finish], intervals)
     best = subsets(intervals)
       .filter(subset => subset.size == rules_own.size and not books_an_hour_twice(subset))
       .map(subset => letters(subset))
     lent = borrowed(intervals)
     expect best.has(lent) and (lent == rules_own) == (best.size == 1)
 
-    usual = letters(Answer(intervals, []).latest_start_first().picks)
+    usual = taken_by([:latest_start, :latest_finish], intervals)
     if usual != rules_own {
       expect lent == usual
       kept += 1

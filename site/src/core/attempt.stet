@@ -1,8 +1,10 @@
 // The exchange argument, tried on any rule and any board, where it may well get stuck.
-import ./answer { best_unlike, has_same_letters, is_best_schedule }
+import ./counterexample { accept }
 import ./greedy { Rule, a_pick_discards_its_overlaps, is_free, left_after }
-import ./interval { Interval, day_end, is_schedule, is_unweighted, score }
-import ./optimum { best_schedule, best_score, nothing_beats_the_best }
+import ./interval { Interval, day_end, has_same_letters, is_schedule, is_unweighted, score }
+import ./optimum {
+  best_schedule, best_score, best_unlike, is_best_schedule, nothing_beats_the_best,
+}
 
 // `answer` has `pick` in place of `piece`. They're the same if the pick was there already.
 pub data Swap { pick: Interval, piece: Interval, answer: List<Interval> }
@@ -110,6 +112,18 @@ pub fn try_the_swap(rule: Rule, intervals: [Interval]) -> Attempt {
 
 pub spec fn works_from_one_end(rule: Rule) -> Bool {
   rule.preferences[0] is (:earliest_finish | :latest_start)
+}
+
+// Without weights, such a rule is right on every board.
+pub proof fn nothing_defeats(rule: Rule, intervals: List<Interval>) {
+  require works_from_one_end(rule) and is_unweighted(intervals)
+  claim accept(rule, intervals) is none
+
+  // The swaps can always be tried, never stop, and only reach the end if the rule holds.
+  prove rule.picks(intervals) returns _
+  prove best_unlike(rule.picks(intervals), intervals) returns _
+  prove try_the_swap(rule, intervals) returns _
+  prove try_the_swap(rule, intervals).stop is none
 }
 
 // The pick overlaps just one piece, of the same weight, and nothing else in the answer changes.

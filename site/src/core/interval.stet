@@ -36,6 +36,15 @@ pub spec fn has_distinct_letters(intervals: [Interval]) -> Bool {
   }
 }
 
+pub spec fn has_same_letters(picks: [Interval], others: [Interval]) -> Bool {
+  (every pick in picks {
+    any other in others { other.id == pick.id }
+  })
+    and every other in others {
+      any pick in picks { pick.id == other.id }
+    }
+}
+
 // A legal answer, in any order: its picks come from the intervals, and no two of them overlap.
 pub spec fn is_schedule(picks: [Interval], intervals: [Interval]) -> Bool {
   (every pick in picks { intervals.has(pick) }) and every later in 0..picks.size {

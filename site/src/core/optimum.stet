@@ -10,6 +10,10 @@ pub fn best_schedule(intervals: [Interval]) -> List<Interval> {
 
 pub fn best_score(intervals: [Interval]) -> Int { score(best_schedule(intervals)) }
 
+pub spec fn is_best_schedule(picks: [Interval], intervals: [Interval]) -> Bool {
+  is_schedule(picks, intervals) and score(picks) == best_score(intervals)
+}
+
 // For each hour, a best schedule of those that are over by then.
 pub fn best_by_hour(intervals: [Interval]) -> List<List<Interval>> {
   claim result.size == day_end + 1 and is_legal(result, intervals) and is_settled(result, intervals)
@@ -95,4 +99,42 @@ proof fn bounded_by_table(
   if picks.last() is some(last) {
     bounded_by_table(picks[..picks.size - 1], intervals, best, last.start)
   }
+}
+
+// A best schedule that does without one of these picks, if there's any such.
+pub fn best_unlike(picks: [Interval], intervals: [Interval]) -> List<Interval>? {
+  claim never panics
+  claim terminates
+  claim if result is some(other) { other.size <= day_end }
+  claim if result is some(other) {
+    is_best_schedule(other, intervals) and any pick in picks { not other.has(pick) }
+  } else {
+    every other: List<Interval> {
+      if is_best_schedule(other, intervals) {
+        every pick in picks { other.has(pick) }
+      }
+    }
+  }
+
+  best = best_score(intervals)
+  for at, banned in picks {
+    // Every best schedule has all the picks that have been banned so far.
+    invariant every other: List<Interval> {
+      if is_best_schedule(other, intervals) {
+        every pick in picks[..at] { other.has(pick) }
+      }
+    }
+
+    rest = intervals.filter(other => other != banned)
+    without = best_schedule(rest)
+    if score(without) == best { return without }
+    proof nothing_beats_the_best(without, intervals)
+    prove every other: List<Interval> {
+      if is_schedule(other, intervals) and not other.has(banned) { score(other) < best }
+    } by {
+      nothing_beats_the_best(other, rest)
+    }
+  }
+
+  none
 }

@@ -1,6 +1,5 @@
 // The coach's answer to "Is it right?". Only a rule's first preference matters to it.
-import ./answer { best_unlike }
-import ./attempt { try_the_swap, works_from_one_end }
+import ./attempt { nothing_defeats, works_from_one_end }
 import ./board { Board }
 import ./counterexample { accept, is_sure_loss }
 import ./greedy { Rule }
@@ -53,17 +52,6 @@ pub fn ruling_on(own: OwnRule) -> Ruling {
   }
 
   :wrong(trap.board)
-}
-
-proof fn nothing_defeats(rule: Rule, intervals: List<Interval>) {
-  require works_from_one_end(rule) and is_unweighted(intervals)
-  claim accept(rule, intervals) is none
-
-  // The swaps can always be tried, never stop, and only reach the end if the rule holds.
-  prove rule.picks(intervals) returns _
-  prove best_unlike(rule.picks(intervals), intervals) returns _
-  prove try_the_swap(rule, intervals) returns _
-  prove try_the_swap(rule, intervals).stop is none
 }
 
 proof fn a_trap_catches_later_preferences_too(trap: Trap, rule: Rule) {
