@@ -109,8 +109,8 @@ The proof, which is for earliest finish first without weights:
 
 "Try the swap" and "Is it right?", for every rule that can be built:
 
-- **"Try the swap" borrows a best answer,** which is the rule's own only if there's no other. It takes the rule's picks in order. Each either stays or replaces the one piece that it overlaps, which weighs the same. It only stops at a pick that overlaps several pieces or a heavier one (attempt.stet).
-- **Each of those swaps keeps the number of intervals and the total, and creates no overlap. They reach the end only if the rule scores the optimum.** Without weights, they always do if the first preference is earliest finish or latest start (attempt.stet).
+- **"Try the swap" borrows a best answer,** which is the rule's own only if there's no other. It takes the rule's picks in order. Each either stays or replaces the one piece that it overlaps, which weighs the same. It only stops at a pick that overlaps several pieces or a heavier one (swapping.stet).
+- **Each of those swaps keeps the number of intervals and the total, and creates no overlap. They reach the end only if the rule scores the optimum.** Without weights, they always do if the first preference is earliest finish or latest start (swapping.stet).
 - **"Is it right?" says yes only in the tab without weights, and only if no board there defeats the rule. Every other rule gets a sure loss** that its tab can show (ruling.stet). Those boards are checked against each single preference when the page is built, and it's proved that later preferences can't escape them. The boards from "Show me one" are only tested.
 - **The coach's board only has weights if no board without them is a sure loss for the first preference alone** (ruling.stet).
 

@@ -1,9 +1,9 @@
-import ./attempt { nothing_defeats }
 import ./greedy { Rule, is_free }
 import ./interval {
   Id, Interval, has_distinct_letters, has_same_letters, is_schedule, is_unweighted, score,
 }
 import ./optimum { best_score, best_unlike, nothing_beats_the_best }
+import ./swapping { nothing_defeats }
 
 // The reader's own choice of intervals, which is always a legal schedule.
 pub type Answer { pub readonly intervals: List<Interval>, pub readonly picks: List<Interval> }

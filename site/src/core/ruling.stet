@@ -1,5 +1,4 @@
 // The coach's answer to "Is it right?". Only a rule's first preference matters to it.
-import ./attempt { nothing_defeats, works_from_one_end }
 import ./board { Board }
 import ./counterexample { accept, is_sure_loss }
 import ./greedy { Rule }
@@ -12,6 +11,7 @@ import ./optimum { best_schedule, best_score }
 import ./own_rule { OwnRule }
 import ./preference { Preference }
 import ./puzzle { Puzzle }
+import ./swapping { nothing_defeats, works_from_one_end }
 
 pub type Ruling = right | wrong(sure_loss: Board)
 

@@ -1,8 +1,8 @@
 import random
-import ./attempt { try_the_swap }
 import ./model { loses, loses_surely }
 import ./own_rule { Goal, build }
 import ./samples { crowded_board, every_rule }
+import ./swapping { try_the_swap }
 
 test "each rule that can be built either gets a sure loss, or is right and never stops its swaps" {
   set_time_limit(120s)

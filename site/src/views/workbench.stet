@@ -10,10 +10,10 @@ import ./coach
 import ./editor { Editor }
 import ./hints { Hints, Question }
 import ./judge { Judge }
+import ./swapping { TryTheSwap }
 import ./timeline { Axis, Timeline }
 import ./toolbar { Toolbar }
 import ./travel { go_to }
-import ./trial { SwapButton }
 import ./verdict { Turns, Verdict }
 
 // on.finish hears that the reader wants to carry on from the last rule.
@@ -127,7 +127,7 @@ view Bench(exercise: Exercise, on.next) {
       match exercise {
         :given(puzzle) => <Hints puzzle={puzzle} on.next={on.next()}/>
         :own(goal) => <Question key={@rule} own={work.own_rule(goal)}>
-          <SwapButton rule={@rule} intervals={@saved.intervals} has_weights={@has_weights}/>
+          <TryTheSwap rule={@rule} intervals={@saved.intervals} has_weights={@has_weights}/>
         </Question>
       }
       <Turns rule={@rule} intervals={@board.intervals} has_weights={@has_weights}/>

@@ -4,10 +4,10 @@ import ./model { loses, play_slowly }
 import ./samples { books_an_hour_twice, crowded_board, every_rule, names, subsets }
 
 fn outline(rule: Rule, intervals: [Interval]) -> Text {
-  attempt = try_the_swap(rule, intervals)
-  swaps = attempt.swaps.map(swap => " {swap.piece.name()}>{swap.pick.name()}")
-  ending = attempt.stop.map(stop => "{stop.pick.name()} meets {names(stop.in_the_way)}") else "end"
-  "{names(attempt.borrowed)}{swaps.join("")}: {ending}"
+  swapping = try_the_swap(rule, intervals)
+  swaps = swapping.swaps.map(swap => " {swap.piece.name()}>{swap.pick.name()}")
+  ending = swapping.stop.map(stop => "{stop.pick.name()} meets {names(stop.in_the_way)}") else "end"
+  "{names(swapping.borrowed)}{swaps.join("")}: {ending}"
 }
 
 test "the swaps stop at a pick that overlaps two pieces, whether or not the rule loses" {
@@ -41,23 +41,23 @@ test "for every rule, the swaps go as README.md says, from a best answer that a 
     most = legal.map(subset => score(subset)).max() else 0
     best = legal.filter(subset => score(subset) == most)
 
-    attempt = try_the_swap(rule, intervals)
-    var answer = by_letter(attempt.borrowed)
+    swapping = try_the_swap(rule, intervals)
+    var answer = by_letter(swapping.borrowed)
     expect best.has(answer) and (answer == by_letter(picks)) == (best == [by_letter(picks)])
     for at, pick in picks {
       rivals = answer.filter(piece => books_an_hour_twice([piece, pick]))
       if not answer.has(pick) and rivals.map(piece => piece.weight) != [pick.weight] {
-        expect attempt.swaps.size == at and attempt.stop?.pick == pick
-        expect attempt.stop.map(stop => by_letter(stop.in_the_way)) == rivals
+        expect swapping.swaps.size == at and swapping.stop?.pick == pick
+        expect swapping.stop.map(stop => by_letter(stop.in_the_way)) == rivals
         break
       }
 
       answer = by_letter(answer.filter(piece => piece != rivals[0]) + [pick])
-      expect (attempt.swaps[at].pick, attempt.swaps[at].piece) == (pick, rivals[0])
-      expect by_letter(attempt.after(at + 1)) == answer and best.has(answer)
+      expect (swapping.swaps[at].pick, swapping.swaps[at].piece) == (pick, rivals[0])
+      expect by_letter(swapping.after(at + 1)) == answer and best.has(answer)
     }
 
-    if attempt.stop is none {
+    if swapping.stop is none {
       expect answer == by_letter(picks) and not loses(rule, intervals)
       reached += 1
     } else if loses(rule, intervals) {

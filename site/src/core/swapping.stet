@@ -1,4 +1,4 @@
-// The exchange argument, tried on any rule and any board, where it may well get stuck.
+// "Try the swap": the exchange argument on any rule and any board, where it may well get stuck.
 import ./counterexample { accept }
 import ./greedy { Rule, a_pick_discards_its_overlaps, is_free, left_after }
 import ./interval { Interval, day_end, has_same_letters, is_schedule, is_unweighted, score }
@@ -11,7 +11,7 @@ pub data Swap { pick: Interval, piece: Interval, answer: List<Interval> }
 pub data Stop { pick: Interval, in_the_way: List<Interval> }
 
 // `stop` is none if the swaps reach the end.
-pub data Attempt {
+pub data Swapping {
   rule: Rule,
   intervals: List<Interval>,
   borrowed: List<Interval>,
@@ -20,13 +20,13 @@ pub data Attempt {
 }
 
 // The answer after this many swaps.
-pub fn Attempt.after(self, count: Int) -> List<Interval> {
+pub fn Swapping.after(self, count: Int) -> List<Interval> {
   require 0 <= count <= @swaps.size
 
   if count == 0 { @borrowed } else { @swaps[count - 1].answer }
 }
 
-pub fn try_the_swap(rule: Rule, intervals: [Interval]) -> Attempt {
+pub fn try_the_swap(rule: Rule, intervals: [Interval]) -> Swapping {
   spec taken = rule.picks(intervals)
   spec done = result.swaps.size
   claim never panics
@@ -93,7 +93,7 @@ pub fn try_the_swap(rule: Rule, intervals: [Interval]) -> Attempt {
     prove intervals.has(in_the_way[0]) and intervals.has(pick)
     if in_the_way.size != 1 or in_the_way[0].weight != pick.weight {
       prove not answer.has(pick)
-      return Attempt { rule, intervals, borrowed, swaps, stop: Stop { pick, in_the_way } }
+      return Swapping { rule, intervals, borrowed, swaps, stop: Stop { pick, in_the_way } }
     }
 
     proof a_pick_discards_its_overlaps(pick, picks[..at], borrowed)
@@ -107,7 +107,7 @@ pub fn try_the_swap(rule: Rule, intervals: [Interval]) -> Attempt {
   prove every piece in borrowed { not is_free(piece, picks) }
   prove every piece in borrowed { not picks.all(pick => not pick.overlaps(piece)) }
   prove left_after(picks, borrowed).is_empty()
-  Attempt { rule, intervals, borrowed, swaps, stop: none }
+  Swapping { rule, intervals, borrowed, swaps, stop: none }
 }
 
 pub spec fn works_from_one_end(rule: Rule) -> Bool {

@@ -1,43 +1,43 @@
 // "Try the swap", which steps through the proof for the reader's own rule and board.
 import icons { Icon }
 import widgets/dialog
-import ../core/attempt { Attempt, Stop, Swap, try_the_swap }
 import ../core/counterexample { accept }
 import ../core/greedy { Rule }
 import ../core/interval { Interval, in_time_order, last_end, score }
 import ../core/optimum { best_score }
+import ../core/swapping { Swapping, Stop, Swap, try_the_swap }
 import ./argument { Caption }
 import ./timeline { Axis, Bar, LaneFrame, Timeline }
 import ./words { listed }
 
-pub view SwapButton(rule: Rule, intervals: [Interval], has_weights: Bool) {
-  var attempt: Attempt? = none
+pub view TryTheSwap(rule: Rule, intervals: [Interval], has_weights: Bool) {
+  var swapping: Swapping? = none
 
   <button
     class="small"
     disabled={intervals.is_empty()}
-    on.click={@attempt = try_the_swap(rule, intervals)}
+    on.click={@swapping = try_the_swap(rule, intervals)}
   >
     <Icon name={icons.arrow_left_right}/>"Try the swap"
   </button>
-  if @attempt is some(attempt) {
-    <Trial attempt={attempt} has_weights={has_weights} on.close={@attempt = none}/>
+  if @swapping is some(swapping) {
+    <SwappingDialog swapping={swapping} has_weights={has_weights} on.close={@swapping = none}/>
   }
 }
 
 // The first step borrows an answer, each swap has one, and the last says how it ends.
-view Trial(attempt: Attempt, has_weights: Bool, on.close) {
+view SwappingDialog(swapping: Swapping, has_weights: Bool, on.close) {
   var step = 0
-  live last = attempt.swaps.size + 1
+  live last = swapping.swaps.size + 1
   live caption = if @step == 0 {
-    tell_borrowing(attempt)
+    tell_borrowing(swapping)
   } else if @step < @last {
-    tell_swap(attempt.swaps[@step - 1], has_weights)
+    tell_swap(swapping.swaps[@step - 1], has_weights)
   } else {
-    tell_ending(attempt)
+    tell_ending(swapping)
   }
 
-  <dialog.Dialog class="trial" aria-label="Trying the swap" on.close={on.close()}>
+  <dialog.Dialog class="swapping" aria-label="Trying the swap" on.close={on.close()}>
     <div class="top">
       <h2>"Try the swap"</h2>
       <button class="ghost icon" aria-label="Close" on.click={on.close()}>
@@ -45,9 +45,9 @@ view Trial(attempt: Attempt, has_weights: Bool, on.close) {
       </button>
     </div>
     <Figure
-      attempt={attempt}
-      settled={min(@step, attempt.swaps.size)}
-      stop={if @step == @last { attempt.stop } else { none }}
+      swapping={swapping}
+      settled={min(@step, swapping.swaps.size)}
+      stop={if @step == @last { swapping.stop } else { none }}
       has_weights={has_weights}
     />
     <div class="caption" role="status">
@@ -70,10 +70,10 @@ view Trial(attempt: Attempt, has_weights: Bool, on.close) {
   </dialog.Dialog>
 }
 
-view Figure(attempt: Attempt, settled: Int, stop: Stop?, has_weights: Bool) {
-  live picks = attempt.rule.picks(attempt.intervals)
-  live answer = attempt.after(settled)
-  live hours = last_end(attempt.intervals)
+view Figure(swapping: Swapping, settled: Int, stop: Stop?, has_weights: Bool) {
+  live picks = swapping.rule.picks(swapping.intervals)
+  live answer = swapping.after(settled)
+  live hours = last_end(swapping.intervals)
 
   <Timeline hours={@hours}>
     <Axis hours={@hours}/>
@@ -98,18 +98,18 @@ view Figure(attempt: Attempt, settled: Int, stop: Stop?, has_weights: Bool) {
       }
     </LaneFrame>
     <LaneFrame label="Swapped out" tone={:idle} total={none}>
-      for piece in attempt.borrowed.filter(piece => not @answer.has(piece)) {
+      for piece in swapping.borrowed.filter(piece => not @answer.has(piece)) {
         <Bar interval={piece} tone={:idle} has_weights={has_weights}/>
       }
     </LaneFrame>
   </Timeline>
 }
 
-fn tell_borrowing(attempt: Attempt) -> Caption {
-  is_own = attempt.rule.picks(attempt.intervals).all(pick => attempt.borrowed.has(pick))
+fn tell_borrowing(swapping: Swapping) -> Caption {
+  is_own = swapping.rule.picks(swapping.intervals).all(pick => swapping.borrowed.has(pick))
   only = if is_own { "It's the rule's own, since there's no other. " } else { "" }
   Caption {
-    title: "Borrow a best answer: {listed(attempt.borrowed)}.",
+    title: "Borrow a best answer: {listed(swapping.borrowed)}.",
     body: "{only}We'll take the rule's picks in order, and try to fit each one in without losing anything.",
   }
 }
@@ -131,8 +131,8 @@ fn tell_swap(swap: Swap, has_weights: Bool) -> Caption {
   }
 }
 
-fn tell_ending(attempt: Attempt) -> Caption {
-  Stop { pick, in_the_way } = attempt.stop else return Caption {
+fn tell_ending(swapping: Swapping) -> Caption {
+  Stop { pick, in_the_way } = swapping.stop else return Caption {
     title: "The swaps reach the end.",
     body: "A best answer has become the rule's, so the rule holds on this board. But one board proves nothing about the others.",
   }
@@ -143,11 +143,11 @@ fn tell_ending(attempt: Attempt) -> Caption {
       "{pick.name()} overlaps {listed(in_the_way)}, so it can't be swapped for just one piece."
   }
 
-  scored = attempt.rule.score(attempt.intervals)
-  outcome = if accept(attempt.rule, attempt.intervals) is none {
+  scored = swapping.rule.score(swapping.intervals)
+  outcome = if accept(swapping.rule, swapping.intervals) is none {
     "The rule still holds on this board, with {scored}. A failed proof isn't a counterexample."
   } else {
-    "The rule loses on this board, {scored} to {best_score(attempt.intervals)}."
+    "The rule loses on this board, {scored} to {best_score(swapping.intervals)}."
   }
 
   Caption { title: "The swaps stop at {pick.name()}.", body: "{reason} {outcome}" }
