@@ -28,6 +28,9 @@ s { text-decoration: line-through 2px var(--red-pen) }
 .prose { font: 1.2rem/1.5 var(--font-heading); max-width: 44rem }
 .note { color: var(--pencil); font-size: 0.85rem }
 
+/* What the coach writes in your book. */
+.handwriting { color: var(--red-pen); font: italic 1.05rem/1.3 var(--font-heading) }
+
 .kicker {
   color: var(--red-pen);
   font: 700 0.72rem var(--font-sans);

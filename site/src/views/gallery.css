@@ -5,7 +5,6 @@
 .leaf > button { align-self: start; margin-top: auto }
 .exhibit :global(.note:empty) { display: none }
 h3 { font-size: 1.2rem }
-.moral { color: var(--red-pen); font: italic 1.05rem/1.3 var(--font-heading) }
 .touching { font-weight: 600 }
 
 .gaps label { font-weight: 600; padding-block: 0.4rem; width: fit-content }

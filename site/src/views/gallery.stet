@@ -61,7 +61,7 @@ view Exhibit(puzzle: Puzzle, on.open) {
     <article class="leaf exhibit">
       <h3><s>{puzzle.title}</s></h3>
       <Essentials found={found} has_weights={puzzle.has_weights}>
-        <p class="moral">{coach.moral(puzzle)}</p>
+        <p class="moral handwriting">{coach.moral(puzzle)}</p>
       </Essentials>
     </article>
   } else {

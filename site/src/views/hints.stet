@@ -33,7 +33,7 @@ pub view Hints(puzzle: Puzzle, on.next) {
   <div class="hints">
     <button class="small" on.click={ask()}><Icon name={icons.lightbulb}/>{@request}</button>
     <div aria-live="polite">
-      for hint in @hints[..@given] { <p>{hint}</p> }
+      for hint in @hints[..@given] { <p class="handwriting">{hint}</p> }
     </div>
   </div>
 }
@@ -54,11 +54,13 @@ pub view Question(own: OwnRule, children: view()) {
     </div>
     <div aria-live="polite">
       match @ruling {
-        some(:right) => <p>{coach.approval(own.rule)}</p>
-        some(:wrong(board)) if board == work.board(:own(own.goal)) => <p>
+        some(:right) => <p class="handwriting">{coach.approval(own.rule)}</p>
+        some(:wrong(board)) if board == work.board(:own(own.goal)) => <p class="handwriting">
           "No. The board now has a sure loss: the rule falls short however its ties are settled."
         </p>
-        some(:wrong(_)) => <p>"No. Ask again, and I'll put a sure loss on the board."</p>
+        some(:wrong(_)) => <p class="handwriting">
+          "No. Ask again, and I'll put a sure loss on the board."
+        </p>
         none => {}
       }
     </div>

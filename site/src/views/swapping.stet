@@ -1,12 +1,12 @@
 // "Try the swap", which steps through the proof for the reader's own rule and board.
 import icons { Icon }
-import widgets/dialog
 import ../core/counterexample { accept }
 import ../core/greedy { Rule }
 import ../core/interval { Interval, in_time_order, last_end, score }
 import ../core/optimum { best_score }
 import ../core/swapping { Swapping, Stop, Swap, try_the_swap }
 import ./argument { Caption }
+import ./dialog_frame { DialogFrame }
 import ./timeline { Axis, Bar, LaneFrame, Timeline }
 import ./words { listed }
 
@@ -37,13 +37,8 @@ view SwappingDialog(swapping: Swapping, has_weights: Bool, on.close) {
     tell_ending(swapping)
   }
 
-  <dialog.Dialog class="swapping" aria-label="Trying the swap" on.close={on.close()}>
-    <div class="top">
-      <h2>"Try the swap"</h2>
-      <button class="ghost icon" aria-label="Close" on.click={on.close()}>
-        <Icon name={icons.x}/>
-      </button>
-    </div>
+  <DialogFrame aria-label="Trying the swap" on.close={on.close()}>
+    view heading() { "Try the swap" }
     <Figure
       swapping={swapping}
       settled={min(@step, swapping.swaps.size)}
@@ -55,7 +50,7 @@ view SwappingDialog(swapping: Swapping, has_weights: Bool, on.close) {
       <p>{@caption.body}</p>
     </div>
     // These aren't `disabled` at the ends, which would drop the focus.
-    <div class="bottom">
+    view controls() {
       <button aria-disabled={@step == 0} on.click={@step = max(@step - 1, 0)}>"Back"</button>
       <span class="note">"Step {@step + 1} of {@last + 1}"</span>
       <button
@@ -66,8 +61,8 @@ view SwappingDialog(swapping: Swapping, has_weights: Bool, on.close) {
       >
         "Next"
       </button>
-    </div>
-  </dialog.Dialog>
+    }
+  </DialogFrame>
 }
 
 view Figure(swapping: Swapping, settled: Int, stop: Stop?, has_weights: Bool) {

@@ -1,6 +1,5 @@
 // Plays the trimming of a counterexample, one cut at a time.
 import icons { Icon }
-import widgets/dialog
 import ../core/board { Board }
 import ../core/exercise { Exercise }
 import ../core/interval { day_end, last_end, relettered }
@@ -8,6 +7,7 @@ import ../core/trim { Trimming }
 import ../work
 import ./case_figure { CaseFigure, in_row_order }
 import ./coach
+import ./dialog_frame { DialogFrame }
 import ./words
 
 const pause = 1300ms
@@ -47,24 +47,19 @@ pub view Trimmer(exercise: Exercise, trimming: Trimming, on.close, on.next) {
     on.close()
   }
 
-  <dialog.Dialog class="trimmer" aria-label="Trimming your counterexample" on.close={on.close()}>
-    <div class="top">
-      <h2><s>{exercise.title(trimming.found.rule)}</s></h2>
-      <button class="ghost icon" aria-label="Close" on.click={on.close()}>
-        <Icon name={icons.x}/>
-      </button>
-    </div>
+  <DialogFrame class="trimmer" aria-label="Trimming your counterexample" on.close={on.close()}>
+    view heading() { <s>{exercise.title(trimming.found.rule)}</s> }
     <div class="story">
       <CaseFigure case={@case} rows={@rows} hours={@hours} has_weights={exercise.has_weights()}/>
       <div class="caption" role="status">
         <p>{words.tell_cut(trimming, @cuts)}</p>
         if @is_done {
           <p class="kind">{words.tell_kind(trimming.essentials())}</p>
-          <p class="moral">"{words.tell_spare(trimming)} {@moral}"</p>
+          <p class="moral handwriting">"{words.tell_spare(trimming)} {@moral}"</p>
         }
       </div>
     </div>
-    <div class="bottom">
+    view controls() {
       if not trimming.steps.is_empty() {
         <input
           type="range"
@@ -79,6 +74,6 @@ pub view Trimmer(exercise: Exercise, trimming: Trimming, on.close, on.next) {
       <button class="primary" on.click={on.next()}>
         "Carry on" <Icon name={icons.arrow_right}/>
       </button>
-    </div>
-  </dialog.Dialog>
+    }
+  </DialogFrame>
 }
