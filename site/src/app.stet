@@ -1,7 +1,8 @@
 import widgets/toasts
 import ./core/exercise { Exercise }
 import ./core/own_rule { Goal }
-import ./core/puzzle { unweighted_puzzles, weighted_puzzles }
+import ./core/puzzle { Puzzle, unweighted_puzzles, weighted_puzzles }
+import ./core/stress { round_size }
 import ./views/gallery { Gallery }
 import ./views/judge { Judge }
 import ./views/picker { Picker }
@@ -20,10 +21,9 @@ var shortcut = Exercise.given(:earliest_start)
 var weighted = Exercise.given(:weighted_finish)
 var own = Exercise.own(:count)
 
-// This is for the page's own rules.
-fn open_puzzle(exercise: Exercise) {
-  if exercise.has_weights() { @weighted = exercise } else { @shortcut = exercise }
-  go_to(if exercise.has_weights() { "weights" } else { "shortcuts" })
+fn open_puzzle(puzzle: Puzzle) {
+  if puzzle.has_weights { @weighted = :given(puzzle) } else { @shortcut = :given(puzzle) }
+  go_to(if puzzle.has_weights { "weights" } else { "shortcuts" })
 }
 
 view Page() {
@@ -43,7 +43,7 @@ view Page() {
     <Remedy/>
     <Building/>
     <Chapter id="notebook" kicker="To take away" title="Your notebook">
-      <Gallery on.open={open_puzzle(:given(value))}/>
+      <Gallery on.open={open_puzzle(value)}/>
     </Chapter>
     <toasts.ToastList/>
   </main>
@@ -76,7 +76,7 @@ view Testing() {
     <p class="prose">
       "If you can't break a rule, let the machine try. Each square is a random board of twelve intervals, and turns red if the rule falls short there."
     </p>
-    <Judge exercises={shortcuts} on.open={open_puzzle(value)}/>
+    <Judge exercises={shortcuts} label="Run {round_size} random tests" layout={:side_by_side} on.open={open_puzzle(unweighted_puzzles[value])}/>
     <p class="prose">
       "Fewest overlaps first passes over 99.8% of these, and it's wrong. Earliest finish first might just be wrong more rarely. To trust it, we need an argument that covers every board."
     </p>
@@ -88,7 +88,7 @@ view Choosing() {
     <p class="prose">
       "This is your board for earliest finish first. Forget the rule, and fit in as many intervals as you can by eye. The stranger your answer, the more the proof will have to do."
     </p>
-    <Picker on.redraw={open_puzzle(:given(:earliest_finish))} on.next={go_to("proof")}/>
+    <Picker on.redraw={open_puzzle(:earliest_finish)} on.next={go_to("proof")}/>
   </Chapter>
 }
 

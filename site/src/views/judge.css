@@ -1,7 +1,7 @@
 .tallies { display: grid; gap: 0.5rem 1.5rem; grid-template-columns: repeat(4, 1fr); margin-top: 1.2rem }
 .tally { align-content: end; display: grid; gap: 0.3rem; grid-template-rows: auto auto 1.3rem 1.5rem; justify-items: start }
-.alone { margin-top: 0.6rem }
-.alone .tally { grid-column: 1 / -1 }
+.full-width { margin-top: 0.6rem }
+.full-width .tally { grid-column: 1 / -1 }
 h3 { font-size: 1.05rem }
 svg { width: 100% }
 

@@ -9,15 +9,22 @@ import ../work
 // This many squares are filled in at a time.
 const batch_size = 25
 
+// `columns` is how many squares go in each row of a rule's results.
+pub table Layout | columns: Int {
+  side_by_side   | 25
+  full_width     | 50
+}
+
 // The exercises are tested on the same boards, with the rules that they had when this was first
-// drawn. So one whose rule can change needs a key.
-pub view Judge(exercises: [Exercise], has_weights: Bool = false, on.open: Exercise) {
+// drawn. So one whose rule can change needs a key. on.open hears the position of an exercise that
+// has been given a failing board.
+pub view Judge(exercises: [Exercise], label: Str, layout: Layout, on.open: Size) {
   var tallies = exercises.map(exercise => Tally { rule: work.rule(exercise) })
-  live is_alone = exercises.size == 1
 
   action run_round() {
     skip if running
 
+    has_weights = exercises.all(exercise => exercise.has_weights())
     var rng = random.new(Random.below(1 << 32))
     for edit tally in @tallies { tally.round.clear() }
     for count in 1..=round_size {
@@ -27,24 +34,21 @@ pub view Judge(exercises: [Exercise], has_weights: Bool = false, on.open: Exerci
     }
   }
 
-  fn open_failure(exercise: Exercise, tally: Tally) {
+  fn open_failure(at: Size, tally: Tally) {
     found = tally.last_failure else return
-    work.set_board(exercise, Board(found.intervals), :page)
-    on.open(exercise)
+    work.set_board(exercises[at], Board(found.intervals), :page)
+    on.open(at)
   }
 
-  <div class="leaf judge" class.alone={@is_alone}>
-    <button class="primary" on.click={run_round()}>
-      <Icon name={icons.dices}/>
-      "Run {round_size} random tests{if @is_alone { " on this rule" } else { "" }}"
-    </button>
+  <div class="leaf judge" class.full-width={layout is :full_width}>
+    <button class="primary" on.click={run_round()}><Icon name={icons.dices}/>{label}</button>
     <div class="tallies">
       for at, tally in @tallies key at {
         <Results
           title={exercises[at].title(tally.rule)}
           tally={tally}
-          columns={if @is_alone { 50 } else { 25 }}
-          on.open={open_failure(exercises[at], tally)}
+          columns={layout.columns}
+          on.open={open_failure(at, tally)}
         />
       }
     </div>

@@ -3,6 +3,7 @@ import widgets/tabs
 import ../core/exercise { Exercise }
 import ../core/gesture { Drag }
 import ../core/puzzle { Puzzle }
+import ../core/stress { round_size }
 import ../work
 import ./builder { Builder }
 import ./case_figure { Scores }
@@ -61,7 +62,8 @@ pub view Workbench(
         <Judge
           key={work.own_rule(goal)}
           exercises={[@open]}
-          has_weights={goal.has_weights}
+          label="Run {round_size} random tests on this rule"
+          layout={:full_width}
           on.open={go_to(id)}
         />
       }
