@@ -1,38 +1,35 @@
 import widgets/toasts
 import ./core/exercise { Exercise }
-import ./core/own_rule { Goal }
 import ./core/puzzle { Puzzle, unweighted_puzzles, weighted_puzzles }
 import ./core/stress { round_size }
 import ./views/gallery { Gallery }
 import ./views/judge { Judge }
+import ./views/own_bench { OwnBench }
 import ./views/picker { Picker }
 import ./views/proof { Proof }
+import ./views/puzzle_bench { PuzzleBench }
 import ./views/staircase { Staircase }
 import ./views/travel { go_to, show_scene }
-import ./views/workbench { Workbench }
 import ./work
 
 // No button scrolls away and leaves the keyboard behind.
 claim never uses Window.scroll_to except [go_to, show_scene]
 
-const shortcuts = unweighted_puzzles.map(puzzle => Exercise.given(puzzle))
-
-var shortcut = Exercise.given(:earliest_start)
-var weighted = Exercise.given(:weighted_finish)
-var own = Exercise.own(:count)
+var shortcut = Puzzle.earliest_start
+var weighted = Puzzle.weighted_finish
 
 fn open_puzzle(puzzle: Puzzle) {
-  if puzzle.has_weights { @weighted = :given(puzzle) } else { @shortcut = :given(puzzle) }
+  if puzzle.has_weights { @weighted = puzzle } else { @shortcut = puzzle }
   go_to(if puzzle.has_weights { "weights" } else { "shortcuts" })
 }
 
 view Page() {
   <main>
     <Masthead/>
-    <Workbench
+    <PuzzleBench
       id="shortcuts"
       label="Rules"
-      exercises={shortcuts}
+      puzzles={unweighted_puzzles}
       open={edit @shortcut}
       on.finish={go_to("testing")}
     />
@@ -76,7 +73,12 @@ view Testing() {
     <p class="prose">
       "If you can't break a rule, let the machine try. Each square is a random board of twelve intervals, and turns red if the rule falls short there."
     </p>
-    <Judge exercises={shortcuts} label="Run {round_size} random tests" layout={:side_by_side} on.open={open_puzzle(unweighted_puzzles[value])}/>
+    <Judge
+      exercises={unweighted_puzzles.map(puzzle => Exercise.given(puzzle))}
+      label="Run {round_size} random tests"
+      layout={:side_by_side}
+      on.open={open_puzzle(unweighted_puzzles[value])}
+    />
     <p class="prose">
       "Fewest overlaps first passes over 99.8% of these, and it's wrong. Earliest finish first might just be wrong more rarely. To trust it, we need an argument that covers every board."
     </p>
@@ -99,10 +101,10 @@ view Weights() {
       <em>"number"</em>
       " of intervals, but nothing stopped one from trading a heavy piece for a light one. Press + beside an interval, and break the rule that you just proved. Then try the two obvious repairs."
     </p>
-    <Workbench
+    <PuzzleBench
       id="weights"
       label="Rules for weights"
-      exercises={weighted_puzzles.map(puzzle => Exercise.given(puzzle))}
+      puzzles={weighted_puzzles}
       open={edit @weighted}
       on.finish={go_to("remedy")}
     />
@@ -114,7 +116,7 @@ view Remedy() {
     <p class="prose">
       "Let best(t) be the most that you can score by hour t. Either you wait through the last hour, or some interval ends at t and adds its weight to the best from before it started. Take whichever is greatest. That's dynamic programming, and it's how this page has known the optimum all along. Slide through the hours of the board above."
     </p>
-    <Staircase key={@weighted} intervals={work.board(@weighted).intervals}/>
+    <Staircase key={@weighted} intervals={work.board(:given(@weighted)).intervals}/>
   </Chapter>
 }
 
@@ -123,11 +125,6 @@ view Building() {
     <p class="prose">
       "The most tempting rule is the one that you thought of yourself. Build it here, and then treat it as you did the others: attack it, test it, and try the proof on it."
     </p>
-    <Workbench
-      id="own"
-      label="Your own rules"
-      exercises={Goal.all.map(goal => Exercise.own(goal))}
-      open={edit @own}
-    />
+    <OwnBench id="own" label="Your own rules"/>
   </Chapter>
 }

@@ -23,6 +23,8 @@ pub table moral(puzzle: Puzzle) -> Str {
   :best_rate                           => "A fine rate for a few hours can block a greater total."
 }
 
+pub const moral_for_any_rule = "One board is enough to sink a rule."
+
 // Each hint gives away more than the one before.
 pub table hints(puzzle: Puzzle) -> List<Text> {
   :earliest_start  => ["The rule never looks at where an interval ends.", "Let a long interval start first, and cover two short ones."]

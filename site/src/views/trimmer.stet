@@ -6,23 +6,17 @@ import ../core/interval { day_end, last_end, relettered }
 import ../core/trim { Trimming }
 import ../work
 import ./case_figure { CaseFigure, in_row_order }
-import ./coach
 import ./dialog_frame { DialogFrame }
 import ./words
 
 const pause = 1300ms
 
-pub view Trimmer(exercise: Exercise, trimming: Trimming, on.close, on.next) {
+pub view Trimmer(exercise: Exercise, trimming: Trimming, moral: Str, on.close, on.next) {
   var cuts = 0
   var is_playing = true
   live case = trimming.after(@cuts)
   live rows = in_row_order(trimming.found.intervals).map(first => trimming.last_seen(first, @cuts))
   live is_done = @cuts == trimming.steps.size
-
-  live moral = match exercise {
-    :given(puzzle) => coach.moral(puzzle)
-    :own(_) => "One board is enough to sink a rule."
-  }
 
   // The figure zooms in once the spare hours have gone.
   live is_squeezed = trimming.steps[..@cuts].any(step => step.cut == :squeeze)
@@ -55,7 +49,7 @@ pub view Trimmer(exercise: Exercise, trimming: Trimming, on.close, on.next) {
         <p>{words.tell_cut(trimming, @cuts)}</p>
         if @is_done {
           <p class="kind">{words.tell_kind(trimming.essentials())}</p>
-          <p class="moral handwriting">"{words.tell_spare(trimming)} {@moral}"</p>
+          <p class="moral handwriting">"{words.tell_spare(trimming)} {moral}"</p>
         }
       </div>
     </div>

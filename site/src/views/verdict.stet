@@ -1,22 +1,22 @@
 import icons { Icon }
-import widgets/toasts
 import ../core/counterexample { accept }
 import ../core/exercise { Exercise }
 import ../core/greedy { Rule }
 import ../core/interval { Interval }
 import ../core/optimum { best_score }
-import ../core/own_rule { Goal }
 import ../core/trim { Trimming, trim }
-import ../core/workshop { max_entries }
 import ../work
 import ./trimmer { Trimmer }
 import ./words
 
-pub view Verdict(exercise: Exercise, rule: Rule, intervals: [Interval], on.next) {
+// `children` has any more buttons for a counterexample, and `moral` ends its trimming. on.next
+// hears "Carry on".
+pub view Verdict(exercise: Exercise, intervals: [Interval], moral: Str, children: view(), on.next) {
   var trimming: Trimming? = none
-  live found = accept(rule, intervals)
+  live rule = work.rule(exercise)
+  live found = accept(@rule, intervals)
   live is_broken = @found is not none
-  live scored = rule.score(intervals)
+  live scored = @rule.score(intervals)
 
   fn carry_on() {
     @trimming = none
@@ -40,33 +40,17 @@ pub view Verdict(exercise: Exercise, rule: Rule, intervals: [Interval], on.next)
       <button class="primary" on.click={@trimming = trim(found)}>
         <Icon name={icons.scissors}/>"Trim it to its essentials"
       </button>
-      if exercise is :own(goal) {
-        <button on.click={keep(goal)}>
-          <Icon name={icons.notebook_pen}/>"Keep it in my notebook"
-        </button>
-      }
+      children()
     }
   </div>
   if @trimming is some(trimming) {
     <Trimmer
       exercise={exercise}
       trimming={trimming}
+      moral={moral}
       on.close={@trimming = none}
       on.next={carry_on()}
     />
-  }
-}
-
-fn keep(goal: Goal) {
-  match work.keep(goal) {
-    :added => toasts.show("It's in your notebook, below.", kind: :success)
-    :replaced => toasts.show("It has replaced this rule's entry in your notebook.", kind: :success)
-    :no_room => toasts.show(
-      "Your notebook only has room for {max_entries} rules of your own. Remove one to keep this.",
-      kind: :warning,
-      duration: 10s,
-    )
-    :no_counterexample => toasts.show("Finish your drag first.", kind: :warning)
   }
 }
 

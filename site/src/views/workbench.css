@@ -32,17 +32,12 @@
 
 .workbench :global([role="tabpanel"]) { margin-top: 0.6rem; padding: 0 }
 
-small { color: var(--pencil); font: 0.75rem var(--font-sans) }
-.fallen { color: var(--red-pen); font-weight: 700 }
-
 .weighted > .board { --gutter: 6rem }
 .commentary { align-content: start; display: grid; gap: 0.9rem }
-.pitch { font: italic 1.2rem/1.35 var(--font-heading) }
 
-/* In one column, the rule is stated above its board. */
+/* In one column, each part of the commentary can take its own place around the board. */
 @media (max-width: 56rem) {
   .spread { row-gap: 0.75rem }
   .commentary { display: contents }
-  .pitch { font-size: 1.05rem; order: -1 }
   .workbench :global([role="tab"]) { font-size: 0.92rem; padding: 0.4rem 0.6rem }
 }

@@ -1,43 +1,30 @@
-// A row of rules, and a board on which to break the one that's open.
+// What every bench has: a row of tabs, and a board on which to break the rule that's open.
+// puzzle_bench.stet and own_bench.stet each add the rest of what their kind shows.
 import widgets/tabs
 import ../core/exercise { Exercise }
 import ../core/gesture { Drag }
-import ../core/puzzle { Puzzle }
-import ../core/stress { round_size }
+import ../core/interval { Interval }
 import ../work
-import ./builder { Builder }
 import ./case_figure { Scores }
-import ./coach
 import ./editor { Editor }
-import ./hints { Hints, Question }
-import ./judge { Judge }
-import ./swapping { TryTheSwap }
 import ./timeline { Axis, Timeline }
 import ./toolbar { Toolbar }
-import ./travel { go_to }
-import ./verdict { Turns, Verdict }
+import ./verdict { Turns }
 
-// on.finish hears that the reader wants to carry on from the last rule.
-pub view Workbench(
+// `exercise` is the open tab's. Ctrl+Z undoes its board from anywhere in the section.
+pub view Workbench<T: Equal + Owned + Copy>(
   id: HtmlName,
   label: Str,
-  exercises: [Exercise],
-  edit open: Exercise,
-  on.finish,
+  items: [T],
+  edit open: T,
+  exercise: Exercise,
+  tab: view(T),
+  children: view(),
 ) {
-  fn open_next() {
-    // A rule of the reader's own can still be kept, tested and put to the coach.
-    if @open is :own(_) { return }
-    at = exercises.find(@open) else panic("the open tab is one of the row")
-    next = exercises.get(at + 1) else return on.finish()
-    @open = next
-    go_to(id)
-  }
-
   fn press(event: KeyEvent) {
     if (event.ctrl or event.meta) and event.key.lower_ascii() == "z" {
       event.prevent_default()
-      if event.shift { work.redo_change(@open) } else { work.undo_change(@open) }
+      if event.shift { work.redo_change(exercise) } else { work.undo_change(exercise) }
     }
   }
 
@@ -45,43 +32,18 @@ pub view Workbench(
     <tabs.Tabs
       id="{id}-tabs"
       aria-label={label}
-      items={exercises}
+      items={items}
       selected={@open}
       on.select={@open = value}
     >
-      view label(exercise) {
-        match exercise {
-          :given(puzzle) => <Standing puzzle={puzzle}/>
-          :own(goal) => "{goal.title}"
-        }
-      }
+      view label(item) { tab(item) }
     </tabs.Tabs>
-    <tabs.Panel id="{id}-tabs">
-      <Bench key={@open} exercise={@open} on.next={open_next()}/>
-      if @open is :own(goal) {
-        <Judge
-          key={work.own_rule(goal)}
-          exercises={[@open]}
-          label="Run {round_size} random tests on this rule"
-          layout={:full_width}
-          on.open={go_to(id)}
-        />
-      }
-    </tabs.Panel>
+    <tabs.Panel id="{id}-tabs">children()</tabs.Panel>
   </section>
 }
 
-view Standing(puzzle: Puzzle) {
-  if work.counterexample(puzzle) is none {
-    <span>{puzzle.title}</span>
-    <small>"Still standing"</small>
-  } else {
-    <s>{puzzle.title}</s>
-    <small class="fallen">"Broken"</small>
-  }
-}
-
-view Bench(exercise: Exercise, on.next) {
+// `commentary` goes beside the board, and gets its intervals as a drag shows them.
+pub view Bench(exercise: Exercise, above: view(), commentary: view([Interval])) {
   var drag: Drag? = none
   live rule = work.rule(exercise)
   live has_weights = exercise.has_weights()
@@ -105,9 +67,7 @@ view Bench(exercise: Exercise, on.next) {
   }
 
   <div class="leaf spread" class.weighted={@has_weights} on.keydown={press(event)}>
-    if exercise is :own(goal) {
-      <Builder own={work.own_rule(goal)} on.change={work.set_rule(value)}/>
-    }
+    above()
     <div class="board">
       <Timeline>
         <Scores rule={@rule} intervals={@board.intervals} has_weights={@has_weights}/>
@@ -124,14 +84,7 @@ view Bench(exercise: Exercise, on.next) {
       <Toolbar exercise={exercise}/>
     </div>
     <div class="commentary">
-      if exercise is :given(puzzle) { <p class="pitch">"“{coach.pitch(puzzle)}”"</p> }
-      <Verdict exercise={exercise} rule={@rule} intervals={@board.intervals} on.next={on.next()}/>
-      match exercise {
-        :given(puzzle) => <Hints puzzle={puzzle} on.next={on.next()}/>
-        :own(goal) => <Question key={@rule} own={work.own_rule(goal)}>
-          <TryTheSwap rule={@rule} intervals={@saved.intervals} has_weights={@has_weights}/>
-        </Question>
-      }
+      commentary(@board.intervals)
       <Turns rule={@rule} intervals={@board.intervals} has_weights={@has_weights}/>
     </div>
   </div>
