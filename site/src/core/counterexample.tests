@@ -1,7 +1,7 @@
 import random
 import ./interval { lettered, weighted }
 import ./model { loses_surely }
-import ./samples { Sketch, best_by_brute_force, board_of, losing_board, wrong_rules }
+import ./samples { Sketch, best_by_brute_force, board_of, case_of, losing_board, wrong_rules }
 
 expect accept(Rule(:shortest), []) is none
 
@@ -19,9 +19,7 @@ test "a board is accepted just when a search of every subset beats the rule" (
     == (rule.score(intervals) < best_by_brute_force(intervals))
 }
 
-fn is_sure(rule: Rule, intervals: [Interval]) -> Bool {
-  (accept(rule, intervals) else panic("the test's board should defeat the rule")).is_sure()
-}
+fn is_sure(rule: Rule, intervals: [Interval]) -> Bool { case_of(rule, intervals).is_sure() }
 
 test "a loss is sure unless some way of settling ties reaches the optimum" {
   expect is_sure(Rule(:shortest), lettered([(0, 3), (2, 4), (3, 6)]))

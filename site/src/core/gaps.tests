@@ -5,11 +5,8 @@ import ./interval { lettered, weighted }
 import ./model { leave_gaps_slowly, loses, loses_surely }
 import ./own_rule { Goal, build }
 import ./ruling { ruling_on }
-import ./samples { crowded_board, every_rule, losing_board, rule_of, wrong_rules }
-import ./trim { trim }
-
-fn case_of(rule: Rule, intervals: [Interval]) -> Counterexample {
-  accept(rule, intervals) else panic("the test's board should defeat its rule")
+import ./samples {
+  case_of, coachs_board, crowded_board, every_rule, losing_board, rule_of, trimming_of, wrong_rules,
 }
 
 fn with_gaps(rule: Rule, intervals: [Interval]) -> List<Interval> {
@@ -85,14 +82,10 @@ test "a rate that a gap lowers is made up for, even if that takes the whole day"
   expect touching_hours(apart).is_empty() and last_end(apart) == 23
 }
 
-fn trimmed(rule: Rule, intervals: [Interval]) -> Counterexample {
-  trim(case_of(rule, intervals)).essentials()
-}
-
 test "a trimmed case only goes without gaps if the slow model finds no way either" {
   set_time_limit(120s)
   board = weighted([(2, 7, 6), (4, 5, 1), (3, 4, 1), (0, 3, 3), (6, 7, 1), (5, 6, 1)])
-  case = trimmed(Rule(:best_rate), board)
+  case = trimming_of(Rule(:best_rate), board).essentials()
   expect case.intervals == board and leave_gaps(case) == case
   expect leave_gaps_slowly(case.rule, board) == board
 }
@@ -100,13 +93,15 @@ test "a trimmed case only goes without gaps if the slow model finds no way eithe
 test "every case that the coach gives, for any rule, gets its gaps" {
   set_time_limit(120s)
   var cases = wrong_rules.map(puzzle => {
-    trimmed(puzzle.rule, (puzzle.solution() else panic("it's a wrong rule")).intervals)
+    trimming_of(puzzle.rule, coachs_board(puzzle).intervals).essentials()
   })
 
   for rule in every_rule() {
     for goal in Goal.all {
       own = build(goal, rule.preferences) else continue
-      if ruling_on(own) is :wrong(board) { cases.push(trimmed(rule, board.intervals)) }
+      if ruling_on(own) is :wrong(board) {
+        cases.push(trimming_of(rule, board.intervals).essentials())
+      }
     }
   }
 
@@ -129,7 +124,7 @@ fn expect_as_the_model(case: Counterexample) -> Int {
 test "the page's wrong rules get the gaps that the slow model gives" (seed: Int) {
   var rng = random.new(seed)
   for puzzle in wrong_rules {
-    case = trimmed(puzzle.rule, losing_board(edit rng, puzzle))
+    case = trimming_of(puzzle.rule, losing_board(edit rng, puzzle)).essentials()
     expect leave_gaps(case).intervals == leave_gaps_slowly(case.rule, case.intervals)
   }
 }
@@ -141,7 +136,7 @@ test "every rule that can be built gets the gaps that the slow model gives, and 
   for rule in every_rule() {
     boards = List.filled_by(50, _ => crowded_board(edit rng, has_weights))
     for board in boards.filter(board => loses(rule, board)) {
-      case = trimmed(rule, board)
+      case = trimming_of(rule, board).essentials()
       if expect_as_the_model(case) > 0 { lengthened += 1 }
       if not touching_hours(case.intervals).is_empty() { touching += 1 }
     }

@@ -1,11 +1,14 @@
 // Generated boards, and slow, obvious answers to compare the real ones with.
 import random { Rng }
+import ./board { Board }
+import ./counterexample { Counterexample, accept }
 import ./gesture { new_interval, shifted, stretched }
 import ./greedy { Preferences, Rule }
 import ./interval { Interval, Weight, day_end, max_intervals, max_weight }
 import ./model { loses }
 import ./preference { Preference }
 import ./puzzle { Puzzle }
+import ./trim { Trimming, trim }
 
 pub type Start = Int where 0 <= it < day_end
 pub type Length = Int where 1 <= it <= day_end
@@ -56,6 +59,15 @@ pub fn every_rule() -> List<Rule> {
 
 pub const wrong_rules = Puzzle.all.filter(puzzle => puzzle.can_be_broken())
 
+// The board that "Show me one" gives.
+pub fn coachs_board(puzzle: Puzzle) -> Board { puzzle.solution() else panic("only a wrong rule can lose") }
+
+pub fn case_of(rule: Rule, intervals: [Interval]) -> Counterexample {
+  accept(rule, intervals) else panic("the test's board should defeat its rule")
+}
+
+pub fn trimming_of(rule: Rule, intervals: [Interval]) -> Trimming { trim(case_of(rule, intervals)) }
+
 // Chance hardly ever defeats fewest overlaps first. So if it fails, this drags the coach's board
 // about, and keeps each change after which the rule still loses.
 pub fn losing_board(edit rng: Rng, puzzle: Puzzle) -> List<Interval> {
@@ -64,7 +76,7 @@ pub fn losing_board(edit rng: Rng, puzzle: Puzzle) -> List<Interval> {
     if loses(puzzle.rule, intervals) { return intervals }
   }
 
-  var board = puzzle.solution() else panic("only a wrong rule can lose")
+  var board = coachs_board(puzzle)
   for _ in 0..200 {
     id = rng.below(max_intervals)
     held = board.get(id) else new_interval(id, F64(rng.below(day_end)))

@@ -3,37 +3,32 @@ import ./counterexample { accept }
 import ./greedy { Rule }
 import ./interval { day_end, lettered, weighted }
 import ./model { loses, loses_surely, ties_met }
-import ./puzzle { Puzzle }
 import ./samples {
-  Sketch, best_by_brute_force, board_of, crowded_board, every_rule, losing_board, names, rule_of,
-  subsets, wrong_rules,
+  Sketch, best_by_brute_force, board_of, coachs_board, crowded_board, every_rule, losing_board,
+  names, rule_of, subsets, trimming_of, wrong_rules,
 }
 import ./stress { random_board }
 
-fn trimmed(rule: Rule, intervals: [Interval]) -> Trimming {
-  trim(accept(rule, intervals) else panic("the test's board should defeat the rule"))
-}
-
 test "bystanders go one at a time, and then the spare hours" {
   trimming =
-    trimmed(Rule(:earliest_start), lettered([(2, 16), (4, 7), (9, 13), (18, 20), (21, 24)]))
+    trimming_of(Rule(:earliest_start), lettered([(2, 16), (4, 7), (9, 13), (18, 20), (21, 24)]))
   expect trimming.steps.map(step => step.cut) == [:remove, :remove, :squeeze]
   expect trimming.essentials().intervals == lettered([(0, 3), (1, 2), (2, 3)])
 }
 
 test "the shortest interval stays strictly the shortest" {
-  trimming = trimmed(Rule(:shortest), lettered([(1, 11), (9, 14), (12, 23)]))
+  trimming = trimming_of(Rule(:shortest), lettered([(1, 11), (9, 14), (12, 23)]))
   expect trimming.essentials().intervals == lettered([(0, 3), (2, 4), (3, 6)])
 }
 
 test "weights come down as far as they can" {
-  trimming = trimmed(Rule(:earliest_finish), weighted([(3, 8, 4), (5, 20, 9)]))
+  trimming = trimming_of(Rule(:earliest_finish), weighted([(3, 8, 4), (5, 20, 9)]))
   expect trimming.essentials().intervals == weighted([(0, 1, 1), (0, 2, 2)])
 }
 
 test "weights come down together, in one step, when none can come down alone" {
   // Singly, they stop at 2, 7 and 6.
-  trimming = trimmed(Rule(:heaviest), coachs_board(:heaviest))
+  trimming = trimming_of(Rule(:heaviest), coachs_board(:heaviest).intervals)
   expect trimming.steps.map(step => step.cut) == [:remove, :remove, :squeeze, :lighten]
   expect trimming.essentials().intervals == weighted([(0, 1, 2), (0, 2, 3), (1, 2, 2)])
 }
@@ -41,11 +36,11 @@ test "weights come down together, in one step, when none can come down alone" {
 test "weights stay if they can only come down by adding a tie" {
   // At 1, 2 and 2, the rule would still lose, but B would tie with C.
   expect loses(Rule(:heaviest), weighted([(0, 1, 1), (0, 2, 2), (1, 2, 2)]))
-  expect trimmed(Rule(:heaviest), weighted([(0, 1, 2), (0, 2, 3), (1, 2, 2)])).steps.is_empty()
+  expect trimming_of(Rule(:heaviest), weighted([(0, 1, 2), (0, 2, 3), (1, 2, 2)])).steps.is_empty()
 }
 
 test "two intervals go together when neither can go alone" {
-  trimming = trimmed(
+  trimming = trimming_of(
     Rule(:fewest_overlaps),
     lettered([
       (0, 1), (0, 1), (0, 2), (0, 2), (1, 3), (2, 4), (3, 5), (4, 6), (5, 6), (5, 7), (6, 7),
@@ -56,15 +51,11 @@ test "two intervals go together when neither can go alone" {
 }
 
 test "a case that's already bare takes no steps" {
-  expect trimmed(Rule(:shortest), lettered([(0, 3), (2, 4), (3, 6)])).steps.is_empty()
-}
-
-fn coachs_board(puzzle: Puzzle) -> List<Interval> {
-  (puzzle.solution() else panic("only a wrong rule can lose")).intervals
+  expect trimming_of(Rule(:shortest), lettered([(0, 3), (2, 4), (3, 6)])).steps.is_empty()
 }
 
 test "the coach's sure loss for fewest overlaps keeps all 11 intervals" {
-  trimming = trimmed_with_checks(Rule(:fewest_overlaps), coachs_board(:fewest_overlaps))
+  trimming = trimmed_with_checks(Rule(:fewest_overlaps), coachs_board(:fewest_overlaps).intervals)
   kept = trimming.essentials().intervals
   expect trimming.steps.map(step => step.cut) == [:squeeze]
   expect kept.size == 11 and trimming.essentials().is_sure()
@@ -81,8 +72,8 @@ test "an interval stays if the rule would only lose by a tie without it" {
 
 test "a loss by a tie is still cut, and needn't become a sure one" {
   bare = lettered([(0, 3), (2, 4), (3, 5)])
-  expect trimmed(Rule(:shortest), bare).steps.is_empty()
-  expect trimmed(Rule(:shortest), lettered([(1, 4), (3, 5), (4, 6), (9, 10)]))
+  expect trimming_of(Rule(:shortest), bare).steps.is_empty()
+  expect trimming_of(Rule(:shortest), lettered([(1, 4), (3, 5), (4, 6), (9, 10)]))
       .essentials().intervals
     == bare
 }
@@ -100,7 +91,7 @@ test "a case that becomes a sure loss along the way stays one" {
 test "a full board whose nine bystanders all tie is trimmed without trying each order" {
   bystanders = List.filled_by(9, at => Interval { id: 3 + at, start: 6 + 2 * at, end: 7 + 2 * at })
   bare = lettered([(0, 3), (2, 4), (3, 6)])
-  trimming = trimmed(Rule(:shortest), bare + bystanders)
+  trimming = trimming_of(Rule(:shortest), bare + bystanders)
   expect trimming.essentials().intervals == bare
   expect trimming.found.is_sure() and trimming.steps.all(step => step.left.is_sure())
 }
@@ -181,7 +172,7 @@ fn expect_cut(cut: Cut, rule: Rule, from: [Interval], to: [Interval]) {
 }
 
 fn trimmed_with_checks(rule: Rule, intervals: [Interval]) -> Trimming {
-  trimming = trimmed(rule, intervals)
+  trimming = trimming_of(rule, intervals)
   var kept: List<Interval> = intervals
   for step in trimming.steps {
     expect_cut(step.cut, rule, kept, step.left.intervals)

@@ -4,9 +4,7 @@ import ../core/interval { Interval, lettered, weighted }
 import ../core/model { loses, loses_surely, play_slowly }
 import ../core/notebook { Notebook }
 import ../core/puzzle { Puzzle }
-import ../core/samples { losing_board, subsets, wrong_rules }
-import ../core/counterexample { accept }
-import ../core/trim { trim }
+import ../core/samples { coachs_board, losing_board, subsets, trimming_of, wrong_rules }
 import ./reader {
   bench_of, break_earliest_start, button, hours, open_rule, resume, shows_every_control,
 }
@@ -179,7 +177,7 @@ test "a case is called what it has become, and not what it began as" {
 test "what's said of a trimmed case is what the slow model finds" (seed: Int) {
   var rng = random.new(seed)
   for puzzle in wrong_rules {
-    trimming = trim(accept(puzzle.rule, losing_board(edit rng, puzzle)) else panic("it loses"))
+    trimming = trimming_of(puzzle.rule, losing_board(edit rng, puzzle))
     kept = trimming.essentials().intervals
     is_sure = loses_surely(puzzle.rule, kept)
     expect words.tell_kind(trimming.essentials()) == if is_sure { sure_loss } else { loss_by_a_tie }
@@ -234,7 +232,7 @@ test "an interval that goes after a squeeze is struck out where it stood" {
 // About one case in a hundred loses an interval after its hours or weights have been cut.
 fn trimming_with_late_removal(edit rng: Rng, puzzle: Puzzle) -> Trimming {
   loop {
-    trimming = trim(accept(puzzle.rule, losing_board(edit rng, puzzle)) else panic("it loses"))
+    trimming = trimming_of(puzzle.rule, losing_board(edit rng, puzzle))
     reshaped = trimming.steps.find_where(step => step.cut != :remove) else continue
     if trimming.steps[reshaped..].any(step => step.cut == :remove) { return trimming }
   }
@@ -264,9 +262,11 @@ test "at every cut, each interval is drawn as the trimming last had it" {
 test "on a phone, a full board's trimming keeps its buttons in view at every cut" {
   set_time_limit(120s)
   (width, height) = each((375, 700), (700, 375))
-  coachs = Puzzle.fewest_overlaps.solution() else panic("it's a wrong rule")
   all_day = Interval { id: 11, start: 0, end: day_end }
-  tab = start_trimming_of(:fewest_overlaps, coachs.placing(all_day).intervals)
+  tab = start_trimming_of(
+    :fewest_overlaps,
+    coachs_board(:fewest_overlaps).placing(all_day).intervals,
+  )
   tab.resize(width, height)
   expect tab.count(css("dialog .kept")) == 12
   while tab.count(css("dialog .kind")) == 0 {

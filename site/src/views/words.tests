@@ -1,11 +1,9 @@
-import ../core/counterexample { accept }
 import ../core/greedy { Rule }
 import ../core/interval { lettered, weighted }
-import ../core/samples { rule_of }
-import ../core/trim { trim }
+import ../core/samples { rule_of, trimming_of }
 
 fn captions(rule: Rule, intervals: [Interval]) -> List<Text> {
-  trimming = trim(accept(rule, intervals) else panic("the test's board should defeat the rule"))
+  trimming = trimming_of(rule, intervals)
   List.filled_by(trimming.steps.size + 1, cuts => tell_cut(trimming, cuts))
 }
 
