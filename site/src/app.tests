@@ -1,5 +1,8 @@
 import test_tabs { BrowserTab, becomes_true, css, in_row, open_tab, wait }
-import ./views/reader { break_earliest_start, button, open_rule, resume_own, shows_every_control }
+import ./views/reader {
+  break_earliest_start, button, open_rule, resume_own, show_me_one, shows_every_control,
+  take_every_hint,
+}
 
 with test_tabs
 
@@ -81,8 +84,8 @@ fn follow(tab: BrowserTab, control: Str, section: Str) {
   expect tab.count(css("#{section} :focus")) == 1
 }
 
-fn break_with_help(tab: BrowserTab, bench: Str) {
-  for _ in 0..4 { tab.click(css("#{bench} .hints button")) }
+fn trim_the_coachs_and_carry_on(tab: BrowserTab, bench: Str) {
+  show_me_one(tab, bench: bench)
   tab.click(button(bench, "Trim it to its essentials"))
   tab.click("Carry on")
   wait(1s)
@@ -91,7 +94,7 @@ fn break_with_help(tab: BrowserTab, bench: Str) {
 test "the page's own buttons lead a reader from the first rule to a full notebook" {
   set_time_limit(120s)
   tab = open_tab("/")
-  for _ in 0..3 { break_with_help(tab, "shortcuts") }
+  for _ in 0..3 { trim_the_coachs_and_carry_on(tab, "shortcuts") }
   for request in ["Ask the coach", "Another hint", "I can't break it"] {
     tab.click(button("shortcuts", request))
   }
@@ -100,7 +103,7 @@ test "the page's own buttons lead a reader from the first rule to a full noteboo
   tab.click("Pick for me")
   tab.click("On to the proof")
   expect becomes_true(5s, () => distance_from_top(tab, "proof") < 50.0)
-  for _ in 0..3 { break_with_help(tab, "weights") }
+  for _ in 0..3 { trim_the_coachs_and_carry_on(tab, "weights") }
   expect becomes_true(5s, () => distance_from_top(tab, "remedy") < 50.0)
   expect tab.has_text(css(".tally-line"), "You've broken 6 of the 6 wrong rules. Brawo!")
   expect tab.texts(css("[role=tab] span")) == ["Earliest finish first"]
@@ -112,7 +115,7 @@ test "wherever a button or a link leads, the keyboard carries on from there" {
   tab.click("Pick for me")
   tab.click("Make B heavier")
   open_rule(tab, "Earliest finish first")
-  for _ in 0..2 { tab.click(css("#shortcuts .hints button")) }
+  take_every_hint(tab)
 
   follow(tab, "I can't break it", "testing")
   follow(tab, "On to the proof", "proof")
@@ -123,7 +126,7 @@ test "wherever a button or a link leads, the keyboard carries on from there" {
   tab.click("Trim it to its essentials")
   follow(tab, "Carry on", "weights")
   follow(tab, in_row("Most per hour first", "Go and break it"), "weights")
-  for _ in 0..3 { tab.click(css("#weights .hints button")) }
+  show_me_one(tab, bench: "weights")
   tab.click("Trim it to its essentials")
   follow(tab, "Carry on", "remedy")
 }
@@ -134,7 +137,7 @@ test "nothing is told only in a title, which takes a mouse to read" {
   always(
     () => tab.count(css("body [title]")) == 0,
     () => {
-      break_with_help(tab, "shortcuts")
+      trim_the_coachs_and_carry_on(tab, "shortcuts")
       tab.click("Run 500 random tests")
       tab.click("Pick for me")
       while tab.is_enabled("Next step") {
@@ -142,7 +145,7 @@ test "nothing is told only in a title, which takes a mouse to read" {
         wait(1s)
       }
 
-      break_with_help(tab, "weights")
+      trim_the_coachs_and_carry_on(tab, "weights")
     },
   )
 }

@@ -1,12 +1,12 @@
 import json
 import random { Rng }
-import test_tabs { BrowserTab, css, in_row, open_blank_tab, open_tab, wait }
+import test_tabs { BrowserTab, css, open_blank_tab, open_tab, wait }
 import ./core/interval { lettered }
 import ./core/preference { Preference }
 import ./core/samples { crowded_board, losing_board }
 import ./views/reader {
-  add_preference, bench_of, break_earliest_start, button, hours, labeled, open_rule, own_board,
-  own_preferences, pick, picked, piece, pull, resume,
+  add_preference, bench_of, break_earliest_start, button, copied_test, hours, labeled, open_rule,
+  own_board, own_preferences, pick, picked, piece, pull, resume, show_me_one, take_every_hint,
 }
 
 with test_tabs
@@ -47,7 +47,7 @@ test "the coach's board leaves the reader's counterexample, and Undo takes back 
   for _ in 0..3 { tab.press("shift+right") }
   expect tab.texts(css(".exhibit .kept")) == ["E", "A", "C"]
   tab.click(button("shortcuts", "Reset"))
-  for _ in 0..3 { tab.click(css("#shortcuts .hints button")) }
+  show_me_one(tab)
   expect hours(tab, "B") == "B, 0 to 9" and tab.texts(css(".exhibit .kept")) == ["E", "A", "C"]
 
   // A key that can't move anything isn't an edit.
@@ -61,6 +61,7 @@ test "the coach's board leaves the reader's counterexample, and Undo takes back 
 
 // What an earlier version of the page saved for a counterexample to shortest first.
 const saved_find = `[["shortest",[{"id":0,"start":0,"end":3,"weight":1},{"id":1,"start":2,"end":4,"weight":1},{"id":2,"start":3,"end":5,"weight":1}]]]`
+const shortest = "Shortest first"
 const own_test = "3\n0 3\n2 4\n3 5\n"
 
 fn resume_own_find() -> BrowserTab {
@@ -75,34 +76,26 @@ fn resume_own_find() -> BrowserTab {
   tab
 }
 
-fn copied_test(tab: BrowserTab) -> Text? {
-  tab.click(in_row("Shortest first", "Copy as test input"))
-  tab.copied()
-}
-
-fn show_me_one(tab: BrowserTab) {
-  for _ in 0..3 { tab.click(css("#shortcuts .hints button")) }
-}
-
 test "only an edit by hand replaces a counterexample, through Undo, Redo and a reload" {
   set_time_limit(120s)
   tab = resume_own_find()
   show_me_one(tab)
-  expect tab.count(css("#shortcuts .piece")) == 6 and copied_test(tab) == own_test
+  expect tab.count(css("#shortcuts .piece")) == 6 and copied_test(tab, shortest) == own_test
   tab.click(button("shortcuts", "Undo"))
-  expect tab.count(css("#shortcuts .piece")) == 3 and copied_test(tab) == own_test
+  expect tab.count(css("#shortcuts .piece")) == 3 and copied_test(tab, shortest) == own_test
   tab.click(button("shortcuts", "Redo"))
-  expect tab.count(css("#shortcuts .piece")) == 6 and copied_test(tab) == own_test
+  expect tab.count(css("#shortcuts .piece")) == 6 and copied_test(tab, shortest) == own_test
   tab.click("Trim it to its essentials")
   tab.click("Put it on my board")
-  expect copied_test(tab) == own_test
+  expect copied_test(tab, shortest) == own_test
   tab.reload()
   open_rule(tab, "Shortest first")
   expect ["A", "B", "C"].map(name => hours(tab, name)) == ["A, 0 to 3", "B, 2 to 4", "C, 3 to 6"]
-  expect copied_test(tab) == own_test and tab.has_text(css(".kind"), "loses by a tie")
+  expect copied_test(tab, shortest) == own_test and tab.has_text(css(".kind"), "loses by a tie")
 
   tab.press_in(piece("C"), "shift+right")
-  expect copied_test(tab) == "3\n0 3\n2 4\n3 6\n" and tab.has_text(css(".kind"), "a sure loss")
+  expect copied_test(tab, shortest) == "3\n0 3\n2 4\n3 6\n"
+    and tab.has_text(css(".kind"), "a sure loss")
 }
 
 test "work from before there were rules of your own is left as it was by keeping one" {
@@ -112,7 +105,7 @@ test "work from before there were rules of your own is left as it was by keeping
   tab.click("Is it right?")
   tab.click("Keep it in my notebook")
   tab.reload()
-  expect tab.stored(:local, "greedy-notebook") == earlier and copied_test(tab) == own_test
+  expect tab.stored(:local, "greedy-notebook") == earlier and copied_test(tab, shortest) == own_test
   expect tab.has_text(css(".tally-line"), "You've broken 1 of the 6")
     and tab.count(css(".entry")) == 1
 }
@@ -124,12 +117,12 @@ test "a failing board is judged, but leaves the reader's counterexample" {
   wait(2s)
   tab.click(css(".tally[aria-label='Shortest first'] button"))
   expect tab.count(css("#shortcuts .piece")) == 12 and tab.is_visible("Counterexample!")
-  expect belongings(tab).finds == kept and copied_test(tab) == own_test
+  expect belongings(tab).finds == kept and copied_test(tab, shortest) == own_test
 }
 
 test "the coach's board leaves a counterexample that was found in another tab" {
   (one, other) = (open_tab("/"), open_tab("/"))
-  for _ in 0..2 { other.click(css("#shortcuts .hints button")) }
+  take_every_hint(other)
   for _ in 0..14 { one.press_in(piece("E"), "left") }
   for _ in 0..3 { one.press("shift+right") }
   other.click(button("shortcuts", "Show me one"))
@@ -193,9 +186,7 @@ fn change_at_random(edit rng: Rng, tab: BrowserTab, puzzle: Puzzle) {
       tool = button(bench, if rng.below(2) == 0 { "Reset" } else { "Clear" })
       if tab.is_enabled(tool) { tab.click(tool) }
     }
-    2 if puzzle.can_be_broken() => {
-      for _ in 0..4 { tab.click(css("#{bench} .hints button")) }
-    }
+    2 if puzzle.can_be_broken() => show_me_one(tab, bench: bench)
     _ if tab.count(piece(name, bench)) == 0 => tab.click(labeled(bench, "Add {name}"))
     else => tab.press_in(piece(name, bench), keys[rng.below(keys.size)])
   }

@@ -1,7 +1,8 @@
 import test_tabs { BrowserTab, css, in_row, open_tab, wait }
 import ../core/interval { lettered, weighted }
 import ./reader {
-  add_preference, break_earliest_start, button, open_rule, own_board, piece, resume_own, track,
+  add_preference, break_earliest_start, button, copied_test, open_rule, own_board, piece,
+  resume_own, show_me_one, track,
 }
 
 with test_tabs
@@ -29,11 +30,6 @@ test "a rule that's still standing leads back to its board" {
 const keep = "Keep it in my notebook"
 const shortest = "Count intervals: shortest first"
 
-fn copied_entry(tab: BrowserTab, title: Str) -> Text? {
-  tab.press_in(in_row(title, "Copy as test input"), "enter")
-  tab.copied()
-}
-
 fn entries(tab: BrowserTab) -> List<Text> { tab.texts(css(".entry h3")) }
 
 fn keep_the_coachs(tab: BrowserTab, preference: Str) {
@@ -48,7 +44,7 @@ test "a rule of your own is only kept when you ask, and then shows trimmed, with
   ])
   expect entries(tab).is_empty()
   tab.click(keep)
-  expect copied_entry(tab, "Add up weights: latest start first") == "2\n0 2 2\n1 2 1\n"
+  expect copied_test(tab, "Add up weights: latest start first") == "2\n0 2 2\n1 2 1\n"
   expect tab.texts(css(".entry .kept")) == ["A 2", "B 1"]
   expect tab.has_text(css(".entry .kind"), "This is a sure loss")
 }
@@ -63,7 +59,7 @@ test "an entry strikes out none of the page's rules, and outlasts whatever else 
   tab.press_in("Is it right?", "enter")
   tab.press_in(button("own", "Undo"), "enter")
   tab.reload()
-  expect entries(tab) == [shortest] and copied_entry(tab, shortest) == "3\n0 3\n2 4\n3 5\n"
+  expect entries(tab) == [shortest] and copied_test(tab, shortest) == "3\n0 3\n2 4\n3 5\n"
   expect tab.has_text(css(".entry .kind"), "This case loses by a tie.")
 }
 
@@ -87,7 +83,7 @@ test "a seventh rule is refused until one is removed, but one of the six can be 
 
   tab.press_in("Count intervals", "enter")
   keep_the_coachs(tab, "shortest")
-  expect entries(tab) == six and copied_entry(tab, shortest) == "3\n0 3\n2 4\n3 6\n"
+  expect entries(tab) == six and copied_test(tab, shortest) == "3\n0 3\n2 4\n3 6\n"
 
   tab.press_in("Remove {shortest}", "enter")
   expect tab.is_focused(css("#notebook .own"))
@@ -138,11 +134,6 @@ const checkbox = "Leave gaps"
 const touching =
   "Intervals touch in this case. The page found no way to leave gaps and keep the loss."
 
-fn show_me_one(tab: BrowserTab, title: Str, bench: Str) {
-  open_rule(tab, title)
-  for _ in 0..4 { tab.press_in(css("#{bench} .hints button"), "enter") }
-}
-
 // The intervals that are drawn in the rows of this figure, by letter.
 fn pictured(tab: BrowserTab, figure: Str = ".exhibit") -> List<Text> {
   List
@@ -159,18 +150,19 @@ fn saved_work(tab: BrowserTab) -> List<(Text, Text?)> {
 test "gaps show in the picture and in what's copied, until the box is unticked" {
   title = "Earliest start first"
   tab = open_tab("/")
-  show_me_one(tab, title, "shortcuts")
+  open_rule(tab, title)
+  show_me_one(tab)
   saved = saved_work(tab)
   expect saved.size == 1 and pictured(tab) == ["A, 1 to 2", "B, 0 to 3", "C, 2 to 3"]
 
   tab.press_in(checkbox, "space")
   expect pictured(tab) == ["A, 1 to 2", "B, 0 to 4", "C, 3 to 4"]
   expect tab.texts(css(".exhibit .axis span")) == ["0", "1", "2", "3", "4"]
-  expect copied_entry(tab, title) == "3\n1 2\n0 4\n3 4\n" and saved_work(tab) == saved
+  expect copied_test(tab, title) == "3\n1 2\n0 4\n3 4\n" and saved_work(tab) == saved
 
   tab.press_in(checkbox, "space")
   expect pictured(tab) == ["A, 1 to 2", "B, 0 to 3", "C, 2 to 3"]
-  expect copied_entry(tab, title) == "3\n1 2\n0 3\n2 3\n" and saved_work(tab) == saved
+  expect copied_test(tab, title) == "3\n1 2\n0 3\n2 3\n" and saved_work(tab) == saved
 }
 
 test "a case that's found later gets gaps too, but its trimming doesn't, and a reload unticks the box" {
@@ -178,8 +170,9 @@ test "a case that's found later gets gaps too, but its trimming doesn't, and a r
   tab = open_tab("/")
   expect not tab.is_checked(checkbox)
   tab.click(checkbox)
-  show_me_one(tab, title, "weights")
-  expect tab.is_checked(checkbox) and copied_entry(tab, title) == "3\n0 1 2\n0 3 3\n2 3 2\n"
+  open_rule(tab, title)
+  show_me_one(tab, bench: "weights")
+  expect tab.is_checked(checkbox) and copied_test(tab, title) == "3\n0 1 2\n0 3 3\n2 3 2\n"
 
   tab.press_in(button("weights", "Trim it to its essentials"), "enter")
   wait(30s)
@@ -189,26 +182,28 @@ test "a case that's found later gets gaps too, but its trimming doesn't, and a r
   }
 
   tab.reload()
-  expect not tab.is_checked(checkbox) and copied_entry(tab, title) == "3\n0 1 2\n0 2 3\n1 2 2\n"
+  expect not tab.is_checked(checkbox) and copied_test(tab, title) == "3\n0 1 2\n0 2 3\n1 2 2\n"
 }
 
 test "a case whose intervals only share a start is the same with gaps, and says nothing of touching" {
   title = "Earliest finish, with weights"
   tab = open_tab("/")
-  show_me_one(tab, title, "weights")
-  expect copied_entry(tab, title) == "2\n0 1 1\n0 2 2\n"
+  open_rule(tab, title)
+  show_me_one(tab, bench: "weights")
+  expect copied_test(tab, title) == "2\n0 1 1\n0 2 2\n"
   tab.click(checkbox)
-  expect copied_entry(tab, title) == "2\n0 1 1\n0 2 2\n"
+  expect copied_test(tab, title) == "2\n0 1 1\n0 2 2\n"
   expect not tab.has_text(css(".exhibit.leaf"), "touch")
 }
 
 test "shortest first still loses on its card, with the hours that its gap calls for" {
   title = "Shortest first"
   tab = open_tab("/")
-  show_me_one(tab, title, "shortcuts")
+  open_rule(tab, title)
+  show_me_one(tab)
   tab.click(checkbox)
   expect pictured(tab) == ["D, 0 to 4", "E, 3 to 6", "F, 5 to 9"]
-  expect copied_entry(tab, title) == "3\n0 4\n3 6\n5 9\n"
+  expect copied_test(tab, title) == "3\n0 4\n3 6\n5 9\n"
   expect tab.texts(css(".exhibit .score")) == ["1", "2"]
   expect tab.has_text(css(".exhibit .kind"), "This is a sure loss") and not tab.is_visible(touching)
 }
@@ -220,7 +215,7 @@ test "an entry gets gaps, and its board, its Undo and what's saved are left alon
   saved = saved_work(tab)
   tab.click(checkbox)
   expect pictured(tab) == ["A, 0 to 1", "B, 0 to 3", "C, 2 to 3"]
-  expect copied_entry(tab, "Count intervals: latest finish first") == "3\n0 1\n0 3\n2 3\n"
+  expect copied_test(tab, "Count intervals: latest finish first") == "3\n0 1\n0 3\n2 3\n"
   expect own_board(tab) == ["A, 0 to 1", "B, 0 to 2", "C, 1 to 2"] and saved_work(tab) == saved
 
   tab.press_in(button("own", "Undo"), "enter")
@@ -255,7 +250,7 @@ test "a case with no room for its gaps is shown and copied as it was, and its ca
 
   tab.click(checkbox)
   expect pictured(tab) == picture and tab.texts(css(".entry .touching")) == [touching]
-  expect copied_entry(tab, title) == "9\n0 4\n8 11\n10 12\n11 14\n14 17\n1 9\n3 8\n15 19\n12 17\n"
+  expect copied_test(tab, title) == "9\n0 4\n8 11\n10 12\n11 14\n14 17\n1 9\n3 8\n15 19\n12 17\n"
   tab.click(checkbox)
   expect not tab.is_visible(touching)
 }

@@ -1,7 +1,8 @@
 import test_tabs { css, open_tab, wait }
 import ../core/interval { lettered }
+import ../core/samples { wrong_rules }
 import ./reader {
-  add_preference, button, labeled, open_rule, own_board, own_preferences, resume_own,
+  add_preference, bench_of, button, labeled, open_rule, own_board, own_preferences, resume_own,
 }
 
 with test_tabs
@@ -23,6 +24,24 @@ test "the coach gives hints one at a time, and then an answer" {
 
   open_rule(tab, "Shortest first")
   expect tab.count(css("#shortcuts .hints p")) == 0
+}
+
+test "the keyboard gets each rule's hints and then its board, and asking again changes nothing" {
+  set_time_limit(120s)
+  tab = open_tab("/")
+  for puzzle in wrong_rules {
+    bench = bench_of(puzzle)
+    open_rule(tab, puzzle.title)
+    tab.press_in(button(bench, "Ask the coach"), "enter")
+    while tab.count(button(bench, "Another hint")) > 0 { tab.press("enter") }
+    expect tab.count(css("#{bench} .hints p")) == if puzzle is :fewest_overlaps { 3 } else { 2 }
+    tab.press("enter")
+    expect tab.has_text(css("#{bench} .verdict"), "Counterexample!")
+    tab.press_in(button(bench, "Show me one"), "enter")
+    expect tab.has_text(css("#{bench} .verdict"), "Counterexample!")
+    tab.click(button(bench, "Undo"))
+    expect tab.is_disabled(button(bench, "Undo"))
+  }
 }
 
 const answer = css("#own .hints p")

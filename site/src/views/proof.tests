@@ -1,9 +1,7 @@
 import random
 import test_tabs { BrowserTab, becomes_true, css, open_tab, wait }
-import ../core/board { Board }
-import ../core/interval { Interval, lettered }
-import ../core/notebook { Notebook }
-import ./reader { button, labeled, open_rule, pick, picked, resume }
+import ../core/interval { lettered }
+import ./reader { button, labeled, open_rule, pick, picked, resume_with }
 
 with test_tabs
 
@@ -72,14 +70,8 @@ test "there's a borrowed answer on the stage as the board shrinks to one interva
   }
 }
 
-fn resume_with(intervals: [Interval]) -> BrowserTab {
-  var notebook = Notebook()
-  notebook.write(:earliest_finish, Board(intervals))
-  resume(notebook, :earliest_finish)
-}
-
 test "the borrowed answer has something to swap, and is the one that's picked for the reader" {
-  tab = resume_with(lettered([(5, 7), (3, 4), (2, 5)]))
+  tab = resume_with(:earliest_finish, lettered([(5, 7), (3, 4), (2, 5)]))
   expect lane(tab, "yours") == "CA" and lane(tab, "rule") == "BA"
   for _ in 0..2 {
     tab.click("Next step")
@@ -92,14 +84,14 @@ test "the borrowed answer has something to swap, and is the one that's picked fo
 }
 
 test "the reader's own best answer stays, even if it's the rule's and there's another" {
-  tab = resume_with(lettered([(5, 7), (3, 4), (2, 5)]))
+  tab = resume_with(:earliest_finish, lettered([(5, 7), (3, 4), (2, 5)]))
   pick(tab, "AB")
   expect lane(tab, "yours") == "BA"
   expect not tab.is_visible("Your borrowed answer") and not tab.is_visible("Pick for me")
 }
 
 test "the rule's own answer is borrowed if it's the only best one" {
-  tab = resume_with(lettered([(0, 2), (1, 4), (3, 5)]))
+  tab = resume_with(:earliest_finish, lettered([(0, 2), (1, 4), (3, 5)]))
   expect lane(tab, "yours") == "AC" and lane(tab, "rule") == "AC"
   expect tab.is_visible("Your borrowed answer") and tab.is_visible("Step 1 of 4")
 }

@@ -1,6 +1,6 @@
 // The things that a reader does and sees, for the page tests.
 import json
-import test_tabs { BrowserTab, css, open_blank_tab }
+import test_tabs { BrowserTab, css, in_row, open_blank_tab }
 import ../core/board { Board }
 import ../core/interval { Interval }
 import ../core/notebook { Notebook }
@@ -16,6 +16,13 @@ pub fn resume(notebook: Notebook, puzzle: Puzzle) -> BrowserTab {
   tab.visit("/")
   open_rule(tab, puzzle.title)
   tab
+}
+
+// The same, where the only work is this board, which the reader drew for the puzzle.
+pub fn resume_with(puzzle: Puzzle, intervals: [Interval]) -> BrowserTab {
+  var notebook = Notebook()
+  notebook.write(puzzle, Board(intervals))
+  resume(notebook, puzzle)
 }
 
 // Comes back to a saved rule and board in one of the tabs for a rule of one's own, and opens that
@@ -86,6 +93,24 @@ pub fn drag(tab: BrowserTab, name: Str, from: F64, to: F64) {
 // B then starts before A, and covers both A and C.
 pub fn break_earliest_start(tab: BrowserTab) {
   for _ in 0..3 { tab.press_in(piece("B"), "left") }
+}
+
+// The coach only offers a board, or lets the reader give up, once the open rule has no hints left.
+pub fn take_every_hint(tab: BrowserTab, bench: Str = "shortcuts") {
+  for request in ["Ask the coach", "Another hint"] {
+    while tab.count(button(bench, request)) > 0 { tab.click(button(bench, request)) }
+  }
+}
+
+pub fn show_me_one(tab: BrowserTab, bench: Str = "shortcuts") {
+  take_every_hint(tab, bench: bench)
+  tab.click(button(bench, "Show me one"))
+}
+
+// Copies the notebook's card with this title. It uses a key, since a notice may cover the button.
+pub fn copied_test(tab: BrowserTab, title: Str) -> Text? {
+  tab.press_in(in_row(title, "Copy as test input"), "enter")
+  tab.copied()
 }
 
 // Whether all of the open dialog's controls can be seen, with no scrolling, in a window this tall.

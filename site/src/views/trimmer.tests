@@ -1,12 +1,12 @@
 import random { Rng }
-import test_tabs { BrowserTab, css, in_row, open_tab, wait }
+import test_tabs { BrowserTab, css, open_tab, wait }
 import ../core/interval { Interval, lettered, weighted }
 import ../core/model { loses, loses_surely, play_slowly }
-import ../core/notebook { Notebook }
 import ../core/puzzle { Puzzle }
 import ../core/samples { coachs_board, losing_board, subsets, trimming_of, wrong_rules }
 import ./reader {
-  bench_of, break_earliest_start, button, hours, open_rule, resume, shows_every_control,
+  bench_of, break_earliest_start, button, copied_test, hours, open_rule, resume_with, show_me_one,
+  shows_every_control,
 }
 
 with test_tabs
@@ -19,9 +19,7 @@ fn start_trimming() -> BrowserTab {
 }
 
 fn start_trimming_of(puzzle: Puzzle, intervals: [Interval]) -> BrowserTab {
-  var notebook = Notebook()
-  notebook.write(puzzle, Board(intervals))
-  tab = resume(notebook, puzzle)
+  tab = resume_with(puzzle, intervals)
   tab.click("Trim it to its essentials")
   tab
 }
@@ -83,7 +81,7 @@ test "a case says how ties are settled only if it has one" {
   expect tab.count(note) == 0
   tab.click("Close")
   open_rule(tab, "Fewest overlaps first")
-  for _ in 0..4 { tab.click(css("#shortcuts .hints button")) }
+  show_me_one(tab)
   tab.click("Trim it to its essentials")
   wait(20s)
   expect tab.count(note) == 1
@@ -105,7 +103,7 @@ const loss_by_a_tie =
 test "the coach's case for fewest overlaps ends as a sure loss, with all 11 intervals" {
   tab = open_tab("/")
   open_rule(tab, "Fewest overlaps first")
-  for _ in 0..4 { tab.click(css("#shortcuts .hints button")) }
+  show_me_one(tab)
   tab.click("Trim it to its essentials")
   expect tab.count(css("dialog .kind")) == 0
   wait(pause)
@@ -120,8 +118,7 @@ test "the coach's case for fewest overlaps ends as a sure loss, with all 11 inte
   )
   expect not tab.has_text(css("dialog"), "No interval can be spared")
   tab.click("Close")
-  tab.click(in_row("Fewest overlaps first", "Copy as test input"))
-  expect (tab.copied() else "").starts_with("11\n")
+  expect (copied_test(tab, "Fewest overlaps first") else "").starts_with("11\n")
 }
 
 test "the trimming and the gallery both warn of a loss by a tie, and give the order of ties" {
@@ -158,7 +155,7 @@ test "a full board of ties opens its trimming, and ends as a sure loss" {
 test "the coach's weights for heaviest first come down to 2, 3 and 2" {
   tab = open_tab("/")
   open_rule(tab, "Heaviest first")
-  for _ in 0..3 { tab.click(css("#weights .hints button")) }
+  show_me_one(tab, bench: "weights")
   tab.click("Trim it to its essentials")
   wait(20s)
   expect caption(tab) == "Lower the weights, and the rule still loses, 3 to 4."
