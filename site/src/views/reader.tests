@@ -2,6 +2,8 @@
 import json
 import test_tabs { BrowserTab, css, in_row, open_blank_tab }
 import ../core/board { Board }
+import ../core/counterexample { Counterexample }
+import ../core/exercise { Exercise }
 import ../core/interval { Interval }
 import ../core/notebook { Notebook }
 import ../core/own_rule { Goal, build }
@@ -42,6 +44,27 @@ pub fn resume_own(
   tab
 }
 
+// All that's in the browser's storage.
+pub data Saved { notebook: Notebook, workshop: Workshop }
+
+pub fn saved_in(tab: BrowserTab) -> Saved {
+  Saved {
+    notebook: json.decode<Notebook>(tab.stored(:local, "greedy-notebook") else "\{}"),
+    workshop: json.decode<Workshop>(tab.stored(:local, "greedy-workshop") else "\{}"),
+  }
+}
+
+pub fn Saved.board_of(self, exercise: Exercise) -> Board {
+  match exercise {
+    :given(puzzle) => @notebook.board(puzzle)
+    :own(goal) => @workshop.board(goal)
+  }
+}
+
+pub fn Saved.find_of(self, exercise: Exercise) -> Counterexample? {
+  if exercise is :given(puzzle) { @notebook.counterexample(puzzle) } else { none }
+}
+
 pub fn own_preferences(tab: BrowserTab) -> List<Text> {
   List.filled_by(tab.count(css("#own select")), at => tab.value(css("#preference-{at}")))
 }
@@ -60,6 +83,9 @@ pub fn bench_of(puzzle: Puzzle) -> Str {
 }
 
 pub fn open_rule(tab: BrowserTab, title: Str) { tab.click(css("[role=tab]", showing: title)) }
+
+// What the first bench's open tab says of its rule.
+pub fn standing(tab: BrowserTab) -> List<Text> { tab.texts(css("#shortcuts [aria-selected=true] small")) }
 
 pub fn track(name: Str, bench: Str = "shortcuts") -> Text {
   css("#{bench} [data-row={name}] .track")
