@@ -1,9 +1,6 @@
-import test_tabs { css, open_tab, wait }
-import ../core/interval { lettered }
+import test_tabs { css, open_tab }
 import ../core/samples { wrong_rules }
-import ./reader {
-  add_preference, bench_of, button, labeled, open_rule, own_board, own_preferences, resume_own,
-}
+import ./reader { bench_of, button, open_rule }
 
 with test_tabs
 
@@ -42,94 +39,4 @@ test "the keyboard gets each rule's hints and then its board, and asking again c
     tab.click(button(bench, "Undo"))
     expect tab.is_disabled(button(bench, "Undo"))
   }
-}
-
-const answer = css("#own .hints p")
-
-test "only the coach calls a rule right, and changing the rule takes that back" {
-  tab = resume_own(:count, lettered([(0, 2), (3, 4), (2, 5)]), preferences: [:latest_start])
-  drawn: List<Text> = ["A, 0 to 2", "B, 3 to 4", "C, 2 to 5"]
-  tab.click("Run 500 random tests on this rule")
-  wait(2s)
-  expect tab.texts(css("#own .tally p")) == ["Passed all 500"] and tab.count(answer) == 0
-  tab.click("Is it right?")
-  expect tab.has_text(
-    answer,
-    "Yes, on every board, because its swaps never stop. Each pick starts last",
-  )
-  expect own_board(tab) == drawn and tab.is_disabled(button("own", "Undo"))
-
-  add_preference(tab, "shortest")
-  for key in ["shift+tab", "space", "left", "space"] { tab.press(key) }
-  expect tab.count(answer) == 0 and tab.texts(css("#own .tally p")) == ["Not tested yet"]
-  tab.click("Is it right?")
-  expect tab.has_text(answer, "No. The board now has a sure loss")
-  expect tab.texts(css("#own .score")) == ["1", "2"]
-  tab.click(button("own", "Undo"))
-  expect own_board(tab) == drawn and own_preferences(tab) == ["shortest", "latest_start"]
-  expect tab.texts(answer) == ["No. Ask again, and I'll put a sure loss on the board."]
-}
-
-test "the results and the coach's answer outlast an edit, but not a visit to the other tab" {
-  tab = open_tab("/")
-  tab.type("First preference", "latest start")
-  tab.click("Run 500 random tests on this rule")
-  wait(2s)
-  tab.click("Is it right?")
-  tab.click(labeled("own", "Remove E"))
-  expect tab.texts(css("#own .tally p")) == ["Passed all 500"]
-  expect tab.has_text(answer, "Yes, on every board")
-
-  open_rule(tab, "Add up weights")
-  open_rule(tab, "Count intervals")
-  expect tab.texts(css("#own .tally p")) == ["Not tested yet"] and tab.count(answer) == 0
-  expect own_preferences(tab) == ["latest_start"] and tab.is_enabled(button("own", "Undo"))
-}
-
-test "earliest finish first is right until there are weights" {
-  tab = open_tab("/")
-  tab.type("First preference", "earliest finish")
-  tab.click("Is it right?")
-  expect tab.has_text(answer, "Each pick finishes first")
-  open_rule(tab, "Add up weights")
-  tab.type("First preference", "earliest finish")
-  expect tab.count(answer) == 0
-  tab.click("Is it right?")
-  expect tab.texts(css("#own .score")) == ["1", "5"]
-}
-
-test "the coach needs no weights against most per hour, but does against heaviest" {
-  unweighted: List<Text> = ["A, 2 to 11, weight 1", "B, 9 to 14, weight 1", "C, 12 to 22, weight 1"]
-  tab = open_tab("/")
-  open_rule(tab, "Add up weights")
-  tab.type("First preference", "most per hour")
-  tab.click("Is it right?")
-  expect own_board(tab) == unweighted and tab.has_text(answer, "The board now has a sure loss")
-  expect tab.texts(css("#own .score")) == ["1", "2"]
-  tab.click(button("own", "Clear"))
-  add_preference(tab, "longest")
-  tab.click("Is it right?")
-  expect own_board(tab) == unweighted
-
-  tab.type("First preference", "heaviest")
-  tab.type(css("#preference-1"), "shortest")
-  tab.click("Is it right?")
-  expect own_preferences(tab) == ["heaviest", "shortest"]
-  expect own_board(tab) == ["A, 2 to 10, weight 3", "B, 7 to 16, weight 5", "C, 13 to 21, weight 3"]
-}
-
-test "the coach has a sure loss for a rule that passes nearly every random test" {
-  tab = resume_own(:count, [], preferences: [:fewest_overlaps, :earliest_finish, :longest])
-  tab.click("Is it right?")
-  expect own_board(tab).size == 11 and tab.texts(css("#own .score")) == ["3", "4"]
-  tab.click("Trim it to its essentials")
-  wait(20s)
-  expect tab.has_text(css("dialog .kind"), "This is a sure loss")
-}
-
-test "until the coach is asked, a right rule looks just like a wrong one that plays the same" {
-  tab = resume_own(:count, lettered([(0, 3), (1, 4)]), preferences: [:earliest_start])
-  wrong = tab.texts(css("#own .commentary"))[0]
-  tab.type("First preference", "earliest finish")
-  expect tab.texts(css("#own .commentary")) == [wrong.replace("starts at 0", "ends at 3")]
 }

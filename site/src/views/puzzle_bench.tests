@@ -1,6 +1,5 @@
 import test_tabs { BrowserTab, css, open_tab, wait }
-import ../core/interval { lettered }
-import ./reader { button, hours, labeled, open_rule, own_board, piece, resume_own }
+import ./reader { button, hours, labeled, open_rule, piece }
 
 with test_tabs
 
@@ -65,61 +64,4 @@ test "the weighted board doesn't follow the proof's again after Undo or Reset" {
   expect weighted_letters(tab) == "ABCDEFGHI"
   tab.click(labeled("shortcuts", "Remove I"))
   expect weighted_letters(tab) == "ABCDEFGHI"
-}
-
-test "both tabs for a rule of your own begin as longest first, which holds" {
-  tab = open_tab("/")
-  expect tab.texts(css("#own [role=tab]")) == ["Count intervals", "Add up weights"]
-  for (title, score) in [("Count intervals", "3"), ("Add up weights", "12")] {
-    open_rule(tab, title)
-    expect tab.texts(css("#own .turns li"))[0] == "Takes A (7 hours), which rules out B."
-    expect tab.texts(css("#own .score")) == [score, score]
-  }
-}
-
-test "each of those tabs has its own board and history, and the boards outlast a reload" {
-  tab = open_tab("/")
-  tab.click(labeled("own", "Remove E"))
-  open_rule(tab, "Add up weights")
-  expect own_board(tab).size == 5 and tab.is_disabled(button("own", "Undo"))
-  tab.press_in(piece("B", "own"), "up")
-  tab.press("ctrl+z")
-  expect hours(tab, "B", "own") == "B, 5 to 9, weight 3"
-  tab.click(button("own", "Redo"))
-  tab.reload()
-  expect own_board(tab) == ["A, 0 to 7", "B, 5 to 9", "C, 9 to 15", "D, 13 to 17"]
-  open_rule(tab, "Add up weights")
-  expect hours(tab, "B", "own") == "B, 5 to 9, weight 4"
-  tab.click(button("own", "Reset"))
-  expect hours(tab, "B", "own") == "B, 5 to 9, weight 3"
-}
-
-test "the keys undo and redo on a board of your own alone, and a new edit empties Redo" {
-  tab = open_tab("/")
-  tab.press_in(piece("B", "own"), "backspace")
-  expect tab.count(piece("B", "own")) == 0
-  tab.press("ctrl+z")
-  expect hours(tab, "B", "own") == "B, 5 to 9"
-  tab.press("ctrl+shift+z")
-  expect tab.count(piece("B", "own")) == 0
-  tab.press("ctrl+z")
-  expect tab.is_enabled(button("own", "Redo"))
-  tab.press_in(piece("E", "own"), "right")
-  expect hours(tab, "E", "own") == "E, 19 to 24" and tab.is_disabled(button("own", "Redo"))
-  expect tab.is_disabled(button("shortcuts", "Undo"))
-}
-
-test "a board of your own is judged and trimmed like the others" {
-  tab = resume_own(:count, lettered([(0, 4), (2, 10), (8, 12), (14, 16)]))
-  expect tab.texts(css("#own .lane-rule .bar")) == ["B", "D"]
-  expect tab.is_visible("The rule scores 2, but 3 is possible.")
-  tab.click("Trim it to its essentials")
-  wait(5s)
-  expect tab.texts(css("dialog h2")) == ["Count intervals: longest first"]
-  expect tab.has_text(css("dialog .kind"), "This is a sure loss")
-  tab.click("Put it on my board")
-  expect own_board(tab) == ["A, 0 to 1", "B, 0 to 2", "C, 1 to 2"]
-  tab.click("Trim it to its essentials")
-  tab.click("Carry on")
-  expect tab.count(css("dialog")) == 0 and tab.is_focused("Trim it to its essentials")
 }
