@@ -1,7 +1,7 @@
 import test_tabs { BrowserTab, becomes_true, css, in_row, open_tab, wait }
 import ./views/reader {
-  break_earliest_start, button, open_rule, resume_own, show_me_one, shows_every_control,
-  take_every_hint,
+  break_earliest_start, button, drag, hours, open_rule, resume_own, show_me_one,
+  shows_every_control, take_every_hint,
 }
 
 with test_tabs
@@ -10,6 +10,27 @@ test "the page opens on the task and the first rule" {
   tab = open_tab("/")
   expect tab.texts(css("h1")) == ["Break the Greedy Rule"]
   expect tab.has_text(css("#shortcuts [aria-selected=true]"), "Earliest start first")
+}
+
+test "the example in README.md runs as shown" {
+  set_time_limit(120s)
+  tab = open_tab("/")
+  drag(tab, "B", 8.0, 5.0)
+  expect hours(tab, "B") == "B, 0 to 9"
+  expect tab.is_visible("Counterexample!")
+    and tab.is_visible("The rule scores 3, but 4 is possible.")
+  tab.click("Trim it to its essentials")
+  wait(10s)
+  expect tab.texts(css("dialog .kept")) == ["B", "A", "C"]
+  for bar in ["A, 1 to 2", "B, 0 to 3", "C, 2 to 3"] {
+    expect tab.count(css("dialog .kept [aria-label='{bar}']")) == 1
+  }
+
+  expect tab.texts(css("dialog .lane-rule .bar")) == ["B"]
+  expect tab.texts(css("dialog .score")) == ["1", "2"]
+  tab.click("Close")
+  tab.click(in_row("Earliest start first", "Copy as test input"))
+  expect tab.copied() == "3\n1 2\n0 3\n2 3\n"
 }
 
 test "a small phone has no sideways scrolling" {
