@@ -167,6 +167,9 @@ fn lighten_several(case: Counterexample) -> Counterexample? {
     }
 
     lighter = without_units(case.intervals, masked(heavy, mask)) else continue
+
+    // The group isn't empty, and comes from the case.
+    prove bulk(lighter) < bulk(case.intervals)
     if accept_reshaped(case, lighter) is some(smaller) { return smaller }
   }
 
