@@ -60,7 +60,9 @@ pub fn every_rule() -> List<Rule> {
 pub const wrong_rules = Puzzle.all.filter(puzzle => puzzle.can_be_broken())
 
 // The board that "Show me one" gives.
-pub fn coachs_board(puzzle: Puzzle) -> Board { puzzle.solution() else panic("only a wrong rule can lose") }
+pub fn coachs_board(puzzle: Puzzle) -> Board {
+  puzzle.solution() else panic("only a wrong rule can lose")
+}
 
 pub fn case_of(rule: Rule, intervals: [Interval]) -> Counterexample {
   accept(rule, intervals) else panic("the test's board should defeat its rule")

@@ -85,7 +85,9 @@ pub fn bench_of(puzzle: Puzzle) -> Str {
 pub fn open_rule(tab: BrowserTab, title: Str) { tab.click(css("[role=tab]", showing: title)) }
 
 // What the first bench's open tab says of its rule.
-pub fn standing(tab: BrowserTab) -> List<Text> { tab.texts(css("#shortcuts [aria-selected=true] small")) }
+pub fn standing(tab: BrowserTab) -> List<Text> {
+  tab.texts(css("#shortcuts [aria-selected=true] small"))
+}
 
 pub fn track(name: Str, bench: Str = "shortcuts") -> Text {
   css("#{bench} [data-row={name}] .track")
