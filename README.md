@@ -92,7 +92,7 @@ What's said here and under "Trimming" holds for the page's rules and for every r
 - To move a preference, drag its handle, or press Space on it, then the arrows, then Space.
 - Changing the rule leaves the board and its Undo alone. Undo, Redo and Reset never change the rule.
 - The random tests' weights run from 1 to 9, and further rounds add to the count.
-- "Try the swap" needs a board that isn't empty. It borrows a best answer that does without one of the rule's picks, trying those in the order that they're taken, and otherwise the rule's own. Its swaps are like the proof's, and also keep the total. They reach the end only if the rule scores the optimum.
+- "Try the swap" needs a board that isn't empty. It borrows a best answer that does without one of the rule's picks, trying those in the order that they're taken. It only borrows the rule's own if there's no other. Its swaps are like the proof's, and also keep the total. They reach the end only if the rule scores the optimum.
 - The coach calls a rule right only if no board defeats it, and has a sure loss for every other. Nothing gives the answer away before "Is it right?".
 - The coach's sure loss depends only on the first preference. Its weights are all 1 whenever some such board is a sure loss for that preference alone.
 - The test results and the coach's answer last until the rule changes, the bench's other tab is opened or the page is reloaded. Editing the board leaves them.
